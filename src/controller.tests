@@ -57,3 +57,7 @@ pub fn body(format: Format, contents: [u8]) -> List<u8> {
   checked = concat([[u8(contents.size)], contents])
   checked + [plain_check(format, checked)]
 }
+
+pub fn frame(format: Format, contents: [u8]) -> List<u8> {
+  sync_word(format) + body(format, contents)
+}
