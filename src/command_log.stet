@@ -1,0 +1,61 @@
+// The command log, which has a line `STEP ELEMENT PHASE ATTENUATOR` for each command.
+import ./codes { Attenuator, Code, Phase }
+
+pub table Problem | message: LogLine {
+  wrong_fields    | "expected STEP ELEMENT PHASE ATTENUATOR"
+  bad_step        | "the step has to be a number from 0 to 65535"
+  bad_element     | "the element has to be a number from 0 to 65535"
+  bad_phase       | "the phase code has to be a number from 0 to 63"
+  bad_attenuator  | "the attenuator code has to be a number from 0 to 31"
+  conflict        | "an earlier line gives this element other codes at the same step"
+}
+
+// A frame carries a run of elements, so keeping neighbors in one page saves a lookup for each.
+const page_size = 64
+
+type Page = [Code?; page_size]
+
+// A page's key is its step, and its elements' number divided by page_size.
+pub type CommandLog { pages: Map<(u16, Int), Page> = Map() }
+
+pub fn CommandLog.new() -> CommandLog { CommandLog {} }
+
+pub fn CommandLog.add_line(edit self, line: [u8]) {
+  fields = line.cut('#').0.words().list()
+  if fields.is_empty() { return }
+  [step, element, phase, attenuator] = fields else fail Problem.wrong_fields
+  @add(
+    parse_u16(step) else fail Problem.bad_step,
+    parse_u16(element) else fail Problem.bad_element,
+    codes.combine(
+      Phase.of(parse_u16(phase) else fail Problem.bad_phase) else fail Problem.bad_phase,
+      Attenuator.of(parse_u16(attenuator) else fail Problem.bad_attenuator)
+        else fail Problem.bad_attenuator,
+    ),
+  )
+}
+
+fn parse_u16(digits: [u8]) -> u16? { u16.of(try digits.parse_digits(10)) }
+
+fn CommandLog.add(edit self, step: u16, element: u16, code: Code) {
+  edit page = @pages.get_or_insert((step, Int(element) / page_size), [none; page_size])
+  edit slot = page[element % page_size]
+  if slot is some(earlier) and earlier != code { fail Problem.conflict }
+  slot = code
+}
+
+// Returns what each of `count` elements, from `first` on, was commanded at this step.
+pub fn CommandLog.commands(self, step: u16, first: u16, count: Size) -> List<Code?> {
+  var commands = List<Code?>()
+  while commands.size < count {
+    element = first + commands.size
+    offset = element % page_size
+    run = min(count - commands.size, page_size - offset)
+    match @pages.get((step, element / page_size)) {
+      some(page) => commands.extend(page[offset..offset + run])
+      none => commands.grow_by(run, none)
+    }
+  }
+
+  commands
+}
