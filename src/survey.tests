@@ -1,0 +1,42 @@
+import ./codes
+import ./controller { Setting }
+
+fn frame_of(format: formats.Format, step: u16, phase: codes.Phase) -> List<u8> {
+  controller.frame(format, controller.payload(format, step, 9, [Setting { phase, attenuator: 0 }]))
+}
+
+// Element 9 is commanded to phase 0 at step 0, and to phase 1 at step 1.
+fn survey_of(capture: [u8]) -> (Survey, FrameCounts) {
+  var log = CommandLog.new()
+  for line in ["0 9 0 0", "1 9 1 0"] { log.add_line(line) }
+  var survey = Survey.new(log), counts = FrameCounts {}
+  _ = survey.add_piece(capture, is_last: true, edit counts)
+  (survey, counts)
+}
+
+test "each frame is compared with the command for its own step" {
+  (survey, counts) =
+    survey_of(frame_of(:packed, 1, 1) + frame_of(:bytes, 0, 1) + frame_of(:words, 2, 1))
+  expect counts == FrameCounts { decoded: 3 }
+  expect survey.readings == ReadingCounts { matching: 1, differing: 1, not_commanded: 1 }
+  stuck = stuck.Stuck { at_one: true, showing: 1, frames: 3 }
+  expect survey.tally.findings() == [tally.Finding { element: 9, bit: 0, stuck }]
+}
+
+test "a dropped frame is counted, and neither shows a bit nor clears one" {
+  format = each(formats.Format.all)
+  var damaged = frame_of(format, 0, 2)
+  damaged[damaged.size - 1] ^= 1
+  malformed = controller.frame(format, [0, 0, 0, 9, 2])
+  cut_short = frame_of(format, 0, 2)
+  (survey, counts) =
+    survey_of(concat([damaged, frame_of(format, 0, 1), malformed, cut_short[..cut_short.size - 1]]))
+  expect counts == FrameCounts { decoded: 1, bad_check: 1, malformed: 1, cut_short: 1 }
+  expect survey.readings == ReadingCounts { differing: 1 }
+  expect survey.tally.findings().map(finding => finding.bit) == [0]
+}
+
+test "readings with no command aren't a comparison" {
+  expect not survey_of(frame_of(:bytes, 2, 0)).0.has_compared()
+  expect survey_of(frame_of(:bytes, 0, each(u16(0), u16(1)))).0.has_compared()
+}
