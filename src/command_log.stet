@@ -16,7 +16,7 @@ const page_size = 64
 type Page = [Code?; page_size]
 
 // A page's key is its step, and its elements' number divided by page_size.
-pub type CommandLog { pages: Map<(u16, Int), Page> = Map() }
+pub type CommandLog { pages: Map<(u16, Size), Page> = Map() }
 
 pub fn CommandLog.new() -> CommandLog { CommandLog {} }
 
@@ -58,4 +58,16 @@ pub fn CommandLog.commands(self, step: u16, first: u16, count: Size) -> List<Cod
   }
 
   commands
+}
+
+// Returns the elements that are commanded at any step, in order.
+pub fn CommandLog.elements(self) -> List<Size> {
+  var elements = Set<Size>()
+  for (_, page_number), page in @pages {
+    for offset, command in page {
+      if command is not none { elements.add(page_number * page_size + offset) }
+    }
+  }
+
+  elements.keys().sorted()
 }

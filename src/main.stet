@@ -55,6 +55,8 @@ fn run(options: Options) -> Size {
 
   Console.print(report.readings_line(survey.readings))
   if not survey.has_compared() { fail NothingCompared {} }
+  unread = survey.unread_elements()
+  if not unread.is_empty() { Console.print(report.unread_line(unread)) }
   findings = survey.tally.findings()
   Console.print("stuck bits: {findings.size}")
   for finding in findings { Console.print(report.finding_line(finding)) }

@@ -79,6 +79,20 @@ test "a frame doesn't run on into the next capture, and nothing compared is an e
   })
 }
 
+test "elements that no frame carries are listed" with scenarios {
+  with_tool(() => {
+    write_file("wide", "7 65535 0 0\n0 4 0 0\n0 64 0 0\n0 3 0 0\n1 63 0 0\n1 3 0 0\n")
+    stdout = """
+      frames in -: 1 decoded, {nothing_dropped}
+      readings: 1 as commanded, 0 different, 1 with no command
+      elements commanded but never read back: 3, 63-64, 65535
+      stuck bits: 0
+
+      """
+    expect run_command("wide -", input: frame_of(:words, 0, 0, 0)) == CommandResult { stdout }
+  })
+}
+
 test "a frame is found wherever a piece of the capture ends in it" with scenarios {
   with_tool(() => {
     frame = frame_of(:packed, 0, 0, 0)

@@ -20,3 +20,20 @@ pub fn readings_line(counts: ReadingCounts) -> Text {
   ReadingCounts { matching, differing, not_commanded } = counts
   "readings: {matching} as commanded, {differing} different, {not_commanded} with no command"
 }
+
+// The elements have to be in order. Neighbors are joined, as in "4-7, 12".
+pub fn unread_line(elements: [Size]) -> Text {
+  var runs = List<(Size, Size)>()
+  for element in elements {
+    if edit runs.last() is some(run) and run.1 + 1 == element {
+      run.1 = element
+    } else {
+      runs.push((element, element))
+    }
+  }
+
+  ranges = runs.map(((first, last)) => if first == last { "{first}" } else { "{first}-{last}" })
+  "elements commanded but never read back: {ranges.join(", ")}"
+}
+
+expect unread_line([0, 4, 5, 6, 8, 9]) == "elements commanded but never read back: 0, 4-6, 8-9"

@@ -61,3 +61,8 @@ fn Survey.compare(edit self, take frame: Frame) {
 }
 
 pub fn Survey.has_compared(self) -> Bool { @readings.matching > 0 or @readings.differing > 0 }
+
+// A silent controller has no stuck bits, so its elements would otherwise pass for healthy.
+pub fn Survey.unread_elements(self) -> List<Size> {
+  @log.elements().filter(element => not @tally.has_read(element))
+}

@@ -40,6 +40,10 @@ pub fn Tally.add(edit self, readback: Readback) {
   }
 }
 
+pub fn Tally.has_read(self, element: Size) -> Bool {
+  element < @elements.size and @elements[element].frames > 0
+}
+
 fn Tally.verdict(self, element: Size, bit: Bit) -> Stuck? {
   if element < @elements.size { @elements[element].verdict(bit) } else { none }
 }
