@@ -47,6 +47,7 @@ fn CommandLog.add(edit self, step: u16, element: u16, code: Code) {
 // Returns what each of `count` elements, from `first` on, was commanded at this step.
 pub fn CommandLog.commands(self, step: u16, first: u16, count: Size) -> List<Code?> {
   var commands = List<Code?>()
+  commands.reserve(count)
   while commands.size < count {
     element = first + commands.size
     offset = element % page_size

@@ -36,8 +36,16 @@ pub fn decode(format: Format, body: [u8]) -> Decoded {
 
   check_at = body.size - 1
   if check_byte(format.check, body[..check_at]) != body[check_at] { return :bad_check }
-  frame = decode_payload(format, body[1..check_at]) else return :malformed
-  :good(frame)
+
+  // Each arm gets its own copy of the loop, in which the widths and shifts are constants.
+  payload = body[1..check_at]
+  frame = match format {
+    :bytes => decode_payload(:bytes, payload)
+    :words => decode_payload(:words, payload)
+    :packed => decode_payload(:packed, payload)
+  }
+
+  :good(frame else return :malformed)
 }
 
 fn check_byte(check: Check, bytes: [u8]) -> u8 {
@@ -52,7 +60,7 @@ fn check_byte(check: Check, bytes: [u8]) -> u8 {
 }
 
 // Returns none unless the payload is a header and whole records, for elements that can exist.
-fn decode_payload(format: Format, payload: [u8]) -> Frame? {
+inline fn decode_payload(format: Format, payload: [u8]) -> Frame? {
   step = try payload.be16(0)
   first_element = try payload.be16(2)
   bits = 8 * (payload.size - header_size)
