@@ -14,9 +14,58 @@ pub fn Readback.carries(self, element: Int) -> Bool {
   @first_element <= element < @first_element + @read.size
 }
 
+spec fn Readback.reads(self, element: Int, bit: Bit, value: Bool) -> Bool {
+  @carries(element) and codes.is_set(@read[element - @first_element], bit) == value
+}
+
+spec fn Readback.asked_for(self, element: Int, bit: Bit, value: Bool) -> Bool {
+  @carries(element)
+    and @commanded[element - @first_element] is some(code)
+    and codes.is_set(code, bit) == value
+}
+
+// The rule, in the words of SPEC.md.
+spec fn is_stuck_at(readbacks: [Readback], element: Int, bit: Bit, value: Bool) -> Bool {
+  readbacks.all(frame => not frame.carries(element) or frame.reads(element, bit, value))
+    and readbacks.any(frame => frame.asked_for(element, bit, not value))
+}
+
 pub fn check_bit(readbacks: [Readback], element: Size, bit: Bit) -> Stuck? {
+  claim every value: Bool {
+    (result is some(stuck) and stuck.at_one == value) == is_stuck_at(readbacks, element, bit, value)
+  }
+
+  claim if result is some(stuck) {
+    stuck.frames == readbacks.count(frame => frame.carries(element))
+      and stuck.showing == readbacks.count(frame => frame.asked_for(element, bit, not stuck.at_one))
+  }
+
+  // Nobody is sent to repair an element that always read what it was commanded.
+  claim if result is not none {
+    readbacks.any(
+      frame => frame.carries(element)
+        and frame.commanded[element - frame.first_element] is some(code)
+        and code != frame.read[element - frame.first_element]
+    )
+  }
+
   var frames = 0, ones = 0, wrong = 0
-  for readback in readbacks {
+  for at, readback in readbacks {
+    invariant 0 <= ones <= frames and 0 <= wrong
+    invariant frames == readbacks[..at].count(frame => frame.carries(element))
+    invariant (ones == frames)
+      == readbacks[..at].all(frame => not frame.carries(element) or frame.reads(element, bit, true))
+    invariant (ones == 0) == readbacks[..at].all(
+      frame => not frame.carries(element) or frame.reads(element, bit, false)
+    )
+    invariant if ones == frames {
+      wrong == readbacks[..at].count(frame => frame.asked_for(element, bit, false))
+    }
+
+    invariant if ones == 0 {
+      wrong == readbacks[..at].count(frame => frame.asked_for(element, bit, true))
+    }
+
     if not readback.carries(element) { continue }
     index = element - readback.first_element
     is_one = codes.is_set(readback.read[index], bit)
