@@ -14,7 +14,7 @@ pub fn Readback.carries(self, element: Int) -> Bool {
   @first_element <= element < @first_element + @read.size
 }
 
-spec fn Readback.reads(self, element: Int, bit: Bit, value: Bool) -> Bool {
+pub spec fn Readback.reads(self, element: Int, bit: Bit, value: Bool) -> Bool {
   @carries(element) and codes.is_set(@read[element - @first_element], bit) == value
 }
 
@@ -22,6 +22,10 @@ spec fn Readback.asked_for(self, element: Int, bit: Bit, value: Bool) -> Bool {
   @carries(element)
     and @commanded[element - @first_element] is some(code)
     and codes.is_set(code, bit) == value
+}
+
+pub spec fn Readback.is_wrong(self, element: Int, bit: Bit) -> Bool {
+  @asked_for(element, bit, @reads(element, bit, false))
 }
 
 // The rule, in the words of SPEC.md.

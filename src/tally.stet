@@ -14,9 +14,35 @@ pub type Tally {
 
 pub data Finding { element: Size, bit: Bit, stuck: Stuck }
 
+// An element past the end of the lists hasn't been in any frame.
+spec fn Tally.frames_of(self, element: Int) -> Int { @frames.get(element) else 0 }
+
+spec fn Tally.has_seen(self, element: Int, bit: Bit, value: Bool) -> Bool {
+  0 <= element < @frames.size
+    and codes.is_set(if value { @seen_one[element] } else { @seen_zero[element] }, bit)
+}
+
+spec fn Tally.wrong_of(self, element: Int, bit: Bit) -> Int {
+  if 0 <= element < @wrong.size { @wrong[element][bit] } else { 0 }
+}
+
 pub fn Tally.new() -> Tally { Tally {} }
 
 pub fn Tally.add(edit self, readback: Readback) {
+  claim every element: Size {
+    @frames_of(element) == (old self).frames_of(element) + Int(readback.carries(element))
+  }
+
+  claim every element: Size, bit: Bit, value: Bool {
+    @has_seen(element, bit, value)
+      == ((old self).has_seen(element, bit, value) or readback.reads(element, bit, value))
+  }
+
+  claim every element: Size, bit: Bit {
+    @wrong_of(element, bit)
+      == (old self).wrong_of(element, bit) + Int(readback.is_wrong(element, bit))
+  }
+
   first = Int(readback.first_element)
   end = first + readback.read.size
   @frames.grow_to(end, 0)
@@ -24,18 +50,27 @@ pub fn Tally.add(edit self, readback: Readback) {
   @seen_zero.grow_to(end, 0)
   @wrong.grow_to(end, [0; code_bits])
 
-  for edit count in @frames[first..end] { count += 1 }
+  count_frame(edit @frames[first..end])
   add_masks(edit @seen_one[first..end], edit @seen_zero[first..end], readback.read)
-  for index, read in readback.read {
-    // A healthy element reads what it was commanded, so its bits are never counted one by one.
-    if readback.commanded[index] is some(code) and code != read {
-      count_bits(edit @wrong[first + index], code ^ read)
-    }
+  count_wrong_bits(edit @wrong[first..end], readback)
+}
+
+fn count_frame(edit frames: [Int]) {
+  claim every index, count in frames { count == (old frames)[index] + 1 }
+
+  for index in 0..frames.size {
+    invariant frames[index..] == (old frames)[index..]
+
+    frames[index] += 1
   }
 }
 
 fn add_masks(edit seen_one: [u16], edit seen_zero: [u16], read: [Code]) {
   require seen_one.size == read.size, seen_zero.size == read.size
+  claim every index, code in read {
+    seen_one[index] == (old seen_one)[index] | code
+      and seen_zero[index] == (old seen_zero)[index] | ~code
+  }
 
   for index, code in read {
     seen_one[index] |= code
@@ -43,8 +78,37 @@ fn add_masks(edit seen_one: [u16], edit seen_zero: [u16], read: [Code]) {
   }
 }
 
+fn count_wrong_bits(edit wrong: [[Int; code_bits]], readback: Readback) {
+  require wrong.size == readback.read.size
+  claim every index in 0..wrong.size, bit: Bit {
+    wrong[index][bit]
+      == (old wrong)[index][bit] + Int(readback.is_wrong(readback.first_element + index, bit))
+  }
+
+  for index, read in readback.read {
+    invariant every k in 0..wrong.size, bit: Bit {
+      wrong[k][bit]
+        == (old wrong)[k][bit]
+          + Int(k < index and readback.is_wrong(readback.first_element + k, bit))
+    }
+
+    // A healthy element reads what it was commanded, so its bits are never counted one by one.
+    if readback.commanded[index] is some(code) and code != read {
+      count_bits(edit wrong[index], code ^ read)
+    }
+  }
+}
+
 fn count_bits(edit counts: [Int; code_bits], mask: u16) {
-  for bit in 0..code_bits { counts[bit] += Int(codes.is_set(mask, bit)) }
+  claim every bit in 0..code_bits {
+    counts[bit] == (old counts)[bit] + Int(codes.is_set(mask, bit))
+  }
+
+  for bit in 0..code_bits {
+    invariant counts[bit..] == (old counts)[bit..]
+
+    if codes.is_set(mask, bit) { counts[bit] += 1 }
+  }
 }
 
 pub fn Tally.has_read(self, element: Size) -> Bool {
@@ -76,9 +140,28 @@ pub fn Tally.findings(self) -> List<Finding> {
 // Ties the tally to the plain rule. The command makes the same calls, but adds each frame as it
 // arrives and doesn't keep it.
 pub fn tally_bit(readbacks: [Readback], element: Size, bit: Bit) -> Stuck? {
-  tested claim same as stuck.check_bit
+  claim same as stuck.check_bit
 
   var tally = Tally.new()
-  for readback in readbacks { tally.add(readback) }
+  for at, readback in readbacks {
+    invariant tally.frames_of(element) == stuck.check_bit.after(at).frames
+    invariant tally.has_seen(element, bit, true) == (stuck.check_bit.after(at).ones > 0)
+    invariant tally.has_seen(element, bit, false)
+      == (stuck.check_bit.after(at).ones < stuck.check_bit.after(at).frames)
+    invariant tally.wrong_of(element, bit) == stuck.check_bit.after(at).wrong
+    invariant 0 <= stuck.check_bit.after(at).ones <= stuck.check_bit.after(at).frames
+
+    // No element's counts can overflow.
+    invariant every other: Size { tally.frames_of(other) <= at }
+    invariant every other: Size, other_bit: Bit { tally.wrong_of(other, other_bit) <= at }
+
+    prove every other, count in tally.frames { count == tally.frames_of(other) and count <= at }
+    prove every other, counts in tally.wrong {
+      every b: Bit { counts[b] == tally.wrong_of(other, b) and counts[b] <= at }
+    }
+
+    tally.add(readback)
+  }
+
   tally.verdict(element, bit)
 }
