@@ -1,5 +1,8 @@
 // The codes that set one element of the array.
 
+// Elements are numbered by a u16.
+pub const element_count = 1 << 16
+
 pub const phase_bits = 6
 pub const attenuator_bits = 5
 pub const code_bits = phase_bits + attenuator_bits

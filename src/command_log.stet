@@ -16,9 +16,17 @@ const page_size = 64
 type Page = [Code?; page_size]
 
 // A page's key is its step, and its elements' number divided by page_size.
-pub type CommandLog { pages: Map<(u16, Size), Page> = Map() }
+pub type CommandLog { pages: Map<(u16, u16), Page> = Map() }
 
 pub fn CommandLog.new() -> CommandLog { CommandLog {} }
+
+spec fn CommandLog.command(self, step: u16, element: u16) -> Code? {
+  if @pages.get((step, element / page_size)) is some(page) {
+    page[element % page_size]
+  } else {
+    none
+  }
+}
 
 pub fn CommandLog.add_line(edit self, line: [u8]) {
   fields = line.cut('#').0.words().list()
@@ -38,7 +46,14 @@ pub fn CommandLog.add_line(edit self, line: [u8]) {
 fn parse_u16(digits: [u8]) -> u16? { u16.of(try digits.parse_digits(10)) }
 
 fn CommandLog.add(edit self, step: u16, element: u16, code: Code) {
-  edit page = @pages.get_or_insert((step, Int(element) / page_size), [none; page_size])
+  claim fails == ((old self).command(step, element) is some(earlier) and earlier != code)
+  claim if succeeds { @command(step, element) == code }
+  claim every other_step: u16, other: u16 {
+    (other_step == step and other == element)
+      or @command(other_step, other) == (old self).command(other_step, other)
+  }
+
+  edit page = @pages.get_or_insert((step, element / page_size), [none; page_size])
   edit slot = page[element % page_size]
   if slot is some(earlier) and earlier != code { fail Problem.conflict }
   slot = code
@@ -46,11 +61,15 @@ fn CommandLog.add(edit self, step: u16, element: u16, code: Code) {
 
 // Returns what each of `count` elements, from `first` on, was commanded at this step.
 pub fn CommandLog.commands(self, step: u16, first: u16, count: Size) -> List<Code?> {
+  require first + count <= codes.element_count
+  claim result.size == count
+  claim every index, command in result { command == @command(step, u16(first + index)) }
+
   var commands = List<Code?>()
   commands.reserve(count)
   while commands.size < count {
-    element = first + commands.size
-    offset = element % page_size
+    element = u16(first + commands.size)
+    offset = Int(element) % page_size
     run = min(count - commands.size, page_size - offset)
     match @pages.get((step, element / page_size)) {
       some(page) => commands.extend(page[offset..offset + run])
@@ -66,7 +85,7 @@ pub fn CommandLog.elements(self) -> List<Size> {
   var elements = Set<Size>()
   for (_, page_number), page in @pages {
     for offset, command in page {
-      if command is not none { elements.add(page_number * page_size + offset) }
+      if command is not none { elements.add(Int(page_number) * page_size + offset) }
     }
   }
 

@@ -8,7 +8,7 @@
 must not panic
 
 import crc
-import ./codes { Code }
+import ./codes { Code, element_count }
 
 pub type Check = xor | sum | crc8
 
@@ -22,17 +22,23 @@ pub table Format | sync: [u8] | check: Check | record_bits: Int | phase_shift: I
 }
 
 const header_size = 4
-const element_count = 1 << 16
 const crc8 = crc.HighCrc.of(0x07, 8)
 
 // The codes that a run of elements read back at one step of the command log.
 pub data Frame { step: u16, first_element: u16, read: List<Code> }
+  where first_element + read.size <= element_count
 
 pub type Decoded = good(Frame) | bad_check | malformed
 
 // The body is what follows the sync word, up to and including the check byte.
 pub fn decode(format: Format, body: [u8]) -> Decoded {
   require body.size >= 2, body.size == Int(body[0]) + 2
+  claim (result is :bad_check) == not check_agrees(format, body)
+
+  // Every record of a decoded frame lies inside the declared length.
+  claim if result is :good(frame) {
+    8 * header_size + frame.read.size * format.record_bits <= 8 * body[0]
+  }
 
   check_at = body.size - 1
   if check_byte(format.check, body[..check_at]) != body[check_at] { return :bad_check }
@@ -46,6 +52,10 @@ pub fn decode(format: Format, body: [u8]) -> Decoded {
   }
 
   :good(frame else return :malformed)
+}
+
+pub spec fn check_agrees(format: Format, body: [u8]) -> Bool {
+  body.size > 0 and check_byte(format.check, body[..body.size - 1]) == body[body.size - 1]
 }
 
 fn check_byte(check: Check, bytes: [u8]) -> u8 {

@@ -20,8 +20,27 @@ pub data Scan { spans: List<Span>, used: Size, is_cut_short: Bool }
 
 // Scans a piece of a capture, which mustn't begin inside a frame.
 pub fn scan(bytes: [u8]) -> Scan {
+  claim every span in result.spans {
+    span.start <= span.body < span.end <= result.used <= bytes.size
+  }
+
+  claim every span in result.spans { span.end == span.body + bytes[span.body] + 2 }
+
+  // No frame begins inside another, and nor does the next piece.
+  claim every i in 0..result.spans.size, j in i + 1..result.spans.size {
+    result.spans[i].end <= result.spans[j].start
+  }
+
+  // Less than a frame is held back, so a long piece always gets further.
+  claim bytes.size - max_frame_size < result.used <= bytes.size
+  claim terminates
+
   var spans = List<Span>(), at: Size = 0
   while sync_words.find(bytes, at) is some(sync) {
+    invariant at <= bytes.size
+    invariant every span in spans { span.start <= span.body < span.end <= at }
+    invariant every i in 0..spans.size, j in i + 1..spans.size { spans[i].end <= spans[j].start }
+
     if sync.end == bytes.size or sync.end + bytes[sync.end] + 2 > bytes.size {
       return Scan { spans, used: sync.start, is_cut_short: true }
     }

@@ -37,6 +37,14 @@ pub fn Survey.add_piece(edit self, bytes: [u8], is_last: Bool, edit counts: Fram
 }
 
 fn Survey.add_frame(edit self, format: formats.Format, body: [u8], edit counts: FrameCounts) {
+  require body.size >= 2, body.size == Int(body[0]) + 2
+
+  // A frame whose check byte disagrees is counted, and changes nothing else.
+  claim if not formats.check_agrees(format, body) {
+    identical(self, old self)
+      and counts == FrameCounts { ..old counts, bad_check: (old counts).bad_check + 1 }
+  }
+
   match take formats.decode(format, body) {
     :good(frame) => {
       counts.decoded += 1

@@ -125,11 +125,28 @@ fn Tally.verdict(self, element: Size, bit: Bit) -> Stuck? {
   }
 }
 
+spec fn Tally.is_missing(self, findings: [Finding], element: Size, bit: Bit) -> Bool {
+  @verdict(element, bit) is some(stuck) and not findings.has(Finding { element, bit, stuck })
+}
+
 // Returns the stuck bits in order of element, and then of bit.
 pub fn Tally.findings(self) -> List<Finding> {
+  claim every finding in result { @verdict(finding.element, finding.bit) == finding.stuck }
+  claim every element: Size, bit: Bit { not @is_missing(result, element, bit) }
+
   var findings = List<Finding>()
   for element in 0..@frames.size {
+    invariant every earlier: Size, bit: Bit {
+      if earlier < element { not @is_missing(findings, earlier, bit) }
+    }
+
     for bit in 0..code_bits {
+      invariant every earlier: Size, other: Bit {
+        if earlier < element or (earlier == element and other < bit) {
+          not @is_missing(findings, earlier, other)
+        }
+      }
+
       if @verdict(element, bit) is some(stuck) { findings.push(Finding { element, bit, stuck }) }
     }
   }
