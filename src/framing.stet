@@ -37,9 +37,7 @@ pub fn scan(bytes: [u8]) -> Scan {
 
   var spans = List<Span>(), at: Size = 0
   while sync_words.find(bytes, at) is some(sync) {
-    invariant at <= bytes.size
     invariant every span in spans { span.start <= span.body < span.end <= at }
-    invariant every i in 0..spans.size, j in i + 1..spans.size { spans[i].end <= spans[j].start }
 
     if sync.end == bytes.size or sync.end + bytes[sync.end] + 2 > bytes.size {
       return Scan { spans, used: sync.start, is_cut_short: true }

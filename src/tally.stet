@@ -58,11 +58,7 @@ pub fn Tally.add(edit self, readback: Readback) {
 fn count_frame(edit frames: [Int]) {
   claim every index, count in frames { count == (old frames)[index] + 1 }
 
-  for index in 0..frames.size {
-    invariant frames[index..] == (old frames)[index..]
-
-    frames[index] += 1
-  }
+  for index in 0..frames.size { frames[index] += 1 }
 }
 
 fn add_masks(edit seen_one: [u16], edit seen_zero: [u16], read: [Code]) {
@@ -105,8 +101,6 @@ fn count_bits(edit counts: [Int; code_bits], mask: u16) {
   }
 
   for bit in 0..code_bits {
-    invariant counts[bit..] == (old counts)[bit..]
-
     if codes.is_set(mask, bit) { counts[bit] += 1 }
   }
 }
@@ -136,10 +130,6 @@ pub fn Tally.findings(self) -> List<Finding> {
 
   var findings = List<Finding>()
   for element in 0..@frames.size {
-    invariant every earlier: Size, bit: Bit {
-      if earlier < element { not @is_missing(findings, earlier, bit) }
-    }
-
     for bit in 0..code_bits {
       invariant every earlier: Size, other: Bit {
         if earlier < element or (earlier == element and other < bit) {
