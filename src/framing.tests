@@ -32,6 +32,13 @@ test "nor is it found if the outer frame is cut short" {
   expect scan(capture[..capture.size - 1]) == Scan { spans: [], used: 0, is_cut_short: true }
 }
 
+test "a damaged length is trusted, and the scan recovers at the next frame beyond it" {
+  frame = controller.frame(:bytes, [1, 2])
+  var capture = concat([frame, frame, frame])
+  capture[2] += 1
+  expect scan(capture).spans.map(span => (span.start, span.end)) == [(0, 7), (12, 18)]
+}
+
 // Random bytes almost never hold a sync word, so captures are built from these.
 type Piece = sync(Format) | start_of_sync(Format, u8) | short_length(u8) | byte(u8) | zeros(u8)
 
