@@ -31,7 +31,7 @@ A reading is one element's codes in one frame, and bit 0 is a code's least signi
 that the log commands but no decoded frame carries are listed too.
 
 It exits with 0 if no bit is stuck, and 1 if one is. It exits with 2 if an input can't be read, the
-log has a bad line, or no reading could be compared with a command.
+log has a bad line, no reading could be compared with a command, or the report can't be written.
 
 Captures are read a piece at a time, so their size doesn't affect its memory. It takes about a third
 of a second for 78 MB of frames from 65,536 elements.

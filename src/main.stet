@@ -45,21 +45,23 @@ fn read_capture(path: Path?, edit survey: Survey) -> FrameCounts {
   }
 }
 
+// Unlike Console.print, this fails if the output is lost, so a missing report can't exit with 1.
+fn print_lines(lines: [Text]) { io.write_stdout(lines.join("\n") + "\n") }
+
 // Returns how many bits are stuck.
 fn run(options: Options) -> Size {
   var survey = Survey.new(read_log(options.log.path()))
   for capture in options.captures {
     counts = read_capture(capture.path(), edit survey)
-    Console.print(report.capture_line(capture.text(), counts))
+    print_lines([report.capture_line(capture.text(), counts)])
   }
 
-  Console.print(report.readings_line(survey.readings))
+  print_lines([report.readings_line(survey.readings)])
   if not survey.has_compared() { fail NothingCompared {} }
   unread = survey.unread_elements()
-  if not unread.is_empty() { Console.print(report.unread_line(unread)) }
+  if not unread.is_empty() { print_lines([report.unread_line(unread)]) }
   findings = survey.tally.findings()
-  Console.print("stuck bits: {findings.size}")
-  for finding in findings { Console.print(report.finding_line(finding)) }
+  print_lines(["stuck bits: {findings.size}"] + findings.map(report.finding_line))
   findings.size
 }
 

@@ -15,3 +15,9 @@ code=0
 cat capture | "$PROGRAM" log - > out || code=$?
 diff expected out
 test "$code" = 1
+
+# A report that can't be written is an error, and not a finding.
+code=0
+"$PROGRAM" log capture > /dev/full 2> err || code=$?
+test "$code" = 2
+test -s err
