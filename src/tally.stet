@@ -123,14 +123,25 @@ spec fn Tally.is_missing(self, findings: [Finding], element: Size, bit: Bit) -> 
   @verdict(element, bit) is some(stuck) and not findings.has(Finding { element, bit, stuck })
 }
 
-// Returns the stuck bits in order of element, and then of bit.
+spec fn Finding.is_before(self, element: Int, bit: Int) -> Bool {
+  @element < element or (@element == element and @bit < bit)
+}
+
 pub fn Tally.findings(self) -> List<Finding> {
   claim every finding in result { @verdict(finding.element, finding.bit) == finding.stuck }
   claim every element: Size, bit: Bit { not @is_missing(result, element, bit) }
 
+  // They're in order of element, and then of bit, so no bit is listed twice.
+  claim every j in 0..result.size, i in 0..j {
+    result[i].is_before(result[j].element, result[j].bit)
+  }
+
   var findings = List<Finding>()
   for element in 0..@frames.size {
+    invariant every finding in findings { finding.element < element }
+
     for bit in 0..code_bits {
+      invariant every finding in findings { finding.is_before(element, bit) }
       invariant every earlier: Size, other: Bit {
         if earlier < element or (earlier == element and other < bit) {
           not @is_missing(findings, earlier, other)
