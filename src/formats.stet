@@ -9,6 +9,7 @@ must not panic
 
 import crc
 import ./codes { Code, element_count }
+import ./wire
 
 pub type Check = xor | sum | crc8
 
@@ -34,6 +35,12 @@ pub type Decoded = good(Frame) | bad_check | malformed
 pub fn decode(format: Format, body: [u8]) -> Decoded {
   require body.size >= 2, body.size == Int(body[0]) + 2
   claim (result is :bad_check) == not check_agrees(format, body)
+  claim if check_agrees(format, body) {
+    match wire.frame_of(format, wire.payload_of(body)) {
+      some(frame) => result == :good(frame)
+      none => result is :malformed
+    }
+  }
 
   // Every record of a decoded frame lies inside the declared length.
   claim if result is :good(frame) {
@@ -71,6 +78,8 @@ fn check_byte(check: Check, bytes: [u8]) -> u8 {
 
 // Returns none unless the payload is a header and whole records, for elements that can exist.
 inline fn decode_payload(format: Format, payload: [u8]) -> Frame? {
+  claim result == wire.frame_of(format, payload)
+
   step = try payload.be16(0)
   first_element = try payload.be16(2)
   bits = 8 * (payload.size - header_size)
@@ -86,9 +95,14 @@ inline fn decode_payload(format: Format, payload: [u8]) -> Frame? {
 // Loads the four bytes that end with the record. Reaching back, into the header if need be, means
 // that even the last record takes a single load, and that no load passes the end of the payload.
 inline fn code_at(format: Format, payload: [u8], index: Size) -> Code {
+  require 8 * header_size + (index + 1) * format.record_bits <= 8 * payload.size
+  claim result == wire.code_of(format, payload, index)
+
   end_bit = 8 * header_size + (index + 1) * format.record_bits
   end = (end_bit + 7) / 8
   record = payload.load_be32(end - 4) >> (8 * end - end_bit)
+  proof wire.number_in_load(payload, end - 4, 8 * end - end_bit + format.phase_shift, 6)
+  proof wire.number_in_load(payload, end - 4, 8 * end - end_bit + format.attenuator_shift, 5)
   codes.combine(
     u16((record >> format.phase_shift) % (1 << codes.phase_bits)),
     u16((record >> format.attenuator_shift) % (1 << codes.attenuator_bits)),

@@ -1,0 +1,103 @@
+// What the bytes of a capture mean, as README.md describes them. The claims of the decoder are
+// stated in these terms, so this shares no table or arithmetic with it. None of it is ever run.
+import ./codes { Code }
+import ./formats { Format, Frame }
+
+// A frame's body is its length byte, its payload and its check byte.
+pub spec fn is_body(body: [u8]) -> Bool { body.size >= 2 and body.size == body[0] + 2 }
+
+pub spec fn payload_of(body: [u8]) -> [u8] {
+  require is_body(body)
+
+  body[1..body[0] + 1]
+}
+
+spec fn record_width(format: Format) -> Int {
+  match format {
+    :bytes | :words => 16
+    :packed => 11
+  }
+}
+
+// How many of a record's bits come before its phase code, and before its attenuator code.
+spec fn code_offsets(format: Format) -> (Int, Int) {
+  match format {
+    :bytes => (2, 11)  // ..pppppp ...aaaaa
+    :words => (10, 5)  // .....aaa aapppppp
+    :packed => (0, 6)  // ppppppaa aaa
+  }
+}
+
+// Positions count from the most significant bit of the first byte.
+spec fn bit_at(bytes: [u8], position: Int) -> Int {
+  claim 0 <= result <= 1
+
+  byte = bytes.get(position / 8) else 0
+  if position >= 0 and (byte >> (7 - position % 8)) & 1 == 1 { 1 } else { 0 }
+}
+
+// The number in these bits, most significant first.
+pub spec fn number_at(bytes: [u8], position: Int, width: Int) -> Int {
+  require width >= 0
+  decreases width
+  claim 0 <= result < 1 << width
+
+  if width == 0 { return 0 }
+  2 * number_at(bytes, position, width - 1) + bit_at(bytes, position + width - 1)
+}
+
+pub spec fn code_of(format: Format, payload: [u8], index: Int) -> Code {
+  record = 32 + index * record_width(format)
+  (phase, attenuator) = code_offsets(format)
+  Code(number_at(payload, record + phase, 6) + 64 * number_at(payload, record + attenuator, 5))
+}
+
+// Whether the payload is a step, an element and `count` records, padded to a whole byte, and goes
+// no further than element 65535.
+spec fn has_records(format: Format, payload: [u8], count: Int) -> Bool {
+  count >= 0
+    and payload.size == 4 + (count * record_width(format) + 7) / 8
+    and 256 * payload[2] + payload[3] + count <= 65_536
+}
+
+// This is none if the payload is malformed.
+pub spec fn frame_of(format: Format, payload: [u8]) -> Frame? {
+  claim every count: Size {
+    (result is some(frame) and frame.read.size == count) == has_records(format, payload, count)
+  }
+
+  count = 8 * (payload.size - 4) / record_width(format)
+  if not has_records(format, payload, count) { return none }
+  Frame {
+    step: u16(256 * payload[0] + payload[1]),
+    first_element: u16(256 * payload[2] + payload[3]),
+    read: range_list(0, count).map(index => code_of(format, payload, index)),
+  }
+}
+
+// A number that lies within four bytes can be shifted out of a load of them.
+pub proof fn number_in_load(bytes: [u8], at: Int, shift: Int, width: Int) {
+  require 0 <= at, at + 4 <= bytes.size, 0 <= shift, 0 <= width, shift + width <= 32
+  decreases width
+  claim number_at(bytes, 8 * at + 32 - shift - width, width)
+    == (Int(bytes.load_be32(at)) >> shift) % (1 << width)
+
+  if width > 0 {
+    number_in_load(bytes, at, shift + 1, width - 1)
+    bit_in_load(bytes, at, shift)
+    low_bit_apart(bytes.load_be32(at), shift, width)
+  }
+}
+
+proof fn bit_in_load(bytes: [u8], at: Int, shift: Int) {
+  require 0 <= at, at + 4 <= bytes.size, 0 <= shift < 32
+  claim bit_at(bytes, 8 * at + 31 - shift) == (Int(bytes.load_be32(at)) >> shift) % 2 by {
+    cases shift
+  }
+}
+
+proof fn low_bit_apart(word: u32, shift: Int, width: Int) {
+  require 0 <= shift < 32, 1 <= width <= 32
+  claim (Int(word) >> shift) % (1 << width)
+    == 2 * ((Int(word) >> (shift + 1)) % (1 << (width - 1))) + (Int(word) >> shift) % 2
+}
