@@ -7,8 +7,8 @@
 //   check byte  worked out from the length and the payload
 must not panic
 
-import crc
 import ./codes { Code, element_count }
+import ./crc8
 import ./wire
 
 pub type Check = xor | sum | crc8
@@ -23,7 +23,6 @@ pub table Format | sync: [u8] | check: Check | record_bits: Int | phase_shift: I
 }
 
 const header_size = 4
-const crc8 = crc.HighCrc.of(0x07, 8)
 
 // The codes that a run of elements read back at one step of the command log.
 pub data Frame { step: u16, first_element: u16, read: List<Code> }
@@ -34,8 +33,8 @@ pub type Decoded = good(Frame) | bad_check | malformed
 // The body is what follows the sync word, up to and including the check byte.
 pub fn decode(format: Format, body: [u8]) -> Decoded {
   require body.size >= 2, body.size == Int(body[0]) + 2
-  claim (result is :bad_check) == not check_agrees(format, body)
-  claim if check_agrees(format, body) {
+  claim (result is :bad_check) == not wire.check_agrees(format, body)
+  claim if wire.check_agrees(format, body) {
     match wire.frame_of(format, wire.payload_of(body)) {
       some(frame) => result == :good(frame)
       none => result is :malformed
@@ -61,16 +60,24 @@ pub fn decode(format: Format, body: [u8]) -> Decoded {
   :good(frame else return :malformed)
 }
 
-pub spec fn check_agrees(format: Format, body: [u8]) -> Bool {
-  body.size > 0 and check_byte(format.check, body[..body.size - 1]) == body[body.size - 1]
-}
-
 fn check_byte(check: Check, bytes: [u8]) -> u8 {
+  claim every format: Format {
+    format.check != check or result == wire.check_of(format, bytes)
+  }
+
   var total = u8(0)
   match check {
-    :xor => for byte in bytes { total ^= byte }
-    :sum => for byte in bytes { total = total +% byte }
-    :crc8 => total = u8.wrap(crc8.update_raw(0, bytes))
+    :xor => for at, byte in bytes {
+      invariant total == wire.check_of(:bytes, bytes[..at])
+
+      total ^= byte
+    }
+    :sum => for at, byte in bytes {
+      invariant total == wire.check_of(:words, bytes[..at])
+
+      total = total +% byte
+    }
+    :crc8 => total = crc8.of(bytes)
   }
 
   total

@@ -4,6 +4,7 @@ import ./formats { Frame }
 import ./framing
 import ./stuck { Readback }
 import ./tally { Tally }
+import ./wire
 
 // What became of one capture's frames.
 pub data FrameCounts {
@@ -40,7 +41,7 @@ fn Survey.add_frame(edit self, format: formats.Format, body: [u8], edit counts: 
   require body.size >= 2, body.size == Int(body[0]) + 2
 
   // A frame whose check byte disagrees is counted, and changes nothing else.
-  claim if not formats.check_agrees(format, body) {
+  claim if not wire.check_agrees(format, body) {
     identical(self, old self)
       and counts == FrameCounts { ..old counts, bad_check: (old counts).bad_check + 1 }
   }

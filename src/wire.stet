@@ -12,6 +12,32 @@ pub spec fn payload_of(body: [u8]) -> [u8] {
   body[1..body[0] + 1]
 }
 
+// Whether the check byte is the one for the length and the payload.
+pub spec fn check_agrees(format: Format, body: [u8]) -> Bool {
+  body.size > 0 and check_of(format, body[..body.size - 1]) == body[body.size - 1]
+}
+
+pub spec fn check_of(format: Format, bytes: [u8]) -> u8 {
+  last = bytes.last() else return 0
+  before = check_of(format, bytes[..bytes.size - 1])
+  match format {
+    :bytes => before ^ last
+    :words => u8((Int(before) + last) % 256)
+    :packed => divided(before ^ last, 8)
+  }
+}
+
+// The remainder after some more steps of long division by x^8 + x^2 + x + 1.
+pub spec fn divided(remainder: u8, steps: Int) -> u8 {
+  decreases steps
+
+  if steps <= 0 { remainder } else { divided_once(divided(remainder, steps - 1)) }
+}
+
+pub spec fn divided_once(remainder: u8) -> u8 {
+  if remainder >= 0x80 { (remainder <<% 1) ^ 0x07 } else { remainder <<% 1 }
+}
+
 spec fn record_width(format: Format) -> Int {
   match format {
     :bytes | :words => 16
