@@ -1,7 +1,36 @@
-// What the bytes of a capture mean, as README.md describes them. The claims of the decoder are
-// stated in these terms, so this shares no table or arithmetic with it. None of it is ever run.
+// What the bytes of a capture mean, as README.md describes them. The claims of the scan and the
+// decoder are in these terms, so this shares no table or arithmetic with them. None of it is run.
 import ./codes { Code }
 import ./formats { Format, Frame }
+
+pub spec fn sync_word(format: Format) -> [u8] {
+  match format {
+    :bytes => [0xeb, 0x90]
+    :words => [0xfa, 0xf3, 0x20]
+    :packed => [0x1a, 0xcf, 0xfc, 0x1d]
+  }
+}
+
+// The format whose sync word is here.
+pub spec fn format_at(bytes: [u8], at: Int) -> Format? {
+  claim every format: Format {
+    (result == format) == appears_at(bytes, sync_word(format), at)
+  }
+
+  if appears_at(bytes, sync_word(:bytes), at) { return Format.bytes }
+  if appears_at(bytes, sync_word(:words), at) { return Format.words }
+  if appears_at(bytes, sync_word(:packed), at) { return Format.packed }
+  none
+}
+
+pub spec fn has_no_sync_word(bytes: [u8], from: Int, to: Int) -> Bool {
+  every at in from..to { format_at(bytes, at) is none }
+}
+
+// Whether the bytes hold all of the body whose length byte is at `at`.
+pub spec fn has_body_at(bytes: [u8], at: Int) -> Bool {
+  0 <= at < bytes.size and at + bytes[at] + 2 <= bytes.size
+}
 
 // A frame's body is its length byte, its payload and its check byte.
 pub spec fn is_body(body: [u8]) -> Bool { body.size >= 2 and body.size == body[0] + 2 }
