@@ -1,7 +1,9 @@
 // Finds the frames in a capture, with one search for the sync words of all the formats.
 import extra/multi_search
 import ./formats { Format }
-import ./wire
+import ./wire { RawFrame }
+
+part proofs/framing
 
 const max_sync_size = 4
 pub const max_frame_size = max_sync_size + 1 + 255 + 1
@@ -18,6 +20,14 @@ pub data Span { format: Format, start: Size, body: Size, end: Size }
 // The bytes from `used` on may begin a frame, so they have to be scanned again with the bytes that
 // follow. `is_cut_short` says that they do begin one.
 pub data Scan { spans: List<Span>, used: Size, is_cut_short: Bool }
+
+pub spec fn frames_of(bytes: [u8], spans: [Span]) -> [RawFrame] {
+  spans.map(span => RawFrame { format: span.format, body: span.body_in(bytes) })
+}
+
+spec fn Span.body_in(self, bytes: [u8]) -> [u8] {
+  if @body <= @end <= bytes.size { bytes[@body..@end] } else { [] }
+}
 
 // Where the search for this span, or for one after the last, begins.
 spec fn end_before(spans: [Span], index: Int) -> Int {
@@ -52,6 +62,14 @@ spec fn leaves_no_frame(bytes: [u8], found: Scan) -> Bool {
 // Scans a piece of a capture, which mustn't begin inside a frame.
 pub fn scan(bytes: [u8]) -> Scan {
   claim are_first_frames(bytes, result.spans) and leaves_no_frame(bytes, result)
+
+  // A capture's frames are those that a plain scan of the whole finds, wherever its pieces end.
+  claim wire.split(bytes).frames == frames_of(bytes, result.spans)
+      and wire.split(bytes).is_cut_short == result.is_cut_short
+      and wire.can_resume(bytes, result.used) by {
+    matches_plain_scan(bytes, result)
+  }
+
   claim every span in result.spans {
     span.start <= span.body < span.end <= result.used <= bytes.size
   }

@@ -32,6 +32,40 @@ pub spec fn has_body_at(bytes: [u8], at: Int) -> Bool {
   0 <= at < bytes.size and at + bytes[at] + 2 <= bytes.size
 }
 
+pub spec data RawFrame { format: Format, body: List<u8> }
+
+// A capture's whole frames, and whether it ends inside one more.
+pub spec data Split { frames: List<RawFrame>, is_cut_short: Bool }
+
+pub spec fn Split.after(self, earlier: [RawFrame]) -> Split {
+  Split { frames: earlier + @frames, is_cut_short: @is_cut_short }
+}
+
+pub spec fn split(capture: [u8]) -> Split { split_from(capture, 0) }
+
+// Tries each byte from `at` on for a sync word, and passes over the whole of each frame.
+pub spec fn split_from(capture: [u8], at: Int) -> Split {
+  decreases max(capture.size - at, 0)
+
+  if at >= capture.size { return Split { frames: [], is_cut_short: false } }
+  format = format_at(capture, at) else return split_from(capture, at + 1)
+  body = at + sync_word(format).size
+  if not has_body_at(capture, body) { return Split { frames: [], is_cut_short: true } }
+  end = body + capture[body] + 2
+  split_from(capture, end).after([RawFrame { format, body: capture[body..end] }])
+}
+
+// Whether any capture that has this piece at a place where a frame could begin goes on with the
+// piece's own frames, and then with those that are found by starting again `used` bytes later.
+pub spec fn can_resume(piece: [u8], used: Int) -> Bool {
+  every capture: List<u8>, at: Size {
+    if appears_at(capture, piece, at) {
+      split_from(capture, at) == split_from(capture, at + used).after(split(piece).frames)
+        and if at + piece.size == capture.size { split_from(capture, at) == split(piece) }
+    }
+  }
+}
+
 // A frame's body is its length byte, its payload and its check byte.
 pub spec fn is_body(body: [u8]) -> Bool { body.size >= 2 and body.size == body[0] + 2 }
 
