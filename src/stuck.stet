@@ -18,7 +18,7 @@ pub spec fn Readback.reads(self, element: Int, bit: Bit, value: Bool) -> Bool {
   @carries(element) and codes.is_set(@read[element - @first_element], bit) == value
 }
 
-spec fn Readback.asked_for(self, element: Int, bit: Bit, value: Bool) -> Bool {
+pub spec fn Readback.asked_for(self, element: Int, bit: Bit, value: Bool) -> Bool {
   @carries(element)
     and @commanded[element - @first_element] is some(code)
     and codes.is_set(code, bit) == value
@@ -29,9 +29,16 @@ pub spec fn Readback.is_wrong(self, element: Int, bit: Bit) -> Bool {
 }
 
 // The rule, in the words of SPEC.md.
-spec fn is_stuck_at(readbacks: [Readback], element: Int, bit: Bit, value: Bool) -> Bool {
+pub spec fn is_stuck_at(readbacks: [Readback], element: Int, bit: Bit, value: Bool) -> Bool {
   readbacks.all(frame => not frame.carries(element) or frame.reads(element, bit, value))
     and readbacks.any(frame => frame.asked_for(element, bit, not value))
+}
+
+// Whether the bit is stuck that way, in just those numbers of frames.
+pub spec fn Stuck.is_true_of(self, readbacks: [Readback], element: Int, bit: Bit) -> Bool {
+  is_stuck_at(readbacks, element, bit, @at_one)
+    and @frames == readbacks.count(frame => frame.carries(element))
+    and @showing == readbacks.count(frame => frame.asked_for(element, bit, not @at_one))
 }
 
 pub fn check_bit(readbacks: [Readback], element: Size, bit: Bit) -> Stuck? {

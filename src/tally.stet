@@ -7,10 +7,20 @@ import ./stuck { Readback, Stuck }
 // cache.
 pub type Tally {
   frames: List<Int> = [],
-  seen_one: List<u16> = [],            // The bits that have read one in some frame.
-  seen_zero: List<u16> = [],           // The bits that have read zero in some frame.
+  seen_one: List<u16> = [],  // The bits that have read one in some frame.
+  seen_zero: List<u16> = [],  // The bits that have read zero in some frame.
   wrong: List<[Int; code_bits]> = [],  // How often each bit has differed from its command.
+  pub readonly readbacks: ProofOnly<List<Readback>> = proof_only([]),  // All that were added.
 } where seen_one.size == frames.size, seen_zero.size == frames.size, wrong.size == frames.size
+  claim every element: Size {
+    @frames_of(element) == @readbacks.count(frame => frame.carries(element))
+  }
+  claim every element: Size, bit: Bit, value: Bool {
+    @has_seen(element, bit, value) == @readbacks.any(frame => frame.reads(element, bit, value))
+  }
+  claim every element: Size, bit: Bit {
+    @wrong_of(element, bit) == @readbacks.count(frame => frame.is_wrong(element, bit))
+  }
 
 pub data Finding { element: Size, bit: Bit, stuck: Stuck }
 
@@ -26,9 +36,14 @@ spec fn Tally.wrong_of(self, element: Int, bit: Bit) -> Int {
   if 0 <= element < @wrong.size { @wrong[element][bit] } else { 0 }
 }
 
-pub fn Tally.new() -> Tally { Tally {} }
+pub fn Tally.new() -> Tally {
+  claim result.readbacks.is_empty()
+
+  Tally {}
+}
 
 pub fn Tally.add(edit self, readback: Readback) {
+  claim @readbacks == old @readbacks + [readback]
   claim every element: Size {
     @frames_of(element) == (old self).frames_of(element) + Int(readback.carries(element))
   }
@@ -53,6 +68,7 @@ pub fn Tally.add(edit self, readback: Readback) {
   count_frame(edit @frames[first..end])
   add_masks(edit @seen_one[first..end], edit @seen_zero[first..end], readback.read)
   count_wrong_bits(edit @wrong[first..end], readback)
+  @readbacks = proof_only(@readbacks + [readback])
 }
 
 fn count_frame(edit frames: [Int]) {
@@ -106,10 +122,24 @@ fn count_bits(edit counts: [Int; code_bits], mask: u16) {
 }
 
 pub fn Tally.has_read(self, element: Size) -> Bool {
+  claim result == @readbacks.any(frame => frame.carries(element))
+
   element < @frames.size and @frames[element] > 0
 }
 
 fn Tally.verdict(self, element: Size, bit: Bit) -> Stuck? {
+  claim if result is some(found) { found.is_true_of(@readbacks, element, bit) } by {
+    wrong_is_showing(@readbacks, element, bit)
+  }
+
+  claim every value: Bool {
+    if stuck.is_stuck_at(@readbacks, element, bit, value) {
+      result is some(found) and found.at_one == value
+    }
+  } by {
+    wrong_is_showing(@readbacks, element, bit)
+  }
+
   if element >= @frames.size or @wrong[element][bit] == 0 { return none }
   if codes.is_set(@seen_one[element] & @seen_zero[element], bit) { return none }
   Stuck {
@@ -119,8 +149,38 @@ fn Tally.verdict(self, element: Size, bit: Bit) -> Stuck? {
   }
 }
 
+// If a bit has only read one value, it was wrong just when it was asked for the other.
+proof fn wrong_is_showing(readbacks: [Readback], element: Int, bit: Bit) {
+  claim every value: Bool {
+    if not readbacks.any(frame => frame.reads(element, bit, not value)) {
+      readbacks.count(frame => frame.is_wrong(element, bit))
+        == readbacks.count(frame => frame.asked_for(element, bit, not value))
+    }
+  }
+}
+
+// Whether these are all the bits that the rule names, each with its true numbers, and no others.
+pub spec fn are_stuck_bits(findings: [Finding], readbacks: [Readback]) -> Bool {
+  (every finding in findings {
+    finding.stuck.is_true_of(readbacks, finding.element, finding.bit)
+  })
+    and every element: Size, bit: Bit, value: Bool {
+      if stuck.is_stuck_at(readbacks, element, bit, value) {
+        any finding in findings {
+          finding.element == element and finding.bit == bit and finding.stuck.at_one == value
+        }
+      }
+    }
+}
+
 spec fn Tally.is_missing(self, findings: [Finding], element: Size, bit: Bit) -> Bool {
   @verdict(element, bit) is some(stuck) and not findings.has(Finding { element, bit, stuck })
+}
+
+proof fn verdicts_follow_rule(tally: Tally, findings: [Finding]) {
+  require every finding in findings { tally.verdict(finding.element, finding.bit) == finding.stuck }
+  require every element: Size, bit: Bit { not tally.is_missing(findings, element, bit) }
+  claim are_stuck_bits(findings, tally.readbacks)
 }
 
 spec fn Finding.is_before(self, element: Int, bit: Int) -> Bool {
@@ -130,6 +190,7 @@ spec fn Finding.is_before(self, element: Int, bit: Int) -> Bool {
 pub fn Tally.findings(self) -> List<Finding> {
   claim every finding in result { @verdict(finding.element, finding.bit) == finding.stuck }
   claim every element: Size, bit: Bit { not @is_missing(result, element, bit) }
+  claim are_stuck_bits(result, @readbacks) by { verdicts_follow_rule(self, result) }
 
   // They're in order of element, and then of bit, so no bit is listed twice.
   claim every j in 0..result.size, i in 0..j {
