@@ -20,7 +20,7 @@ pub type CommandLog { pages: Map<(u16, u16), Page> = Map() }
 
 pub fn CommandLog.new() -> CommandLog { CommandLog {} }
 
-spec fn CommandLog.command(self, step: u16, element: u16) -> Code? {
+pub spec fn CommandLog.command(self, step: u16, element: u16) -> Code? {
   if @pages.get((step, element / page_size)) is some(page) {
     page[element % page_size]
   } else {

@@ -4,7 +4,7 @@ import ./formats { Frame }
 import ./framing
 import ./stuck { Readback }
 import ./tally { Tally }
-import ./wire
+import ./wire { RawFrame }
 
 // What became of one capture's frames.
 pub data FrameCounts {
@@ -14,22 +14,62 @@ pub data FrameCounts {
   cut_short: Int = 0,
 }
 
+// Whether each of these frames has been added to just the one count that it belongs in.
+pub spec fn FrameCounts.has_added(self, before: FrameCounts, frames: [RawFrame]) -> Bool {
+  @decoded == before.decoded + frames.count(raw => raw.decoded() is not none)
+    and @bad_check
+      == before.bad_check + frames.count(raw => not wire.check_agrees(raw.format, raw.body))
+    and @malformed
+      == before.malformed
+        + frames.count(raw => wire.check_agrees(raw.format, raw.body) and raw.decoded() is none)
+}
+
 // A reading is one element's codes in one frame.
 pub data ReadingCounts { matching: Int = 0, differing: Int = 0, not_commanded: Int = 0 }
 
 pub type Survey {
-  log: CommandLog,
+  pub readonly log: CommandLog,
   pub readonly tally: Tally = Tally.new(),
   pub readonly readings: ReadingCounts = ReadingCounts {},
 }
 
-pub fn Survey.new(take log: CommandLog) -> Survey { Survey { log } }
+pub fn Survey.new(take log: CommandLog) -> Survey {
+  claim identical(result.log, log) and result.tally.readbacks.is_empty()
+
+  Survey { log }
+}
+
+// A frame's codes, beside what the log commands of the same elements at the frame's own step.
+spec fn readback_of(log: CommandLog, frame: Frame) -> Readback {
+  commanded = range_list(0, frame.read.size)
+    .map(index => log.command(frame.step, u16(frame.first_element + index)))
+  Readback { first_element: frame.first_element, read: frame.read, commanded }
+}
+
+// One readback for each frame that isn't dropped, in order.
+pub spec fn readbacks_of(log: CommandLog, frames: [RawFrame]) -> [Readback] {
+  frames.flat_map(raw => if raw.decoded() is some(frame) { [readback_of(log, frame)] } else { [] })
+}
 
 // Returns how many of the bytes it's done with. The capture's next piece has to begin with the
 // rest.
 pub fn Survey.add_piece(edit self, bytes: [u8], is_last: Bool, edit counts: FrameCounts) -> Size {
+  claim identical(@log, old @log)
+  claim @tally.readbacks == old @tally.readbacks + readbacks_of(@log, wire.split(bytes).frames)
+  claim counts.has_added(old counts, wire.split(bytes).frames)
+  claim counts.cut_short == old counts.cut_short + Int(is_last and wire.split(bytes).is_cut_short)
+  claim wire.can_resume(bytes, result)
+  claim bytes.size - framing.max_frame_size < result <= bytes.size
+  claim terminates
+
   found = framing.scan(bytes)
-  for span in found.spans {
+  spec frames = framing.frames_of(bytes, found.spans)
+  for at, span in found.spans {
+    invariant identical(@log, old @log) and counts.cut_short == old counts.cut_short
+    invariant @tally.readbacks == old @tally.readbacks + readbacks_of(@log, frames[..at])
+    invariant counts.has_added(old counts, frames[..at])
+
+    prove frames[at] == RawFrame { format: span.format, body: bytes[span.body..span.end] }
     @add_frame(span.format, bytes[span.body..span.end], edit counts)
   }
 
@@ -46,6 +86,21 @@ fn Survey.add_frame(edit self, format: formats.Format, body: [u8], edit counts: 
       and counts == FrameCounts { ..old counts, bad_check: (old counts).bad_check + 1 }
   }
 
+  // So is a malformed one.
+  claim if wire.check_agrees(format, body)
+      and wire.frame_of(format, wire.payload_of(body)) is none {
+    identical(self, old self)
+      and counts == FrameCounts { ..old counts, malformed: (old counts).malformed + 1 }
+  }
+
+  // Any other is tallied once, with the commands for its own step.
+  claim if RawFrame { format, body }.decoded() is some(frame) {
+    @tally.readbacks == old @tally.readbacks + [readback_of(@log, frame)]
+      and counts == FrameCounts { ..old counts, decoded: (old counts).decoded + 1 }
+  }
+
+  claim identical(@log, old @log)
+
   match take formats.decode(format, body) {
     :good(frame) => {
       counts.decoded += 1
@@ -57,6 +112,9 @@ fn Survey.add_frame(edit self, format: formats.Format, body: [u8], edit counts: 
 }
 
 fn Survey.compare(edit self, take frame: Frame) {
+  claim identical(@log, old @log)
+  claim @tally.readbacks == old @tally.readbacks + [readback_of(@log, frame)]
+
   commanded = @log.commands(frame.step, frame.first_element, frame.read.size)
   for index, read in frame.read {
     match commanded[index] {

@@ -75,6 +75,15 @@ pub spec fn payload_of(body: [u8]) -> [u8] {
   body[1..body[0] + 1]
 }
 
+// This is none for a frame that has to be dropped.
+pub spec fn RawFrame.decoded(self) -> Frame? {
+  if is_body(@body) and check_agrees(@format, @body) {
+    frame_of(@format, payload_of(@body))
+  } else {
+    none
+  }
+}
+
 // Whether the check byte is the one for the length and the payload.
 pub spec fn check_agrees(format: Format, body: [u8]) -> Bool {
   body.size > 0 and check_of(format, body[..body.size - 1]) == body[body.size - 1]
