@@ -6,7 +6,8 @@ import io
 import system
 import ./command_log { CommandLog }
 import ./report
-import ./survey { FrameCounts, Survey }
+import ./survey { FrameCounts, Survey, readbacks_of }
+import ./wire { RawFrame }
 
 // Names the stuck phase and attenuator bits in the readback from a phased array. Exits with 0 if
 // there are none, 1 if there are some, and 2 if it couldn't tell.
@@ -35,12 +36,50 @@ fn read_log(path: Path) -> CommandLog {
   log
 }
 
-fn read_capture(path: Path?, edit survey: Survey) -> FrameCounts {
-  var reader = io.reader_or_stdin(path), counts = FrameCounts {}
+fn read_capture(take reader: io.Reader, edit survey: Survey) -> FrameCounts {
+  proved require reader.position() == 0 and reader.end == system.no_limit
+  claim never uses files except [files.read]
+  claim identical(survey.log, old survey.log)
+
+  // Each of the capture's frames is counted once, and each good one is tallied once.
+  // - That supposes that nothing changes the file while it's read.
+  claim every capture: List<u8> {
+    if succeeds and io.holds(old reader.name, capture) {
+      survey.tally.readbacks
+          == old survey.tally.readbacks + readbacks_of(survey.log, wire.split(capture).frames)
+        and result.has_added(FrameCounts {}, wire.split(capture).frames)
+        and result.cut_short == Int(wire.split(capture).is_cut_short)
+    }
+  }
+
+  var counts = FrameCounts {}
+  spec var done: [RawFrame] = []
   loop {
+    invariant reader.name == old reader.name and reader.end == system.no_limit
+    invariant identical(survey.log, old survey.log)
+    invariant survey.tally.readbacks == old survey.tally.readbacks + readbacks_of(survey.log, done)
+    invariant counts.has_added(FrameCounts {}, done) and counts.cut_short == 0
+    invariant every capture: List<u8> {
+      if io.holds(reader.name, capture) {
+        reader.position() <= capture.size
+          and wire.split(capture) == wire.split_from(capture, reader.position()).after(done)
+      }
+    }
+
     is_last = reader.fill(piece_size) < piece_size
+    prove every capture: List<u8> {
+      if io.holds(reader.name, capture) {
+        appears_at(capture, reader.buffered(), reader.position())
+          and if is_last { reader.position() + reader.buffered().size == capture.size }
+      }
+    }
+
     used = survey.add_piece(reader.buffered(), is_last, edit counts)
+    spec done = done + wire.split(reader.buffered()).frames
     if is_last { return counts }
+
+    // Each piece gets further, so the loop ends if the capture does.
+    prove used > 0
     reader.skip(used)
   }
 }
@@ -52,7 +91,7 @@ fn print_lines(lines: [Text]) { io.write_stdout(lines.join("\n") + "\n") }
 fn run(options: Options) -> Size {
   var survey = Survey.new(read_log(options.log.path()))
   for capture in options.captures {
-    counts = read_capture(capture.path(), edit survey)
+    counts = read_capture(io.reader_or_stdin(capture.path()), edit survey)
     print_lines([report.capture_line(capture.text(), counts)])
   }
 
