@@ -17,6 +17,7 @@ type Page = [Code?; page_size]
 
 // A page's key is its step, and its elements' number divided by page_size.
 pub type CommandLog { pages: Map<(u16, u16), Page> = Map() }
+  claim every key, _ in @pages { key.1 < codes.element_count / page_size }
 
 pub fn CommandLog.new() -> CommandLog { CommandLog {} }
 
@@ -80,11 +81,34 @@ pub fn CommandLog.commands(self, step: u16, first: u16, count: Size) -> List<Cod
   commands
 }
 
+pub spec fn CommandLog.is_commanded(self, element: Int) -> Bool {
+  0 <= element < codes.element_count and any step: u16 { @command(step, u16(element)) is not none }
+}
+
 // Returns the elements that are commanded at any step, in order.
 pub fn CommandLog.elements(self) -> List<Size> {
+  claim every element: Size { result.has(element) == @is_commanded(element) }
+  claim every j in 0..result.size, i in 0..j { result[i] < result[j] }
+
   var elements = Set<Size>()
-  for (_, page_number), page in @pages {
+  for (step, page_number), page in @pages {
+    invariant every element in elements { @is_commanded(element) }
+    invariant every other_step: u16, element: u16 {
+      if @command(other_step, element) is not none
+          and not _rest.has((other_step, element / page_size)) {
+        elements.has(element)
+      }
+    }
+
+    spec before = elements
     for offset, command in page {
+      invariant every element in elements { @is_commanded(element) }
+      invariant every element in before { elements.has(element) }
+      invariant every done in 0..offset {
+        page[done] is none or elements.has(Int(page_number) * page_size + done)
+      }
+
+      prove @command(step, u16(Int(page_number) * page_size + offset)) == command
       if command is not none { elements.add(Int(page_number) * page_size + offset) }
     }
   }

@@ -23,8 +23,24 @@ pub fn readings_line(counts: ReadingCounts) -> Text {
 
 // The elements have to be in order. Neighbors are joined, as in "4-7, 12".
 pub fn unread_line(elements: [Size]) -> Text {
+  ranges = runs_of(elements)
+    .map(((first, last)) => if first == last { "{first}" } else { "{first}-{last}" })
+  "elements commanded but never read back: {ranges.join(", ")}"
+}
+
+// Returns the first and last element of each run of neighbors.
+fn runs_of(elements: [Size]) -> List<(Size, Size)> {
+  claim every element: Size {
+    elements.has(element) == result.any(run => run.0 <= element <= run.1)
+  }
+
   var runs = List<(Size, Size)>()
-  for element in elements {
+  for at, element in elements {
+    invariant every run in runs { run.0 <= run.1 }
+    invariant every other: Size {
+      elements[..at].has(other) == runs.any(run => run.0 <= other <= run.1)
+    }
+
     if edit runs.last() is some(run) and run.1 + 1 == element {
       run.1 = element
     } else {
@@ -32,8 +48,7 @@ pub fn unread_line(elements: [Size]) -> Text {
     }
   }
 
-  ranges = runs.map(((first, last)) => if first == last { "{first}" } else { "{first}-{last}" })
-  "elements commanded but never read back: {ranges.join(", ")}"
+  runs
 }
 
 expect unread_line([0, 4, 5, 6, 8, 9]) == "elements commanded but never read back: 0, 4-6, 8-9"

@@ -131,5 +131,12 @@ pub fn Survey.has_compared(self) -> Bool { @readings.matching > 0 or @readings.d
 
 // A silent controller has no stuck bits, so its elements would otherwise pass for healthy.
 pub fn Survey.unread_elements(self) -> List<Size> {
+  claim every element: Size {
+    result.has(element)
+      == (@log.is_commanded(element) and not @tally.readbacks.any(frame => frame.carries(element)))
+  }
+
+  claim every j in 0..result.size, i in 0..j { result[i] < result[j] }
+
   @log.elements().filter(element => not @tally.has_read(element))
 }
