@@ -32,6 +32,25 @@ pub type Survey {
   pub readonly tally: Tally = Tally.new(),
   pub readonly readings: ReadingCounts = ReadingCounts {},
 }
+  claim @readings.matching == @tally.readbacks.sum(frame => matching_in(frame, frame.read.size))
+  claim @readings.differing == @tally.readbacks.sum(frame => differing_in(frame, frame.read.size))
+  claim @readings.not_commanded
+    == @tally.readbacks.sum(frame => frame.commanded.count(command => command is none))
+
+// These count among a frame's first `size` readings.
+spec fn matching_in(frame: Readback, size: Int) -> Int {
+  claim result >= 0
+
+  range_list(0, size)
+    .count(at => frame.commanded.get(at) is some(some(code)) and frame.read.get(at) == code)
+}
+
+spec fn differing_in(frame: Readback, size: Int) -> Int {
+  claim result >= 0
+
+  range_list(0, size)
+    .count(at => frame.commanded.get(at) is some(some(code)) and frame.read.get(at) != code)
+}
 
 pub fn Survey.new(take log: CommandLog) -> Survey {
   claim identical(result.log, log) and result.tally.readbacks.is_empty()
@@ -116,7 +135,13 @@ fn Survey.compare(edit self, take frame: Frame) {
   claim @tally.readbacks == old @tally.readbacks + [readback_of(@log, frame)]
 
   commanded = @log.commands(frame.step, frame.first_element, frame.read.size)
+  spec readback = Readback { first_element: frame.first_element, read: frame.read, commanded }
   for index, read in frame.read {
+    invariant @readings.matching == old @readings.matching + matching_in(readback, index)
+    invariant @readings.differing == old @readings.differing + differing_in(readback, index)
+    invariant @readings.not_commanded
+      == old @readings.not_commanded + commanded[..index].count(command => command is none)
+
     match commanded[index] {
       some(code) if code == read => @readings.matching += 1
       some(_) => @readings.differing += 1
@@ -127,7 +152,22 @@ fn Survey.compare(edit self, take frame: Frame) {
   @tally.add(Readback { first_element: frame.first_element, read: take frame.read, commanded })
 }
 
-pub fn Survey.has_compared(self) -> Bool { @readings.matching > 0 or @readings.differing > 0 }
+pub spec fn Survey.has_commanded_reading(self) -> Bool {
+  any frame in @tally.readbacks {
+    any command in frame.commanded { command is not none }
+  }
+}
+
+pub fn Survey.has_compared(self) -> Bool {
+  claim result == @has_commanded_reading()
+
+  prove every frame in @tally.readbacks {
+    (matching_in(frame, frame.read.size) > 0 or differing_in(frame, frame.read.size) > 0)
+      == any command in frame.commanded { command is not none }
+  }
+
+  @readings.matching > 0 or @readings.differing > 0
+}
 
 // A silent controller has no stuck bits, so its elements would otherwise pass for healthy.
 pub fn Survey.unread_elements(self) -> List<Size> {
