@@ -4,9 +4,11 @@ must only panic explicitly
 import cli
 import io
 import system
+import ./codes
 import ./command_log { CommandLog }
 import ./report
 import ./survey { FrameCounts, Survey, readbacks_of }
+import ./stuck
 import ./wire { RawFrame }
 
 // Names the stuck phase and attenuator bits in the readback from a phased array. Exits with 0 if
@@ -89,6 +91,10 @@ fn print_lines(lines: [Text]) { io.write_stdout(lines.join("\n") + "\n") }
 
 // Returns how many bits are stuck.
 fn run(options: Options) -> Size {
+  claim if succeeds {
+    any print_findings(_) returned count { count == result }
+  }
+
   var survey = Survey.new(read_log(options.log.path()))
   for capture in options.captures {
     counts = read_capture(io.reader_or_stdin(capture.path()), edit survey)
@@ -96,15 +102,51 @@ fn run(options: Options) -> Size {
   }
 
   print_lines([report.readings_line(survey.readings)])
+  print_findings(survey)
+}
+
+// Returns how many bits are stuck.
+fn print_findings(survey: Survey) -> Size {
+  // Nobody is told that the array is fine when nothing was compared.
+  claim if survey.has_commanded_reading() {
+    succeeds or fails io.Error
+  } else {
+    fails and print_lines never called
+  }
+
+  claim if succeeds {
+    (result > 0) == any element: Size, bit: codes.Bit, value: Bool {
+      stuck.is_stuck_at(survey.tally.readbacks, element, bit, value)
+    }
+  }
+
+  // No element that was never read back, and no stuck bit, is kept from the report.
+  claim if succeeds and not survey.unread_elements().is_empty() {
+    any print_lines(lines) returned _ { lines == [report.unread_line(survey.unread_elements())] }
+  }
+
+  claim if succeeds {
+    any print_lines(lines) returned _ { lines == report.finding_lines(survey.tally.findings()) }
+  }
+
   if not survey.has_compared() { fail NothingCompared {} }
   unread = survey.unread_elements()
   if not unread.is_empty() { print_lines([report.unread_line(unread)]) }
   findings = survey.tally.findings()
-  print_lines(["stuck bits: {findings.size}"] + findings.map(report.finding_line))
+  prove if findings.first() is some(first) {
+    stuck.is_stuck_at(survey.tally.readbacks, first.element, first.bit, first.stuck.at_one)
+  }
+
+  print_lines(report.finding_lines(findings))
   findings.size
 }
 
 fn main() -> u8 {
+  // Apart from --help, it only exits with 0 or 1 once it has reported what it found.
+  claim cli.report called
+    or result == 2
+    or any print_findings(_) returned count { result == Int(count > 0) }
+
   options = cli.read<Options>("stuckbits") catch e { return cli.report(e) }
   stuck_count = run(options) catch failure {
     message = match failure {

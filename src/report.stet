@@ -4,7 +4,14 @@ import ./codes
 import ./survey { FrameCounts, ReadingCounts }
 import ./tally { Finding }
 
-pub fn finding_line(finding: Finding) -> Text {
+pub fn finding_lines(findings: [Finding]) -> List<Text> {
+  claim result.size == findings.size + 1
+  claim every index, finding in findings { result[index + 1] == finding_line(finding) }
+
+  ["stuck bits: {findings.size}"] + findings.map(finding_line)
+}
+
+fn finding_line(finding: Finding) -> Text {
   Finding { element, bit, stuck } = finding
   evidence = "frames that show it: {stuck.showing} of {stuck.frames}"
   "element {element}: {codes.bit_name(bit)} is stuck at {Int(stuck.at_one)} ({evidence})"
