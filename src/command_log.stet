@@ -19,7 +19,11 @@ type Page = [Code?; page_size]
 pub type CommandLog { pages: Map<(u16, u16), Page> = Map() }
   claim every key, _ in @pages { key.1 < codes.element_count / page_size }
 
-pub fn CommandLog.new() -> CommandLog { CommandLog {} }
+pub fn CommandLog.new() -> CommandLog {
+  claim every step: u16, element: u16 { result.command(step, element) is none }
+
+  CommandLog {}
+}
 
 pub spec fn CommandLog.command(self, step: u16, element: u16) -> Code? {
   if @pages.get((step, element / page_size)) is some(page) {
@@ -29,7 +33,40 @@ pub spec fn CommandLog.command(self, step: u16, element: u16) -> Code? {
   }
 }
 
+spec data Command { step: Int, element: Int, code: Int }
+
+spec fn fields_of(line: [u8]) -> [[u8]] { line.cut('#').0.word_list() }
+
+// The command on a line, as README.md describes it. This is none for a blank line or a bad one.
+spec fn command_on(line: [u8]) -> Command? {
+  fields = fields_of(line)
+  if fields.size != 4 { return none }
+  (step, element) = (try fields[0].parse_digits(10), try fields[1].parse_digits(10))
+  (phase, attenuator) = (try fields[2].parse_digits(10), try fields[3].parse_digits(10))
+  if step > 65_535 or element > 65_535 or phase > 63 or attenuator > 31 { return none }
+  Command { step, element, code: phase + 64 * attenuator }
+}
+
 pub fn CommandLog.add_line(edit self, line: [u8]) {
+  // A line is refused just when it's bad, or contradicts an earlier one.
+  claim fails == match command_on(line) {
+    some(given) => (old self).command(u16(given.step), u16(given.element)) is some(earlier)
+      and earlier != given.code
+    none => not fields_of(line).is_empty()
+  }
+
+  // Any other stores its own command, and changes no other.
+  claim every step: u16, element: u16 {
+    if succeeds
+        and command_on(line) is some(given)
+        and given.step == step
+        and given.element == element {
+      @command(step, element) is some(code) and code == given.code
+    } else {
+      @command(step, element) == (old self).command(step, element)
+    }
+  }
+
   fields = line.cut('#').0.words().list()
   if fields.is_empty() { return }
   [step, element, phase, attenuator] = fields else fail Problem.wrong_fields
@@ -49,6 +86,7 @@ fn parse_u16(digits: [u8]) -> u16? { u16.of(try digits.parse_digits(10)) }
 fn CommandLog.add(edit self, step: u16, element: u16, code: Code) {
   claim fails == ((old self).command(step, element) is some(earlier) and earlier != code)
   claim if succeeds { @command(step, element) == code }
+  claim if fails { @command(step, element) == (old self).command(step, element) }
   claim every other_step: u16, other: u16 {
     (other_step == step and other == element)
       or @command(other_step, other) == (old self).command(other_step, other)

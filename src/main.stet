@@ -29,6 +29,9 @@ type NothingCompared {}
 const piece_size = 1 << 16
 
 fn read_log(path: Path) -> CommandLog {
+  // A bad line is never passed over.
+  claim if succeeds { CommandLog.add_line never failed }
+
   var log = CommandLog.new(), number = 0
   io.reader(path).each_line(line => {
     number += 1
@@ -89,18 +92,60 @@ fn read_capture(take reader: io.Reader, edit survey: Survey) -> FrameCounts {
 // Unlike Console.print, this fails if the output is lost, so a missing report can't exit with 1.
 fn print_lines(lines: [Text]) { io.write_stdout(lines.join("\n") + "\n") }
 
+// Whether these captures are all files, and each holds the same item of `contents`.
+spec fn hold(captures: [cli.FileOrDash], contents: [List<u8>]) -> Bool {
+  contents.size == captures.size and every index, capture in captures {
+    capture.path() is some(path) and io.holds(path.display(), contents[index])
+  }
+}
+
+spec fn readbacks_in(log: CommandLog, contents: [List<u8>]) -> [stuck.Readback] {
+  contents.flat_map(capture => readbacks_of(log, wire.split(capture).frames))
+}
+
+fn read_captures(captures: [cli.FileOrDash], take log: CommandLog) -> Survey {
+  claim never uses files except [files.read]
+  claim if succeeds {
+    identical(result.log, log) and read_capture.calls.size == captures.size
+  }
+
+  // The bits are judged over all the captures together, and over nothing else.
+  claim every contents: List<List<u8>> {
+    if succeeds and hold(captures, contents) {
+      result.tally.readbacks == readbacks_in(log, contents)
+    }
+  }
+
+  var survey = Survey.new(log)
+  for at, capture in captures {
+    invariant identical(survey.log, old log) and read_capture.calls.size == at
+    invariant every contents: List<List<u8>> {
+      if hold(captures, contents) {
+        survey.tally.readbacks == readbacks_in(survey.log, contents[..at])
+      }
+    }
+
+    counts = read_capture(io.reader_or_stdin(capture.path()), edit survey)
+    print_lines([report.capture_line(capture.text(), counts)])
+  }
+
+  survey
+}
+
 // Returns how many bits are stuck.
 fn run(options: Options) -> Size {
   claim if succeeds {
     any print_findings(_) returned count { count == result }
   }
 
-  var survey = Survey.new(read_log(options.log.path()))
-  for capture in options.captures {
-    counts = read_capture(io.reader_or_stdin(capture.path()), edit survey)
-    print_lines([report.capture_line(capture.text(), counts)])
+  claim before read_captures(_, log) { last read_log returned found and identical(found, log) }
+  claim before print_findings(judged) {
+    last read_captures(captures, _) returned surveyed
+      and captures == options.captures
+      and identical(judged, surveyed)
   }
 
+  survey = read_captures(options.captures, read_log(options.log.path()))
   print_lines([report.readings_line(survey.readings)])
   print_findings(survey)
 }
