@@ -67,6 +67,8 @@ pub fn CommandLog.add_line(edit self, line: [u8]) {
     }
   }
 
+  claim terminates
+
   fields = line.cut('#').0.words().list()
   if fields.is_empty() { return }
   [step, element, phase, attenuator] = fields else fail Problem.wrong_fields

@@ -188,7 +188,7 @@ fn print_findings(survey: Survey) -> Size {
 
 fn main() -> u8 {
   // Apart from --help, it only exits with 0 or 1 once it has reported what it found.
-  claim cli.report called
+  claim cli.read<Options> failed _
     or result == 2
     or any print_findings(_) returned count { result == Int(count > 0) }
 

@@ -178,5 +178,7 @@ pub fn Survey.unread_elements(self) -> List<Size> {
 
   claim every j in 0..result.size, i in 0..j { result[i] < result[j] }
 
+  claim terminates
+
   @log.elements().filter(element => not @tally.has_read(element))
 }

@@ -197,6 +197,8 @@ pub fn Tally.findings(self) -> List<Finding> {
     result[i].is_before(result[j].element, result[j].bit)
   }
 
+  claim terminates
+
   var findings = List<Finding>()
   for element in 0..@frames.size {
     invariant every finding in findings { finding.element < element }
