@@ -1,6 +1,6 @@
 // These tests run the real main on a simulated machine.
 import server/scenarios { CommandResult, run_command, write_file }
-import ./codes
+import ./codes { Code }
 import ./controller { Setting }
 import ./formats { Format }
 
@@ -114,5 +114,114 @@ test "bad input exits with 2" with scenarios {
     expect run_command(each("x -", "log x"))
       == CommandResult { exit_code: 2, stderr: "stuckbits: \"x\": no such file or folder\n" }
     expect run_command("log").exit_code == 2
+  })
+}
+
+// With so few steps and elements, generated frames and commands often meet.
+type Few = u16 where it < 3
+type Codes = List<Code> where it.size <= 3
+type Fate = good | bad_check | malformed | inside_another
+type Sent { format: Format, step: Few, first: Few, read: Codes, fate: Fate }
+type Sending { frames: List<Sent>, is_cut_short: Bool } where frames.size <= 8
+
+fn bytes_of(sent: Sent) -> List<u8> {
+  settings = sent.read.map(code => Setting { phase: code % 64, attenuator: code / 64 })
+  payload = controller.payload(sent.format, sent.step, sent.first, settings)
+  frame = controller.frame(sent.format, payload)
+  match sent.fate {
+    :good => frame
+    :bad_check => with_bad_check(frame)
+    :malformed => controller.frame(sent.format, payload[..3])
+    :inside_another => with_bad_check(controller.frame(:words, frame))
+  }
+}
+
+fn with_bad_check(take frame: List<u8>) -> List<u8> {
+  frame[frame.size - 1] ^= 0x10
+  frame
+}
+
+// Half a sync word comes before each frame, as noise.
+fn capture_of(sending: Sending) -> List<u8> {
+  whole = sending.frames.flat_map(sent => concat([[0x1a, 0xcf], bytes_of(sent)]))
+  if sending.is_cut_short { whole + [0xeb, 0x90, 4, 0] } else { whole }
+}
+
+fn plain_capture_line(name: Str, sending: Sending) -> Text {
+  good = sending.frames.count(sent => sent.fate is :good)
+  bad = sending.frames.count(sent => sent.fate is :bad_check | :inside_another)
+  malformed = sending.frames.count(sent => sent.fate is :malformed)
+  dropped = "{bad} with a bad check byte, {malformed} malformed"
+  "frames in {name}: {good} decoded, {dropped}, {Int(sending.is_cut_short)} cut short\n"
+}
+
+data Reading { element: u16, read: Code, commanded: Code? }
+
+fn plain_findings(readings: [Reading]) -> List<Text> {
+  var lines = List<Text>()
+  for element in 0..5 {
+    own = readings.filter(reading => reading.element == element)
+    for bit in 0..11 {
+      name = if bit < 6 { "phase bit {bit}" } else { "attenuator bit {bit - 6}" }
+      for value in 0..2 {
+        showing =
+          own.count(reading => reading.commanded is some(code) and (code >> bit) % 2 != value)
+        if showing > 0 and own.all(reading => (reading.read >> bit) % 2 == value) {
+          evidence = "frames that show it: {showing} of {own.size}"
+          lines.push("element {element}: {name} is stuck at {value} ({evidence})\n")
+        }
+      }
+    }
+  }
+
+  lines
+}
+
+// Every way to list some of elements 0, 1 and 2, by the mask of those that are listed.
+const unread_lists: List<Text> = ["", "0", "1", "0-1", "2", "0, 2", "1-2", "0-2"]
+
+test "the whole report matches a plain model" (
+  commands: [[Code?; 3]; 3],
+  in_file: Sending,
+  in_stdin: Sending,
+) with scenarios {
+  var log = "", readings = List<Reading>(), unread = 0
+  for sent in (in_file.frames + in_stdin.frames).filter(sent => sent.fate is :good) {
+    for index, read in sent.read {
+      element = u16(sent.first + index)
+      commanded = if element < 3 { commands[sent.step][element] } else { none }
+      readings.push(Reading { element, read, commanded })
+    }
+  }
+
+  for step, row in commands {
+    for element, command in row {
+      code = command else continue
+      log.add("{step} {element} {code % 64} {code / 64}\n")
+      if not readings.any(reading => reading.element == element) { unread |= 1 << element }
+    }
+  }
+
+  same = readings.count(reading => reading.commanded == reading.read)
+  unasked = readings.count(reading => reading.commanded is none)
+  different = readings.size - same - unasked
+  var stdout = plain_capture_line("a", in_file) + plain_capture_line("-", in_stdin)
+  stdout.add("readings: {same} as commanded, {different} different, {unasked} with no command\n")
+  var exit_code = 2
+  if unasked < readings.size {
+    if unread != 0 {
+      stdout.add("elements commanded but never read back: {unread_lists[unread]}\n")
+    }
+
+    findings = plain_findings(readings)
+    stdout.add("stuck bits: {findings.size}\n{findings.join("")}")
+    exit_code = Int(not findings.is_empty())
+  }
+
+  with_tool(() => {
+    write_file("log", log)
+    write_file("a", capture_of(in_file))
+    ran = run_command("log a -", input: capture_of(in_stdin))
+    expect ran.stdout == stdout and ran.exit_code == exit_code
   })
 }
