@@ -7,7 +7,7 @@ import system
 import ./codes
 import ./command_log { CommandLog }
 import ./report
-import ./survey { FrameCounts, Survey, readbacks_of }
+import ./survey { FrameCounts, Survey, counts_add_up, readbacks_of }
 import ./stuck
 import ./wire { RawFrame }
 
@@ -79,8 +79,18 @@ fn read_capture(take reader: io.Reader, edit survey: Survey) -> FrameCounts {
       }
     }
 
+    spec before = counts
+    spec piece = wire.split(reader.buffered())
     used = survey.add_piece(reader.buffered(), is_last, edit counts)
-    spec done = done + wire.split(reader.buffered()).frames
+    proof counts_add_up(before, counts, done, piece.frames)
+    spec done = done + piece.frames
+    prove every capture: List<u8> {
+      if is_last and io.holds(reader.name, capture) {
+        wire.split(capture).frames == done
+          and wire.split(capture).is_cut_short == piece.is_cut_short
+      }
+    }
+
     if is_last { return counts }
 
     // Each piece gets further, so the loop ends if the capture does.

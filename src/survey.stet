@@ -24,6 +24,16 @@ pub spec fn FrameCounts.has_added(self, before: FrameCounts, frames: [RawFrame])
         + frames.count(raw => wire.check_agrees(raw.format, raw.body) and raw.decoded() is none)
 }
 
+pub proof fn counts_add_up(
+  before: FrameCounts,
+  after: FrameCounts,
+  done: [RawFrame],
+  more: [RawFrame],
+) {
+  require before.has_added(FrameCounts {}, done), after.has_added(before, more)
+  claim after.has_added(FrameCounts {}, done + more)
+}
+
 // A reading is one element's codes in one frame.
 pub data ReadingCounts { matching: Int = 0, differing: Int = 0, not_commanded: Int = 0 }
 
