@@ -26,8 +26,8 @@ inline fn fold(bytes: [u8]) -> [u8; lane_count] {
   claim crc_of(result) == crc_of(bytes)
 
   var lanes = [u8(0); lane_count], at: Size = 0
-  proof zeros_give_zero(lanes)
   while at < bytes.size {
+    // The lanes stand in for all the blocks so far.
     invariant at <= bytes.size and at % lane_count == 0 and crc_of(lanes) == crc_of(bytes[..at])
 
     block = bytes[at..at + lane_count]

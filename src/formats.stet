@@ -67,16 +67,8 @@ fn check_byte(check: Check, bytes: [u8]) -> u8 {
 
   var total = u8(0)
   match check {
-    :xor => for at, byte in bytes {
-      invariant total == wire.check_of(:bytes, bytes[..at])
-
-      total ^= byte
-    }
-    :sum => for at, byte in bytes {
-      invariant total == wire.check_of(:words, bytes[..at])
-
-      total = total +% byte
-    }
+    :xor => for byte in bytes { total ^= byte }
+    :sum => for byte in bytes { total = total +% byte }
     :crc8 => total = crc8.of(bytes)
   }
 

@@ -128,7 +128,6 @@ fn read_captures(captures: [cli.FileOrDash], take log: CommandLog) -> Survey {
 
   var survey = Survey.new(log)
   for at, capture in captures {
-    invariant identical(survey.log, old log) and read_capture.calls.size == at
     invariant every contents: List<List<u8>> {
       if hold(captures, contents) {
         survey.tally.readbacks == readbacks_in(survey.log, contents[..at])

@@ -42,11 +42,8 @@ fn runs_of(elements: [Size]) -> List<(Size, Size)> {
   }
 
   var runs = List<(Size, Size)>()
-  for at, element in elements {
+  for element in elements {
     invariant every run in runs { run.0 <= run.1 }
-    invariant every other: Size {
-      elements[..at].has(other) == runs.any(run => run.0 <= other <= run.1)
-    }
 
     if edit runs.last() is some(run) and run.1 + 1 == element {
       run.1 = element

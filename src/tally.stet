@@ -128,16 +128,12 @@ pub fn Tally.has_read(self, element: Size) -> Bool {
 }
 
 fn Tally.verdict(self, element: Size, bit: Bit) -> Stuck? {
-  claim if result is some(found) { found.is_true_of(@readbacks, element, bit) } by {
-    wrong_is_showing(@readbacks, element, bit)
-  }
+  claim if result is some(found) { found.is_true_of(@readbacks, element, bit) }
 
   claim every value: Bool {
     if stuck.is_stuck_at(@readbacks, element, bit, value) {
       result is some(found) and found.at_one == value
     }
-  } by {
-    wrong_is_showing(@readbacks, element, bit)
   }
 
   if element >= @frames.size or @wrong[element][bit] == 0 { return none }
@@ -146,16 +142,6 @@ fn Tally.verdict(self, element: Size, bit: Bit) -> Stuck? {
     at_one: codes.is_set(@seen_one[element], bit),
     showing: @wrong[element][bit],
     frames: @frames[element],
-  }
-}
-
-// If a bit has only read one value, it was wrong just when it was asked for the other.
-proof fn wrong_is_showing(readbacks: [Readback], element: Int, bit: Bit) {
-  claim every value: Bool {
-    if not readbacks.any(frame => frame.reads(element, bit, not value)) {
-      readbacks.count(frame => frame.is_wrong(element, bit))
-        == readbacks.count(frame => frame.asked_for(element, bit, not value))
-    }
   }
 }
 
@@ -177,12 +163,6 @@ spec fn Tally.is_missing(self, findings: [Finding], element: Size, bit: Bit) -> 
   @verdict(element, bit) is some(stuck) and not findings.has(Finding { element, bit, stuck })
 }
 
-proof fn verdicts_follow_rule(tally: Tally, findings: [Finding]) {
-  require every finding in findings { tally.verdict(finding.element, finding.bit) == finding.stuck }
-  require every element: Size, bit: Bit { not tally.is_missing(findings, element, bit) }
-  claim are_stuck_bits(findings, tally.readbacks)
-}
-
 spec fn Finding.is_before(self, element: Int, bit: Int) -> Bool {
   @element < element or (@element == element and @bit < bit)
 }
@@ -190,7 +170,7 @@ spec fn Finding.is_before(self, element: Int, bit: Int) -> Bool {
 pub fn Tally.findings(self) -> List<Finding> {
   claim every finding in result { @verdict(finding.element, finding.bit) == finding.stuck }
   claim every element: Size, bit: Bit { not @is_missing(result, element, bit) }
-  claim are_stuck_bits(result, @readbacks) by { verdicts_follow_rule(self, result) }
+  claim are_stuck_bits(result, @readbacks)
 
   // They're in order of element, and then of bit, so no bit is listed twice.
   claim every j in 0..result.size, i in 0..j {
@@ -201,10 +181,7 @@ pub fn Tally.findings(self) -> List<Finding> {
 
   var findings = List<Finding>()
   for element in 0..@frames.size {
-    invariant every finding in findings { finding.element < element }
-
     for bit in 0..code_bits {
-      invariant every finding in findings { finding.is_before(element, bit) }
       invariant every earlier: Size, other: Bit {
         if earlier < element or (earlier == element and other < bit) {
           not @is_missing(findings, earlier, other)

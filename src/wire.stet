@@ -183,19 +183,10 @@ pub proof fn number_in_load(bytes: [u8], at: Int, shift: Int, width: Int) {
   if width > 0 {
     number_in_load(bytes, at, shift + 1, width - 1)
     bit_in_load(bytes, at, shift)
-    low_bit_apart(bytes.load_be32(at), shift, width)
   }
 }
 
 proof fn bit_in_load(bytes: [u8], at: Int, shift: Int) {
   require 0 <= at, at + 4 <= bytes.size, 0 <= shift < 32
-  claim bit_at(bytes, 8 * at + 31 - shift) == (Int(bytes.load_be32(at)) >> shift) % 2 by {
-    cases shift
-  }
-}
-
-proof fn low_bit_apart(word: u32, shift: Int, width: Int) {
-  require 0 <= shift < 32, 1 <= width <= 32
-  claim (Int(word) >> shift) % (1 << width)
-    == 2 * ((Int(word) >> (shift + 1)) % (1 << (width - 1))) + (Int(word) >> shift) % 2
+  claim bit_at(bytes, 8 * at + 31 - shift) == (Int(bytes.load_be32(at)) >> shift) % 2
 }

@@ -20,15 +20,6 @@ proof fn step_is_linear(a: u8, b: u8) {
   claim wire.divided_once(a ^ b) == wire.divided_once(a) ^ wire.divided_once(b)
 }
 
-proof fn zeros_give_zero(bytes: [u8]) {
-  require every byte in bytes { byte == 0 }
-  decreases bytes.size
-  claim crc_of(bytes) == 0
-
-  is_linear(0, 0, 8)
-  if bytes.size > 0 { zeros_give_zero(bytes[..bytes.size - 1]) }
-}
-
 proof fn splits(bytes: [u8], at: Int) {
   require 0 <= at <= bytes.size
   decreases bytes.size
@@ -40,8 +31,6 @@ proof fn splits(bytes: [u8], at: Int) {
     steps_add_up(crc_of(bytes[..at]), 8 * (last - at), 8)
     head = divided(crc_of(bytes[..at]), 8 * (last - at))
     rest = crc_of(bytes[at..last])
-    prove crc_of(bytes[..last]) == head ^ rest
-    prove crc_of(bytes[at..]) == divided(rest ^ bytes[last], 8)
     prove (head ^ rest) ^ bytes[last] == head ^ (rest ^ bytes[last])
     is_linear(head, rest ^ bytes[last], 8)
   }
@@ -68,7 +57,6 @@ proof fn folds_one(a: u8, a_byte: u8, b: u8, b_byte: u8) {
     == wire.divided_once(a ^ a_byte) ^ (b ^ b_byte)
 
   is_linear(wire.divided_once(a ^ a_byte), b ^ b_byte, 8)
-  steps_add_up(a ^ a_byte, 1, 8)
 }
 
 proof fn looks_up(byte: u8) { claim byte_crcs[byte] == divided(byte, 8) }

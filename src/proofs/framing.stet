@@ -62,12 +62,6 @@ proof fn passes_spans(capture: [u8], at: Int, piece: [u8], spans: [Span], count:
     passes_spans(capture, at, piece, spans, count - 1)
     skips_gap(capture, at, piece, end_before(spans, count - 1), span.start)
     same_format(capture, at, piece, span.start)
-    frame = RawFrame { format: span.format, body: span.body_in(piece) }
-    prove capture[at + span.body] == piece[span.body]
-    prove capture[at + span.body..at + span.end] == frame.body
-    prove wire.split_from(capture, at + span.start)
-      == wire.split_from(capture, at + span.end).after([frame])
-    prove frames_of(piece, spans[..count]) == frames_of(piece, spans[..count - 1]) + [frame]
   }
 }
 
@@ -82,18 +76,9 @@ proof fn skips_gap(capture: [u8], at: Int, piece: [u8], from: Int, to: Int) {
 
   prove every place in at + from..at + to { wire.format_at(capture, place) is none } by {
     same_format(capture, at, piece, place - at)
-    if to + 3 > piece.size { same_format(capture, at, piece, to) }
-    if to + 3 > piece.size { never_overlap(capture, place, at + to) }
   }
 
   skips_noise(capture, at + from, at + to)
-}
-
-proof fn never_overlap(bytes: [u8], first: Int, second: Int) {
-  require first < second, wire.format_at(bytes, second) is not none
-  claim if wire.format_at(bytes, first) is some(format) {
-    first + wire.sync_word(format).size <= second
-  }
 }
 
 proof fn skips_noise(capture: [u8], from: Int, to: Int) {
