@@ -18,7 +18,12 @@ pub type Bit = Int where 0 <= it < code_bits
 
 pub fn combine(phase: Phase, attenuator: Attenuator) -> Code { (attenuator << phase_bits) | phase }
 
-pub fn is_set(mask: u16, bit: Bit) -> Bool { (mask >> bit) & 1 == 1 }
+pub fn is_set(mask: u16, bit: Bit) -> Bool {
+  // The rule and the tally both call this, so neither would show a slip in it.
+  claim result == ((Int(mask) / (1 << bit)) % 2 == 1)
+
+  (mask >> bit) & 1 == 1
+}
 
 // Each field's bits are numbered from 0, which is its least significant.
 pub fn bit_name(bit: Bit) -> Text {

@@ -7,8 +7,8 @@ import system
 import ./codes
 import ./command_log { CommandLog }
 import ./report
-import ./survey { FrameCounts, Survey, counts_add_up, readbacks_of }
 import ./stuck
+import ./survey { FrameCounts, Survey, counts_add_up, readbacks_of }
 import ./wire { RawFrame }
 
 // Names the stuck phase and attenuator bits in the readback from a phased array. Exits with 0 if
