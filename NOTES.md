@@ -28,3 +28,6 @@
 - A frame shows a stuck bit if its command asked for the other value.
 - A reading that has no command in the log can clear a bit, by reading the other value, but it can't
   show one.
+- A frame begins once its whole sync word has arrived. A capture that ends partway through a sync
+  word has no frame cut short.
+- A file that's named twice is read twice, and its frames count twice.

@@ -68,22 +68,63 @@ short*), or if its payload isn't a step, an element and whole records up to elem
 
 ## What's proved
 
-- For any series of decoded frames and their commands, the tally's masks give the same answer as
-  checking each bit of each frame. That answer follows the rule above exactly, with the right numbers
-  of frames, and the list of findings has those bits and no others.
+The claims about frames compare the code with src/wire.stet, which states "The frames" above a bit
+at a time and shares no table or arithmetic with the scan or the decoder.
+
+**Finding frames**
+- Every frame is found. Each begins at the first sync word after the frame before it, and ends where
+  its length byte says, so nothing within that length is taken for a sync word.
+- A capture's frames are the same wherever its pieces end.
+
+**Decoding**
+- A frame has a bad check byte just when that differs from its format's XOR, sum or CRC-8. Any other
+  is malformed just when its payload isn't a step, an element and whole records up to element 65535.
+- The rest are decoded, with their step, their first element and all of their records, and each code
+  comes from the bits that the table shows. Nothing is read from beyond the declared length.
+- Each frame goes in just one of its capture's four counts, and a dropped one changes nothing else.
+
+**Comparing**
+- A line of the log is refused just when it's bad or contradicts an earlier one, and then the log is
+  refused too. Any other line stores its own command, if it has one, and changes no other.
+- Each decoded frame of each capture is tallied once, with the commands for its own step and
+  elements, and nothing else is tallied. The three counts of readings are true of those frames.
+
+**The verdict**
+- The findings are all the bits that the rule at the top names, and no others, with the true numbers
+  of frames. They're in order of element and then of bit, and none is listed twice. The tally's masks
+  also give the same answer as checking each bit of each frame.
 - An element that always read what it was commanded is never named.
-- A frame whose check byte disagrees is counted, and changes nothing else.
-- Decoding is given only the frame's own bytes and never reads outside them, and every record of a
-  decoded frame lies within its declared length.
-- Of the frames found in a piece of a capture, each ends where its length says, and none begins
-  inside another. The scan of a piece always ends, and holds back less than one frame for the next.
-- A command that's stored is the one that's looked up for its step and element.
-- No input makes the tool's own code index out of range or overflow, apart from its 64-bit counts,
-  which are checked as it runs.
+- The elements listed as never read back are just those that the log commands and no decoded frame
+  carries.
+- If no reading had a command, no findings are printed, not even "stuck bits: 0", and it exits with
+  2. A run only exits with 0 or 1 after it has written a line for each finding and any list of
+  elements never read back, and 1 means just that a bit is stuck. `--help` also exits with 0.
+
+**Damaged input**
+- No input makes the tool's own code index out of range or overflow, apart from the counts below.
+- The work on a line of the log, on a piece of a capture and on the lists of results always ends, and
+  each piece gets further into the capture.
+
+## Where the proofs stop
+
+- They take a frame's length byte at its word. If that's damaged, or a capture begins in the middle
+  of a frame, the search can resume inside what was sent as a payload. NOTES.md has the open question.
+- They suppose that a capture doesn't change while it's read.
+- The claim that joins all the captures' frames into one tally is for runs whose captures are all
+  files. With `-`, it's proved that each capture's frames are added to the tally, and the rest is
+  tested.
+- They rely on the claims of Stet's own libraries, such as the one that searches for the sync words.
+
+## What's checked as it runs
+
+- That the 64-bit counts of frames, readings, wrong bits and log lines don't overflow.
 
 ## What's only tested
 
-- That every frame is found, including one that spans two pieces of a capture.
-- The arithmetic of the check bytes, and which bits of a record are which code.
-- Parsing the log, handing each decoded frame and its commands to the tally, the other counts, the
-  report's text and the exit codes.
+- That each line of the log's file reaches the parser, and which message and line number a bad one
+  gets.
+- The report's text: its wording and order, the names of the bits, and that each number is printed
+  in its own place. A plain model checks the whole report on generated logs and captures.
+- The command line, and that an input which can't be read or a report which can't be written gives a
+  message.
+- A sweep of the largest array, by test/large.py.
