@@ -1,7 +1,6 @@
 // CRC-8 with the polynomial 0x07. It stands in for std's HighCrc, which isn't proved.
 must not panic
 
-import arrays
 import ./wire { divided }
 
 part proofs/crc8
@@ -10,7 +9,7 @@ part proofs/crc8
 // 16 lanes, with one step between blocks, and that takes a few vector instructions for each block.
 const lane_count = 16
 
-const byte_crcs: [u8; 256] = arrays.filled_by(byte => crc_of_byte(u8(byte)))
+const byte_crcs = crc_of_each_byte()
 
 pub fn of(bytes: [u8]) -> u8 {
   claim result == crc_of(bytes)
@@ -31,7 +30,8 @@ inline fn fold(bytes: [u8]) -> [u8; lane_count] {
     invariant at <= bytes.size and at % lane_count == 0 and crc_of(lanes) == crc_of(bytes[..at])
 
     block = bytes[at..at + lane_count]
-    folded: [u8; lane_count] = arrays.filled_by(lane => divide_once(lanes[lane]) ^ block[lane])
+    var folded = [u8(0); lane_count]
+    for lane in 0..lane_count { folded[lane] = divide_once(lanes[lane]) ^ block[lane] }
     proof folds(lanes, block, folded)
     proof repeats(crc_of(lanes))
     proof splits(bytes[..at + lane_count], at)
@@ -59,10 +59,14 @@ inline fn finish(start: u8, bytes: [u8], from: Size) -> u8 {
   register
 }
 
-fn crc_of_byte(byte: u8) -> u8 {
-  var register = byte
-  for _ in 0..8 { register = divide_once(register) }
-  register
+fn crc_of_each_byte() -> [u8; 256] {
+  var crcs = [u8(0); 256]
+  for byte, edit register in crcs {
+    register = u8(byte)
+    for _ in 0..8 { register = divide_once(register) }
+  }
+
+  crcs
 }
 
 inline fn divide_once(register: u8) -> u8 {
