@@ -201,6 +201,10 @@ fn main() -> u8 {
     or result == 2
     or any print_findings(_) returned count { result == Int(count > 0) }
 
+  // Nor does it give up on a run that it could finish.
+  claim cli.read<Options> failed _ or run called
+  claim every run(_) returned count { result == Int(count > 0) }
+
   options = cli.read<Options>("stuckbits") catch e { return cli.report(e) }
   stuck_count = run(options) catch failure {
     message = match failure {
