@@ -93,6 +93,21 @@ test "elements that no frame carries are listed" with scenarios {
   })
 }
 
+test "a comment ends with its line, in a log whose lines end with CR" with scenarios {
+  with_tool(() => {
+    write_file("log", "0 4 0 0 # all off\r0 5 0 0\r1 4 63 31 # all on\r1 5 63 31\r")
+    stdout = """
+      frames in -: 2 decoded, {nothing_dropped}
+      readings: 3 as commanded, 1 different, 0 with no command
+      stuck bits: 1
+      element 5: phase bit 2 is stuck at 1 (frames that show it: 1 of 2)
+
+      """
+    capture = frame_of(:bytes, 0, 4, 0) + frame_of(:bytes, 1, 63, 31)
+    expect run_command("log -", input: capture) == CommandResult { exit_code: 1, stdout }
+  })
+}
+
 test "a frame is found wherever a piece of the capture ends in it" with scenarios {
   with_tool(() => {
     frame = frame_of(:packed, 0, 0, 0)
