@@ -240,3 +240,60 @@ test "the whole report matches a plain model" (
     expect ran.stdout == stdout and ran.exit_code == exit_code
   })
 }
+
+table Ending | characters: Str {
+  lf         | "\n"
+  cr_lf      | "\r\n"
+  cr         | "\r"
+}
+
+type Comment = List<u8> where not it.has('\n') and not it.has('\r')
+type WrittenLine { is_indented: Bool, command: Code?, comment: Comment?, ending: Ending }
+type WrittenLog { lines: List<WrittenLine>, has_byte_order_mark: Bool } where lines.size <= 8
+
+// Each line's command is for the element with that line's index, at step 0.
+fn log_bytes(log: WrittenLog) -> List<u8> {
+  var bytes: List<u8> = if log.has_byte_order_mark { [0xef, 0xbb, 0xbf] } else { [] }
+  for element, line in log.lines {
+    if line.is_indented { bytes.extend(" \t") }
+    if line.command is some(code) { bytes.extend("0 {element} {code % 64} {code / 64}") }
+    if line.comment is some(comment) { bytes.extend(concat(["#", comment])) }
+    bytes.extend(line.ending.characters)
+  }
+
+  bytes
+}
+
+test "every command in the log's file counts, however its lines are written" (
+  log: WrittenLog,
+  last_ending: Ending?,
+) with scenarios {
+  // Every element reads what it's commanded, and a last line makes sure that one is compared.
+  read = log.lines.map(line => line.command else 0) + [0]
+  last_line = "0 {log.lines.size} 0 0{last_ending?.characters else ""}"
+  unasked = log.lines.count(line => line.command is none)
+  stdout = """
+    frames in -: 1 decoded, {nothing_dropped}
+    readings: {read.size - unasked} as commanded, 0 different, {unasked} with no command
+    stuck bits: 0
+
+    """
+  settings = read.map(code => Setting { phase: code % 64, attenuator: code / 64 })
+  capture = controller.frame(:bytes, controller.payload(:bytes, 0, 0, settings))
+  with_tool(() => {
+    write_file("log", concat([log_bytes(log), last_line]))
+    expect run_command("log -", input: capture) == CommandResult { stdout }
+  })
+}
+
+test "a bad line is refused by its own number, however the lines end" with scenarios {
+  lines: List<Text> = ["# a comment", "", "0 4 0 0 # another", "0 5 64 0", "0 6 0 0"]
+  log = lines.join(each(Ending.all).characters)
+  with_tool(() => {
+    write_file("log", log)
+    expect run_command("log -") == CommandResult {
+      exit_code: 2,
+      stderr: "stuckbits: log:4: the phase code has to be a number from 0 to 63\n",
+    }
+  })
+}
