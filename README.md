@@ -41,7 +41,7 @@ of a second for 78 MB of frames from 65,536 elements.
 Each line is `STEP ELEMENT PHASE ATTENUATOR`, in decimal, and `#` starts a comment. A step is one
 setting of the array, and its number comes back in the frames. Steps and elements go from 0 to 65535,
 phase codes to 63, and attenuator codes to 31. Lines may be in any order and may repeat, but two that
-give an element different codes at the same step are an error.
+give an element different codes at the same step are an error. A line ends with LF, CR LF or CR.
 
 ## The frames
 

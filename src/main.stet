@@ -33,9 +33,12 @@ fn read_log(path: Path) -> CommandLog {
   claim if succeeds { CommandLog.add_line never failed }
 
   var log = CommandLog.new(), number = 0
-  io.reader(path).each_line(line => {
-    number += 1
-    log.add_line(line) catch problem { fail BadLine { number, problem } }
+  io.reader(path).each_line(lines => {
+    // each_line only splits at LF and CR LF, and a CR alone ends a line too.
+    for line in lines.split('\r') {
+      number += 1
+      log.add_line(line) catch problem { fail BadLine { number, problem } }
+    }
   })
 
   log
