@@ -103,7 +103,13 @@ fn read_capture(take reader: io.Reader, edit survey: Survey) -> FrameCounts {
 }
 
 // Unlike Console.print, this fails if the output is lost, so a missing report can't exit with 1.
-fn print_lines(lines: [Text]) { io.write_stdout(lines.join("\n") + "\n") }
+fn print_lines(lines: [Text]) {
+  claim if succeeds {
+    any io.write_stdout(written) returned _ { written == (lines.join("\n") + "\n").bytes }
+  }
+
+  io.write_stdout(lines.join("\n") + "\n")
+}
 
 // Whether these captures are all files, and each holds the same item of `contents`.
 spec fn hold(captures: [cli.FileOrDash], contents: [List<u8>]) -> Bool {
