@@ -206,8 +206,8 @@ fn print_findings(survey: Survey) -> Size {
 
 fn main() -> u8 {
   // Apart from --help, it only exits with 0 or 1 once it has reported what it found.
-  claim cli.read<Options> failed _
-    or result == 2
+  claim result == 2
+    or (any cli.read<Options>(_) failed e { e.reason is :help and result == 0 })
     or any print_findings(_) returned count { result == Int(count > 0) }
 
   // Nor does it give up on a run that it could finish.
