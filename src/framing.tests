@@ -39,6 +39,14 @@ test "a damaged length is trusted, and the scan recovers at the next frame beyon
   expect scan(capture).spans.map(span => (span.start, span.end)) == [(0, 7), (12, 18)]
 }
 
+test "a frame whose sync word is damaged is taken for noise, so its payload is searched" {
+  inner = controller.frame(each(Format.all), [1, 2])
+  var capture = controller.frame(each(Format.all), inner)
+  capture[0] ^= 1
+  end = capture.size - 1
+  expect scan(capture).spans.map(span => (span.start, span.end)) == [(end - inner.size, end)]
+}
+
 // Random bytes almost never hold a sync word, so captures are built from these.
 type Piece = sync(Format) | start_of_sync(Format, u8) | short_length(u8) | byte(u8) | zeros(u8)
 
