@@ -64,7 +64,8 @@ src/formats.stet.
 
 A frame is counted and dropped if its check byte disagrees, if the capture ends inside it (*cut
 short*), or if its payload isn't a step, an element and whole records up to element 65535
-(*malformed*). A dropped frame's length is still trusted, and NOTES.md says what that costs.
+(*malformed*). A dropped frame's length is still trusted, and a frame whose sync word is damaged is
+taken for noise. Both can lose frames that no count shows, and NOTES.md says what that costs.
 
 ## What's proved
 
@@ -72,8 +73,8 @@ The claims about frames compare the code with src/wire.stet, which states "The f
 at a time and shares no table or arithmetic with the scan or the decoder.
 
 **Finding frames**
-- Every frame is found. Each begins at the first sync word after the frame before it, and ends where
-  its length byte says, so nothing within that length is taken for a sync word.
+- Each frame begins at the first sync word after the frame before it, and ends where its length byte
+  says, so nothing within that length is taken for a sync word. Every such frame is found.
 - A capture's frames are the same wherever its pieces end.
 
 **Decoding**
@@ -107,12 +108,13 @@ at a time and shares no table or arithmetic with the scan or the decoder.
 
 ## Where the proofs stop
 
-- They take a frame's length byte at its word. If that's damaged, or a capture begins in the middle
-  of a frame, the search can resume inside what was sent as a payload. NOTES.md has the open question.
+- They're about the bytes that arrived, and not the frames that were sent. If a sync word or a length
+  byte is damaged, bytes are lost, or a capture begins in the middle of a frame, then frames can be
+  missed, and the search can resume inside what was sent as a payload. NOTES.md has the open
+  questions.
 - They suppose that a capture doesn't change while it's read.
-- The claim that joins all the captures' frames into one tally is for runs whose captures are all
-  files. With `-`, it's proved that each capture's frames are added to the tally, and the rest is
-  tested.
+- That the verdict rests on all the captures' frames is proved for runs whose captures are all files.
+  When one is `-`, that's only tested.
 - They rely on the claims of Stet's own libraries, such as the one that searches for the sync words.
 
 ## What's checked as it runs
@@ -121,8 +123,8 @@ at a time and shares no table or arithmetic with the scan or the decoder.
 
 ## What's only tested
 
-- That each line of the log's file reaches the parser, and which message and line number a bad one
-  gets.
+- That each line of the log's file reaches the parser, however it ends, and which message and line
+  number a bad one gets.
 - The report's text: its wording and order, the names of the bits, and that each number is printed
   in its own place. A plain model checks the whole report on generated logs and captures.
 - The command line, and that an input which can't be read or a report which can't be written gives a
