@@ -64,8 +64,21 @@ src/formats.stet.
 
 A frame is counted and dropped if its check byte disagrees, if the capture ends inside it (*cut
 short*), or if its payload isn't a step, an element and whole records up to element 65535
-(*malformed*). A dropped frame's length is still trusted, and a frame whose sync word is damaged is
-taken for noise. Both can lose frames that no count shows, and NOTES.md says what that costs.
+(*malformed*).
+
+## Limits
+
+- The three frame formats and the log's form are this tool's own. Check them against your
+  controllers.
+- A frame is paired with its command by step. A command counts for its own step alone, so a gap in
+  the log never blames a bit.
+- A dropped frame's length is trusted, so one damaged length can hide several good frames. After a
+  damaged length or sync word, or in a capture that begins in the middle of a frame, the search may
+  resume inside what was sent as a payload. Only the check byte stands against a false frame there.
+- The bytes between frames aren't counted, so a frame whose sync word is damaged shows in no count.
+- The log's last line needs no ending, so a log that's cut short in its last number, as from `31` to
+  `3`, is believed. That can hide a stuck bit or name a healthy one.
+- A capture that's named twice counts twice. A second `-` is an empty capture.
 
 ## What's proved
 
@@ -110,8 +123,7 @@ at a time and shares no table or arithmetic with the scan or the decoder.
 
 - They're about the bytes that arrived, and not the frames that were sent. If a sync word or a length
   byte is damaged, bytes are lost, or a capture begins in the middle of a frame, then frames can be
-  missed, and the search can resume inside what was sent as a payload. NOTES.md has the open
-  questions.
+  missed, and the search can resume inside what was sent as a payload.
 - They suppose that a capture doesn't change while it's read.
 - That the verdict rests on all the captures' frames is proved for runs whose captures are all files.
   When one is `-`, that's only tested.
