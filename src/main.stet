@@ -184,8 +184,8 @@ fn print_findings(survey: Survey) -> Size {
   }
 
   // No element that was never read back, and no stuck bit, is kept from the report.
-  claim if succeeds and not survey.unread_elements().is_empty() {
-    any print_lines(lines) returned _ { lines == [report.unread_line(survey.unread_elements())] }
+  claim if succeeds and not survey.gaps().unread.is_empty() {
+    any print_lines(lines) returned _ { lines == [report.unread_line(survey.gaps().unread)] }
   }
 
   claim if succeeds {
@@ -193,7 +193,7 @@ fn print_findings(survey: Survey) -> Size {
   }
 
   if not survey.has_compared() { fail NothingCompared {} }
-  unread = survey.unread_elements()
+  unread = survey.gaps().unread
   if not unread.is_empty() { print_lines([report.unread_line(unread)]) }
   findings = survey.tally.findings()
   prove if findings.first() is some(first) {

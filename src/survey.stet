@@ -3,7 +3,7 @@ import ./command_log { CommandLog }
 import ./formats { Frame }
 import ./framing
 import ./stuck { Readback }
-import ./tally { Tally }
+import ./tally { Tally, Untested }
 import ./wire { RawFrame }
 
 // What became of one capture's frames.
@@ -179,16 +179,23 @@ pub fn Survey.has_compared(self) -> Bool {
   @readings.matching > 0 or @readings.differing > 0
 }
 
-// A silent controller has no stuck bits, so its elements would otherwise pass for healthy.
-pub fn Survey.unread_elements(self) -> List<Size> {
+// What the captures left unchecked in the elements that the log commands. None of it shows a stuck
+// bit, so it would otherwise pass for healthy.
+pub data Gaps { unread: List<Size>, untested: List<Untested> }
+
+pub fn Survey.gaps(self) -> Gaps {
   claim every element: Size {
-    result.has(element)
+    result.unread.has(element)
       == (@log.is_commanded(element) and not @tally.readbacks.any(frame => frame.carries(element)))
   }
 
-  claim every j in 0..result.size, i in 0..j { result[i] < result[j] }
+  claim every j in 0..result.unread.size, i in 0..j { result.unread[i] < result.unread[j] }
 
   claim terminates
 
-  @log.elements().filter(element => not @tally.has_read(element))
+  commanded = @log.elements()
+  Gaps {
+    unread: commanded.filter(element => not @tally.has_read(element)),
+    untested: @tally.untested_among(commanded),
+  }
 }

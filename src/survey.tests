@@ -40,3 +40,18 @@ test "readings with no command aren't a comparison" {
   expect not survey_of(frame_of(:bytes, 2, 0)).0.has_compared()
   expect survey_of(frame_of(:bytes, 0, each(u16(0), u16(1)))).0.has_compared()
 }
+
+test "only the elements that the log commands can have untested bits" {
+  low = Setting { phase: 0, attenuator: 0 }
+  high = Setting { phase: 62, attenuator: 31 }
+
+  // The log has neither element 8 nor step 2.
+  capture = controller.frame(:bytes, controller.payload(:bytes, 0, 8, [low, low]))
+    + controller.frame(:bytes, controller.payload(:bytes, 2, 8, [low, high]))
+  expect survey_of(capture).0.gaps()
+    == Gaps { unread: [], untested: [Untested { bit: 0, elements: [9] }] }
+}
+
+test "an element that was never read back has no untested bits" {
+  expect survey_of([]).0.gaps() == Gaps { unread: [9], untested: [] }
+}

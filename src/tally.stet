@@ -24,6 +24,9 @@ pub type Tally {
 
 pub data Finding { element: Size, bit: Bit, stuck: Stuck }
 
+// The elements in which this bit only ever read one value, but isn't named stuck.
+pub data Untested { bit: Bit, elements: List<Size> }
+
 // An element past the end of the lists hasn't been in any frame.
 spec fn Tally.frames_of(self, element: Int) -> Int { @frames.get(element) else 0 }
 
@@ -193,6 +196,23 @@ pub fn Tally.findings(self) -> List<Finding> {
   }
 
   findings
+}
+
+fn Tally.is_untested(self, element: Size, bit: Bit) -> Bool {
+  @has_read(element)
+    and not codes.is_set(@seen_one[element] & @seen_zero[element], bit)
+    and @verdict(element, bit) is none
+}
+
+// Returns each bit that's untested in any of these elements.
+pub fn Tally.untested_among(self, candidates: [Size]) -> List<Untested> {
+  var untested = List<Untested>()
+  for bit in 0..code_bits {
+    elements = candidates.filter(element => @is_untested(element, bit))
+    if not elements.is_empty() { untested.push(Untested { bit, elements }) }
+  }
+
+  untested
 }
 
 // Ties the tally to the plain rule. The command makes the same calls, but adds each frame as it
