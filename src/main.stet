@@ -193,8 +193,9 @@ fn print_findings(survey: Survey) -> Size {
   }
 
   if not survey.has_compared() { fail NothingCompared {} }
-  unread = survey.gaps().unread
-  if not unread.is_empty() { print_lines([report.unread_line(unread)]) }
+  gaps = survey.gaps()
+  if not gaps.unread.is_empty() { print_lines([report.unread_line(gaps.unread)]) }
+  if not gaps.untested.is_empty() { print_lines(report.untested_lines(gaps.untested)) }
   findings = survey.tally.findings()
   prove if findings.first() is some(first) {
     stuck.is_stuck_at(survey.tally.readbacks, first.element, first.bit, first.stuck.at_one)

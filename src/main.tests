@@ -29,7 +29,21 @@ fn frame_of(
   ]))
 }
 
+fn frame_from(format: Format, step: u16, first: u16, read: [Code]) -> List<u8> {
+  settings = read.map(code => Setting { phase: code % 64, attenuator: code / 64 })
+  controller.frame(format, controller.payload(format, step, first, settings))
+}
+
 const nothing_dropped = "0 with a bad check byte, 0 malformed, 0 cut short"
+
+fn plain_bit_name(bit: Int) -> Text {
+  if bit < 6 { "phase bit {bit}" } else { "attenuator bit {bit - 6}" }
+}
+
+// The lines for a list of elements in which no bit was tested, without the last line's ending.
+fn all_untested(elements: Str) -> Text {
+  List.filled_by(11, bit => "{plain_bit_name(bit)} is untested in elements: {elements}").join("\n")
+}
 
 test "a healthy array exits with 0" with scenarios {
   with_tool(() => {
@@ -86,6 +100,7 @@ test "elements that no frame carries are listed" with scenarios {
       frames in -: 1 decoded, {nothing_dropped}
       readings: 1 as commanded, 0 different, 1 with no command
       elements commanded but never read back: 3, 63-64, 65535
+      {all_untested("4")}
       stuck bits: 0
 
       """
@@ -177,7 +192,7 @@ fn plain_findings(readings: [Reading]) -> List<Text> {
   for element in 0..5 {
     own = readings.filter(reading => reading.element == element)
     for bit in 0..11 {
-      name = if bit < 6 { "phase bit {bit}" } else { "attenuator bit {bit - 6}" }
+      name = plain_bit_name(bit)
       for value in 0..2 {
         showing =
           own.count(reading => reading.commanded is some(code) and (code >> bit) % 2 != value)
@@ -193,7 +208,29 @@ fn plain_findings(readings: [Reading]) -> List<Text> {
 }
 
 // Every way to list some of elements 0, 1 and 2, by the mask of those that are listed.
-const unread_lists: List<Text> = ["", "0", "1", "0-1", "2", "0, 2", "1-2", "0-2"]
+const element_lists: List<Text> = ["", "0", "1", "0-1", "2", "0, 2", "1-2", "0-2"]
+
+fn plain_untested(commands: [[Code?; 3]; 3], readings: [Reading], findings: [Text]) -> List<Text> {
+  var lines = List<Text>()
+  for bit in 0..11 {
+    name = plain_bit_name(bit)
+    var listed = 0
+    for element in 0..3 {
+      own = readings.filter(reading => reading.element == element)
+      values = Set.of(own.map(reading => (reading.read >> bit) % 2))
+      is_named = findings.any(line => line.starts_with("element {element}: {name} "))
+      if commands.any(row => row[element] is not none) and values.size == 1 and not is_named {
+        listed |= 1 << element
+      }
+    }
+
+    if listed != 0 {
+      lines.push("{name} is untested in elements: {element_lists[listed]}\n")
+    }
+  }
+
+  lines
+}
 
 test "the whole report matches a plain model" (
   commands: [[Code?; 3]; 3],
@@ -225,11 +262,12 @@ test "the whole report matches a plain model" (
   var exit_code = 2
   if unasked < readings.size {
     if unread != 0 {
-      stdout.add("elements commanded but never read back: {unread_lists[unread]}\n")
+      stdout.add("elements commanded but never read back: {element_lists[unread]}\n")
     }
 
     findings = plain_findings(readings)
-    stdout.add("stuck bits: {findings.size}\n{findings.join("")}")
+    untested = plain_untested(commands, readings, findings)
+    stdout.add("{untested.join("")}stuck bits: {findings.size}\n{findings.join("")}")
     exit_code = Int(not findings.is_empty())
   }
 
@@ -269,17 +307,19 @@ test "every command in the log's file counts, however its lines are written" (
   last_ending: Ending?,
 ) with scenarios {
   // Every element reads what it's commanded, and a last line makes sure that one is compared.
-  read = log.lines.map(line => line.command else 0) + [0]
+  read: List<Code> = log.lines.map(line => line.command else 0) + [0]
   last_line = "0 {log.lines.size} 0 0{last_ending?.characters else ""}"
-  unasked = log.lines.count(line => line.command is none)
+  commanded = log.lines.count(line => line.command is not none) + 1
   stdout = """
-    frames in -: 1 decoded, {nothing_dropped}
-    readings: {read.size - unasked} as commanded, 0 different, {unasked} with no command
+    frames in -: 2 decoded, {nothing_dropped}
+    readings: {commanded} as commanded, 0 different, {2 * read.size - commanded} with no command
     stuck bits: 0
 
     """
-  settings = read.map(code => Setting { phase: code % 64, attenuator: code / 64 })
-  capture = controller.frame(:bytes, controller.payload(:bytes, 0, 0, settings))
+
+  // Step 1 has no commands, and reads every bit the other way, so that none is untested.
+  capture =
+    frame_from(:bytes, 0, 0, read) + frame_from(:bytes, 1, 0, read.map(code => code ^ 0x7ff))
   with_tool(() => {
     write_file("log", concat([log_bytes(log), last_line]))
     expect run_command("log -", input: capture) == CommandResult { stdout }

@@ -2,7 +2,7 @@
 import printf
 import ./codes
 import ./survey { FrameCounts, ReadingCounts }
-import ./tally { Finding }
+import ./tally { Finding, Untested }
 
 pub fn finding_lines(findings: [Finding]) -> List<Text> {
   claim result.size == findings.size + 1
@@ -28,11 +28,21 @@ pub fn readings_line(counts: ReadingCounts) -> Text {
   "readings: {matching} as commanded, {differing} different, {not_commanded} with no command"
 }
 
-// The elements have to be in order. Neighbors are joined, as in "4-7, 12".
 pub fn unread_line(elements: [Size]) -> Text {
-  ranges = runs_of(elements)
+  "elements commanded but never read back: {element_list(elements)}"
+}
+
+pub fn untested_lines(untested: [Untested]) -> List<Text> { untested.map(untested_line) }
+
+fn untested_line(untested: Untested) -> Text {
+  "{codes.bit_name(untested.bit)} is untested in elements: {element_list(untested.elements)}"
+}
+
+// The elements have to be in order. Neighbors are joined, as in "4-7, 12".
+fn element_list(elements: [Size]) -> Text {
+  runs_of(elements)
     .map(((first, last)) => if first == last { "{first}" } else { "{first}-{last}" })
-  "elements commanded but never read back: {ranges.join(", ")}"
+    .join(", ")
 }
 
 // Returns the first and last element of each run of neighbors.
@@ -56,3 +66,6 @@ fn runs_of(elements: [Size]) -> List<(Size, Size)> {
 }
 
 expect unread_line([0, 4, 5, 6, 8, 9]) == "elements commanded but never read back: 0, 4-6, 8-9"
+
+expect untested_line(Untested { bit: 2, elements: [4, 5, 6, 7, 12] })
+  == "phase bit 2 is untested in elements: 4-7, 12"

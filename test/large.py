@@ -1,6 +1,7 @@
 #!/usr/bin/env python3
 # Runs the built program, $PROGRAM, on a sweep of the largest array: 65,536 elements, in frames of
 # every format, with planted faults, noise, and a damaged copy of some frames.
+import itertools
 import os
 import random
 import subprocess
@@ -8,6 +9,7 @@ import subprocess
 ELEMENTS = 65536
 STEPS = [0, 1, 2, 255, 256, 65535]
 REPEATS = 100
+NAMES = [f"phase bit {bit}" for bit in range(6)] + [f"attenuator bit {bit}" for bit in range(5)]
 rng = random.Random(1)
 
 
@@ -42,6 +44,12 @@ def frame(sync, check, record, step, first, codes):
     return bytes.fromhex(sync) + checked + bytes([check(checked)])
 
 
+def element_list(elements):
+    neighbors = itertools.groupby(enumerate(elements), lambda pair: pair[1] - pair[0])
+    runs = [[element for _, element in run] for _, run in neighbors]
+    return ", ".join(f"{run[0]}-{run[-1]}" if len(run) > 1 else f"{run[0]}" for run in runs)
+
+
 commanded = {step: [rng.randrange(2048) for _ in range(ELEMENTS)] for step in STEPS}
 with open("log", "w") as log:
     for step, codes in commanded.items():
@@ -50,11 +58,13 @@ with open("log", "w") as log:
 faulty = [0, ELEMENTS - 1] + rng.sample(range(1, ELEMENTS - 1), 500)
 faults = sorted((element, rng.randrange(11), rng.randrange(2)) for element in faulty)
 sweep, decoded, damaged, different = bytearray(), 0, 0, 0
+reads = []
 for step in STEPS:
     read = list(commanded[step])
     for element, bit, value in faults:
         read[element] = read[element] & ~(1 << bit) | value << bit
         different += read[element] != commanded[step][element]
+    reads.append(read)
     first = 0
     while first < ELEMENTS:
         sync, check, record, most = rng.choice(FORMATS)
@@ -71,13 +81,20 @@ for step in STEPS:
 with open("capture", "wb") as capture:
     capture.writelines([sweep] * REPEATS)
 
-findings = []
+findings, named = [], set()
 for element, bit, value in faults:
     showing = sum(commanded[step][element] >> bit & 1 != value for step in STEPS)
-    name = f"phase bit {bit}" if bit < 6 else f"attenuator bit {bit - 6}"
     evidence = f"frames that show it: {showing * REPEATS} of {len(STEPS) * REPEATS}"
     if showing > 0:
-        findings.append(f"element {element}: {name} is stuck at {value} ({evidence})")
+        findings.append(f"element {element}: {NAMES[bit]} is stuck at {value} ({evidence})")
+        named.add((element, bit))
+
+# In so few random steps, each bit stays put in some 2,000 elements.
+untested = []
+for bit, name in enumerate(NAMES):
+    unmoved = [e for e in range(ELEMENTS) if len({read[e] >> bit & 1 for read in reads}) == 1]
+    listed = element_list(e for e in unmoved if (e, bit) not in named)
+    untested.append(f"{name} is untested in elements: {listed}")
 
 matching = ELEMENTS * len(STEPS) - different
 expected = [
@@ -85,6 +102,7 @@ expected = [
     "0 malformed, 0 cut short",
     f"readings: {matching * REPEATS} as commanded, {different * REPEATS} different, "
     "0 with no command",
+    *untested,
     f"stuck bits: {len(findings)}",
 ] + findings
 

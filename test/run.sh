@@ -7,6 +7,16 @@ printf '\353\220\006\000\001\000\002\010\000\015' > capture
 cat > expected <<END
 frames in -: 1 decoded, 0 with a bad check byte, 0 malformed, 0 cut short
 readings: 0 as commanded, 1 different, 0 with no command
+phase bit 0 is untested in elements: 2
+phase bit 1 is untested in elements: 2
+phase bit 2 is untested in elements: 2
+phase bit 4 is untested in elements: 2
+phase bit 5 is untested in elements: 2
+attenuator bit 0 is untested in elements: 2
+attenuator bit 1 is untested in elements: 2
+attenuator bit 2 is untested in elements: 2
+attenuator bit 3 is untested in elements: 2
+attenuator bit 4 is untested in elements: 2
 stuck bits: 1
 element 2: phase bit 3 is stuck at 1 (frames that show it: 1 of 1)
 END
