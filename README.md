@@ -7,6 +7,11 @@ A bit is stuck at 1 if it reads 1 in every frame that carries its element, and a
 frames was commanded 0. The frames that were commanded 0 are the ones that *show* it. Stuck at 0 is
 the same, with the values swapped. So command each bit both ways, or it can't be caught.
 
+A bit is *untested* if it reads the same in every frame that carries its element, but isn't named
+stuck. Perhaps it was never commanded the other way, or the frames for that were lost. A bit that has
+read both values is never untested, even if those readings had no command. Elements that the log
+never commands aren't listed.
+
 ## Running it
 
     stet build -o tmp/stuckbits
@@ -27,11 +32,19 @@ prints
     element 5: phase bit 2 is stuck at 1 (frames that show it: 1 of 2)
     element 5: attenuator bit 4 is stuck at 0 (frames that show it: 1 of 2)
 
-A reading is one element's codes in one frame, and bit 0 is a code's least significant. Any elements
-that the log commands but no decoded frame carries are listed too.
+A reading is one element's codes in one frame, and bit 0 is a code's least significant. Whatever was
+left unchecked comes just before `stuck bits`: first the elements that the log commands but no
+decoded frame carries, and then a line for each bit that's untested in any of the others.
 
-It exits with 0 if no bit is stuck, and 1 if one is. It exits with 2 if an input can't be read, the
-log has a bad line, no reading could be compared with a command, or the report can't be written.
+    elements commanded but never read back: 70-71
+    phase bit 2 is untested in elements: 4-7, 12
+
+| Exit code | When |
+|-|-|
+| 0 | Every bit of every commanded element has read both 0 and 1, even if some frames were dropped |
+| 1 | A bit is stuck |
+| 2 | The command line is wrong, an input can't be read, the log has a bad line, no reading could be compared with a command, or the report can't be written |
+| 3 | No bit is stuck, but a bit is untested or a commanded element was never read back |
 
 Captures are read a piece at a time, so their size doesn't affect its memory. It takes about a third
 of a second for 78 MB of frames from 65,536 elements.

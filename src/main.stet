@@ -12,7 +12,9 @@ import ./survey { FrameCounts, Survey, counts_add_up, readbacks_of }
 import ./wire { RawFrame }
 
 // Names the stuck phase and attenuator bits in the readback from a phased array. Exits with 0 if
-// there are none, 1 if there are some, and 2 if it couldn't tell.
+// every bit of every commanded element read both 0 and 1, with 1 if a bit is stuck, and with 2 if
+// there was an error or nothing was compared. Exits with 3 if no bit is stuck, but a bit is
+// untested (it only ever read one value) or a commanded element was never read back.
 data Options {
   log: cli.File,  // the command log, with a line STEP ELEMENT PHASE ATTENUATOR for each command
   captures: Captures,  // the raw readback streams, or - for standard input
@@ -150,10 +152,10 @@ fn read_captures(captures: [cli.FileOrDash], take log: CommandLog) -> Survey {
   survey
 }
 
-// Returns how many bits are stuck.
-fn run(options: Options) -> Size {
+// Returns the exit code.
+fn run(options: Options) -> u8 {
   claim if succeeds {
-    any print_findings(_) returned count { count == result }
+    any print_findings(_) returned code { code == result }
   }
 
   claim before read_captures(_, log) { last read_log returned found and identical(found, log) }
@@ -168,8 +170,8 @@ fn run(options: Options) -> Size {
   print_findings(survey)
 }
 
-// Returns how many bits are stuck.
-fn print_findings(survey: Survey) -> Size {
+// Returns the exit code.
+fn print_findings(survey: Survey) -> u8 {
   // Nobody is told that the array is fine when nothing was compared.
   claim if survey.has_commanded_reading() {
     succeeds or fails io.Error
@@ -178,7 +180,7 @@ fn print_findings(survey: Survey) -> Size {
   }
 
   claim if succeeds {
-    (result > 0) == any element: Size, bit: codes.Bit, value: Bool {
+    (result == 1) == any element: Size, bit: codes.Bit, value: Bool {
       stuck.is_stuck_at(survey.tally.readbacks, element, bit, value)
     }
   }
@@ -202,21 +204,22 @@ fn print_findings(survey: Survey) -> Size {
   }
 
   print_lines(report.finding_lines(findings))
-  findings.size
+  if not findings.is_empty() { return 1 }
+  if gaps.unread.is_empty() and gaps.untested.is_empty() { 0 } else { 3 }
 }
 
 fn main() -> u8 {
-  // Apart from --help, it only exits with 0 or 1 once it has reported what it found.
+  // Apart from --help, it only exits with 0, 1 or 3 once it has reported what it found.
   claim result == 2
     or (any cli.read<Options>(_) failed e { e.reason is :help and result == 0 })
-    or any print_findings(_) returned count { result == Int(count > 0) }
+    or any print_findings(_) returned code { result == code }
 
   // Nor does it give up on a run that it could finish.
   claim cli.read<Options> failed _ or run called
-  claim every run(_) returned count { result == Int(count > 0) }
+  claim every run(_) returned code { result == code }
 
   options = cli.read<Options>("stuckbits") catch e { return cli.report(e) }
-  stuck_count = run(options) catch failure {
+  run(options) catch failure {
     message = match failure {
       io.Error(error) => "{error}"
       BadLine(line) => "{options.log.text()}:{line.number}: {line.problem.message}"
@@ -224,8 +227,6 @@ fn main() -> u8 {
         "nothing was compared, since no decoded reading has a command in the log"
     }
 
-    return io.report(2, "stuckbits: {system.unquoted_line(message)}")
+    io.report(2, "stuckbits: {system.unquoted_line(message)}")
   }
-
-  if stuck_count > 0 { 1 } else { 0 }
 }

@@ -104,7 +104,29 @@ test "elements that no frame carries are listed" with scenarios {
       stuck bits: 0
 
       """
-    expect run_command("wide -", input: frame_of(:words, 0, 0, 0)) == CommandResult { stdout }
+    expect run_command("wide -", input: frame_of(:words, 0, 0, 0))
+      == CommandResult { exit_code: 3, stdout }
+  })
+}
+
+test "no flipped bit on the link passes an array that has a stuck bit" with scenarios {
+  format = each(Format.all)
+  with_tool(() => {
+    // Phase bit 2 of element 5 is stuck at 1, and only the first frame shows it.
+    capture = frame_of(format, 0, 4, 0) + frame_of(format, 1, 63, 31) + frame_of(format, 2, 4, 0)
+    expect run_command("log -", input: capture).exit_code == 1
+    for at in 0..8 * capture.size {
+      var damaged = copy capture
+      damaged[at / 8] ^= u8(1) << (at % 8)
+      expect run_command("log -", input: damaged).exit_code != 0
+    }
+  })
+}
+
+test "--help explains exit code 3" with scenarios {
+  with_tool(() => {
+    help = run_command("--help")
+    expect help.exit_code == 0 and help.stdout.contains("Exits with 3 if no bit is stuck")
   })
 }
 
@@ -268,7 +290,8 @@ test "the whole report matches a plain model" (
     findings = plain_findings(readings)
     untested = plain_untested(commands, readings, findings)
     stdout.add("{untested.join("")}stuck bits: {findings.size}\n{findings.join("")}")
-    exit_code = Int(not findings.is_empty())
+    is_partial = unread != 0 or not untested.is_empty()
+    exit_code = if not findings.is_empty() { 1 } else if is_partial { 3 } else { 0 }
   }
 
   with_tool(() => {
