@@ -360,3 +360,164 @@ test "a bad line is refused by its own number, however the lines end" with scena
     }
   })
 }
+
+// A frame of 62 elements from 0 on, with some spare bits set. Each of `records` is an element and
+// its two bytes. The others read zeros, apart from element 60, which no test commands.
+fn wide_frame(step: u8, records: [(Size, u8, u8)] = []) -> List<u8> {
+  var payload = concat([[0, step, 0, 0], List.filled(121, u8(0x40)), [0xe1, 0x80, 0x80]])
+  for (element, phase, attenuator) in records {
+    payload[4 + 2 * element] = phase
+    payload[5 + 2 * element] = attenuator
+  }
+
+  controller.frame(:bytes, payload)
+}
+
+fn check(log: Str, capture: [u8]) -> CommandResult {
+  write_file("log", log)
+  write_file("cap", capture)
+  run_command("log cap")
+}
+
+// Only step 3 asks for phase bit 2, and its frame shows that element 5's is stuck at 0.
+const late_log = "0 4 0 0\n0 5 0 0\n1 4 59 31\n1 5 59 31\n2 4 0 0\n2 5 0 0\n3 4 4 0\n3 5 4 0\n"
+
+fn late_frames() -> List<List<u8>> {
+  [
+    wide_frame(0),
+    wide_frame(1, [(4, 0x3b, 0x5f), (5, 0x3b, 0x5f)]),
+    wide_frame(2),
+    wide_frame(3, [(4, 0x44, 0x40)]),
+  ]
+}
+
+test "a damaged length that hides a stuck bit leaves it untested" with scenarios {
+  var frames = late_frames()
+  frames[2][2] ^= 0x20
+  stdout = """
+    frames in cap: 2 decoded, 1 with a bad check byte, 0 malformed, 0 cut short
+    readings: 4 as commanded, 0 different, 120 with no command
+    phase bit 2 is untested in elements: 4-5
+    stuck bits: 0
+
+    """
+  with_tool(() => {
+    expect check(late_log, frames.join([])) == CommandResult { exit_code: 3, stdout }
+  })
+}
+
+test "a damaged sync word that hides a stuck bit leaves it untested" with scenarios {
+  var frames = late_frames()
+  frames[3][0] ^= 1
+  stdout = """
+    frames in cap: 3 decoded, {nothing_dropped}
+    readings: 6 as commanded, 0 different, 180 with no command
+    phase bit 2 is untested in elements: 4-5
+    stuck bits: 0
+
+    """
+  with_tool(() => {
+    expect check(late_log, frames.join([])) == CommandResult { exit_code: 3, stdout }
+  })
+}
+
+test "an element that's only read with no command is untested in the bits that didn't move"
+    with scenarios {
+  log = "0 4 0 0\n1 4 63 31\n9 6 63 31\n9 7 63 31\n"
+  capture = wide_frame(0) + wide_frame(1, [(4, 0x3f, 0x5f), (6, 0x3f, 0x4f), (7, 0x3f, 0x5f)])
+  stdout = """
+    frames in cap: 2 decoded, {nothing_dropped}
+    readings: 2 as commanded, 0 different, 122 with no command
+    attenuator bit 4 is untested in elements: 6
+    stuck bits: 0
+
+    """
+  with_tool(() => {
+    expect check(log, capture) == CommandResult { exit_code: 3, stdout }
+  })
+}
+
+test "a phase sweep leaves the attenuator untested" with scenarios {
+  elements: List<Size> = [4, 5, 6, 7, 12]
+  log = elements.map(element => "0 {element} 21 0\n").join("")
+    + elements.map(element => "1 {element} 42 0\n").join("")
+  capture = wide_frame(0, elements.map(element => (element, 0x55, 0x40)))
+    + wide_frame(1, elements.map(element => (element, 0x2a, 0x40)))
+  stdout = """
+    frames in cap: 2 decoded, {nothing_dropped}
+    readings: 10 as commanded, 0 different, 114 with no command
+    attenuator bit 0 is untested in elements: 4-7, 12
+    attenuator bit 1 is untested in elements: 4-7, 12
+    attenuator bit 2 is untested in elements: 4-7, 12
+    attenuator bit 3 is untested in elements: 4-7, 12
+    attenuator bit 4 is untested in elements: 4-7, 12
+    stuck bits: 0
+
+    """
+  with_tool(() => {
+    expect check(log, capture) == CommandResult { exit_code: 3, stdout }
+  })
+}
+
+test "a stuck bit exits with 1, and what's unchecked is still listed" with scenarios {
+  log = "0 4 32 0\n0 5 32 0\n0 70 0 0\n0 71 0 0\n1 4 63 30\n1 5 63 31\n"
+  capture = wide_frame(0, [(4, 0x20, 0x40), (5, 0x20, 0x40)])
+    + wide_frame(1, [(4, 0x3f, 0x5e), (5, 0x3f, 0x5e)])
+  stdout = """
+    frames in cap: 2 decoded, {nothing_dropped}
+    readings: 3 as commanded, 1 different, 120 with no command
+    elements commanded but never read back: 70-71
+    phase bit 5 is untested in elements: 4-5
+    attenuator bit 0 is untested in elements: 4
+    stuck bits: 1
+    element 5: attenuator bit 0 is stuck at 0 (frames that show it: 1 of 2)
+
+    """
+  with_tool(() => {
+    expect check(log, capture) == CommandResult { exit_code: 1, stdout }
+  })
+}
+
+test "an element that was never read back is enough to exit with 3" with scenarios {
+  log = "0 4 0 0\n0 70 0 0\n1 4 63 31\n"
+  capture = wide_frame(0) + wide_frame(1, [(4, 0x3f, 0x5f)])
+  stdout = """
+    frames in cap: 2 decoded, {nothing_dropped}
+    readings: 2 as commanded, 0 different, 122 with no command
+    elements commanded but never read back: 70
+    stuck bits: 0
+
+    """
+  with_tool(() => {
+    expect check(log, capture) == CommandResult { exit_code: 3, stdout }
+  })
+}
+
+test "a dropped frame that another capture makes up for exits with 0" with scenarios {
+  all_ones = wide_frame(1, [(4, 0x3f, 0x5f), (5, 0x3f, 0x5f)])
+  var damaged = all_ones
+  damaged[7] ^= 1
+  stdout = """
+    frames in cap: 1 decoded, 1 with a bad check byte, 0 malformed, 0 cut short
+    frames in -: 1 decoded, {nothing_dropped}
+    readings: 4 as commanded, 0 different, 120 with no command
+    stuck bits: 0
+
+    """
+  with_tool(() => {
+    write_file("cap", wide_frame(0) + damaged)
+    expect run_command("log cap -", input: all_ones) == CommandResult { stdout }
+  })
+}
+
+test "no bit is listed as untested when nothing was compared" with scenarios {
+  stdout = """
+    frames in cap: 1 decoded, {nothing_dropped}
+    readings: 0 as commanded, 0 different, 62 with no command
+
+    """
+  stderr = "stuckbits: nothing was compared, since no decoded reading has a command in the log\n"
+  with_tool(() => {
+    expect check("9 4 0 0\n", wide_frame(0)) == CommandResult { exit_code: 2, stdout, stderr }
+  })
+}
