@@ -185,9 +185,18 @@ fn print_findings(survey: Survey) -> u8 {
     }
   }
 
-  // No element that was never read back, and no stuck bit, is kept from the report.
+  // With no stuck bit, it passes just when every bit of every commanded element has read both ways.
+  claim if succeeds and result != 1 {
+    result == if survey.is_fully_tested() { 0 } else { 3 }
+  }
+
+  // No element that was never read back, and no untested or stuck bit, is kept from the report.
   claim if succeeds and not survey.gaps().unread.is_empty() {
     any print_lines(lines) returned _ { lines == [report.unread_line(survey.gaps().unread)] }
+  }
+
+  claim if succeeds and not survey.gaps().untested.is_empty() {
+    any print_lines(lines) returned _ { lines == report.untested_lines(survey.gaps().untested) }
   }
 
   claim if succeeds {
@@ -205,7 +214,7 @@ fn print_findings(survey: Survey) -> u8 {
 
   print_lines(report.finding_lines(findings))
   if not findings.is_empty() { return 1 }
-  if gaps.unread.is_empty() and gaps.untested.is_empty() { 0 } else { 3 }
+  if gaps.is_empty() { 0 } else { 3 }
 }
 
 fn main() -> u8 {

@@ -32,7 +32,12 @@ pub fn unread_line(elements: [Size]) -> Text {
   "elements commanded but never read back: {element_list(elements)}"
 }
 
-pub fn untested_lines(untested: [Untested]) -> List<Text> { untested.map(untested_line) }
+pub fn untested_lines(untested: [Untested]) -> List<Text> {
+  claim result.size == untested.size
+  claim every index, entry in untested { result[index] == untested_line(entry) }
+
+  untested.map(untested_line)
+}
 
 fn untested_line(untested: Untested) -> Text {
   "{codes.bit_name(untested.bit)} is untested in elements: {element_list(untested.elements)}"

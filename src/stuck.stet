@@ -34,6 +34,29 @@ pub spec fn is_stuck_at(readbacks: [Readback], element: Int, bit: Bit, value: Bo
     and readbacks.any(frame => frame.asked_for(element, bit, not value))
 }
 
+pub spec fn has_read_both(readbacks: [Readback], element: Int, bit: Bit) -> Bool {
+  readbacks.any(frame => frame.reads(element, bit, false))
+    and readbacks.any(frame => frame.reads(element, bit, true))
+}
+
+// The bit reads the same value in every frame that carries its element, but isn't named stuck.
+pub spec fn is_untested(readbacks: [Readback], element: Int, bit: Bit) -> Bool {
+  readbacks.any(frame => frame.carries(element)) and any value: Bool {
+    readbacks.all(frame => not frame.carries(element) or frame.reads(element, bit, value))
+      and not is_stuck_at(readbacks, element, bit, value)
+  }
+}
+
+// A bit that was read back has read both ways, is stuck or is untested, and never two of those.
+pub proof fn is_one_of_three(readbacks: [Readback], element: Int, bit: Bit) {
+  claim Int(has_read_both(readbacks, element, bit))
+      + Int(
+        is_stuck_at(readbacks, element, bit, false) or is_stuck_at(readbacks, element, bit, true)
+      )
+      + Int(is_untested(readbacks, element, bit))
+    == Int(readbacks.any(frame => frame.carries(element)))
+}
+
 // Whether the bit is stuck that way, in just those numbers of frames.
 pub spec fn Stuck.is_true_of(self, readbacks: [Readback], element: Int, bit: Bit) -> Bool {
   is_stuck_at(readbacks, element, bit, @at_one)

@@ -1,4 +1,5 @@
 // Compares the frames of the captures with the command log, and keeps the counts for the report.
+import ./codes { Bit }
 import ./command_log { CommandLog }
 import ./formats { Frame }
 import ./framing
@@ -179,9 +180,17 @@ pub fn Survey.has_compared(self) -> Bool {
   @readings.matching > 0 or @readings.differing > 0
 }
 
+pub spec fn Survey.is_fully_tested(self) -> Bool {
+  every element: Size, bit: Bit {
+    if @log.is_commanded(element) { stuck.has_read_both(@tally.readbacks, element, bit) }
+  }
+}
+
 // What the captures left unchecked in the elements that the log commands. None of it shows a stuck
 // bit, so it would otherwise pass for healthy.
 pub data Gaps { unread: List<Size>, untested: List<Untested> }
+
+pub fn Gaps.is_empty(self) -> Bool { @unread.is_empty() and @untested.is_empty() }
 
 pub fn Survey.gaps(self) -> Gaps {
   claim every element: Size {
@@ -191,11 +200,57 @@ pub fn Survey.gaps(self) -> Gaps {
 
   claim every j in 0..result.unread.size, i in 0..j { result.unread[i] < result.unread[j] }
 
+  claim every element: Size, bit: Bit {
+    tally.is_listed(result.untested, element, bit)
+      == (@log.is_commanded(element) and stuck.is_untested(@tally.readbacks, element, bit))
+  }
+
+  // Each bit is listed at most once, in order, and never with no elements.
+  claim every j in 0..result.untested.size, i in 0..j {
+    result.untested[i].bit < result.untested[j].bit
+  }
+
+  claim every entry in result.untested { not entry.elements.is_empty() }
+
+  // No bit of a commanded element that was read back goes unaccounted for, or is put down twice.
+  claim every element: Size, bit: Bit {
+    if @log.is_commanded(element) and @tally.readbacks.any(frame => frame.carries(element)) {
+      Int(stuck.has_read_both(@tally.readbacks, element, bit))
+          + Int(tally.is_named(@tally.findings(), element, bit))
+          + Int(tally.is_listed(result.untested, element, bit))
+        == 1
+    }
+  }
+
+  // With no stuck bit, there's nothing to list just when every bit has read both ways.
+  claim if @tally.findings().is_empty() { result.is_empty() == @is_fully_tested() }
+
   claim terminates
 
   commanded = @log.elements()
-  Gaps {
+  gaps = Gaps {
     unread: commanded.filter(element => not @tally.has_read(element)),
     untested: @tally.untested_among(commanded),
   }
+
+  prove every element: Size, bit: Bit {
+    Int(stuck.has_read_both(@tally.readbacks, element, bit))
+        + Int(tally.is_named(@tally.findings(), element, bit))
+        + Int(stuck.is_untested(@tally.readbacks, element, bit))
+      == Int(@tally.readbacks.any(frame => frame.carries(element)))
+  } by {
+    stuck.is_one_of_three(@tally.readbacks, element, bit)
+  }
+
+  prove if gaps.unread.first() is some(element) {
+    @log.is_commanded(element) and not stuck.has_read_both(@tally.readbacks, element, 0)
+  }
+
+  prove if gaps.untested.first() is some(entry) and entry.elements.first() is some(element) {
+    tally.is_listed(gaps.untested, element, entry.bit)
+      and @log.is_commanded(element)
+      and not stuck.has_read_both(@tally.readbacks, element, entry.bit)
+  }
+
+  gaps
 }

@@ -162,6 +162,10 @@ pub spec fn are_stuck_bits(findings: [Finding], readbacks: [Readback]) -> Bool {
     }
 }
 
+pub spec fn is_named(findings: [Finding], element: Size, bit: Bit) -> Bool {
+  any finding in findings { finding.element == element and finding.bit == bit }
+}
+
 spec fn Tally.is_missing(self, findings: [Finding], element: Size, bit: Bit) -> Bool {
   @verdict(element, bit) is some(stuck) and not findings.has(Finding { element, bit, stuck })
 }
@@ -174,6 +178,11 @@ pub fn Tally.findings(self) -> List<Finding> {
   claim every finding in result { @verdict(finding.element, finding.bit) == finding.stuck }
   claim every element: Size, bit: Bit { not @is_missing(result, element, bit) }
   claim are_stuck_bits(result, @readbacks)
+  claim every element: Size, bit: Bit {
+    is_named(result, element, bit)
+      == (stuck.is_stuck_at(@readbacks, element, bit, false)
+        or stuck.is_stuck_at(@readbacks, element, bit, true))
+  }
 
   // They're in order of element, and then of bit, so no bit is listed twice.
   claim every j in 0..result.size, i in 0..j {
@@ -199,15 +208,35 @@ pub fn Tally.findings(self) -> List<Finding> {
 }
 
 fn Tally.is_untested(self, element: Size, bit: Bit) -> Bool {
+  claim result == stuck.is_untested(@readbacks, element, bit)
+
   @has_read(element)
     and not codes.is_set(@seen_one[element] & @seen_zero[element], bit)
     and @verdict(element, bit) is none
 }
 
+pub spec fn is_listed(untested: [Untested], element: Size, bit: Bit) -> Bool {
+  any entry in untested { entry.bit == bit and entry.elements.has(element) }
+}
+
 // Returns each bit that's untested in any of these elements.
 pub fn Tally.untested_among(self, candidates: [Size]) -> List<Untested> {
+  claim every element: Size, bit: Bit {
+    is_listed(result, element, bit)
+      == (candidates.has(element) and stuck.is_untested(@readbacks, element, bit))
+  }
+
+  claim every entry in result { not entry.elements.is_empty() }
+  claim every j in 0..result.size, i in 0..j { result[i].bit < result[j].bit }
+  claim terminates
+
   var untested = List<Untested>()
   for bit in 0..code_bits {
+    invariant every element: Size, other: Bit {
+      is_listed(untested, element, other)
+        == (other < bit and candidates.has(element) and @is_untested(element, other))
+    }
+
     elements = candidates.filter(element => @is_untested(element, bit))
     if not elements.is_empty() { untested.push(Untested { bit, elements }) }
   }
