@@ -88,6 +88,8 @@ short*), or if its payload isn't a step, an element and whole records up to elem
 - A dropped frame's length is trusted, so one damaged length can hide several good frames. After a
   damaged length or sync word, or in a capture that begins in the middle of a frame, the search may
   resume inside what was sent as a payload. Only the check byte stands against a false frame there.
+- Damage that a check byte misses, such as the same bit flipped in two bytes under XOR, is believed.
+  It can make a stuck bit seem to have read both ways.
 - The bytes between frames aren't counted, so a frame whose sync word is damaged shows in no count.
 - The log's last line needs no ending, so a log that's cut short in its last number, as from `31` to
   `3`, is believed. That can hide a stuck bit or name a healthy one.
@@ -123,9 +125,14 @@ at a time and shares no table or arithmetic with the scan or the decoder.
 - An element that always read what it was commanded is never named.
 - The elements listed as never read back are just those that the log commands and no decoded frame
   carries.
-- If no reading had a command, no findings are printed, not even "stuck bits: 0", and it exits with
-  2. A run only exits with 0 or 1 after it has written a line for each finding and any list of
-  elements never read back, and 1 means just that a bit is stuck. `--help` also exits with 0.
+- The bits listed as untested are just those of commanded elements that the rule at the top calls
+  untested. Each bit of a commanded element that was read back is just one of these: seen both ways,
+  named stuck, or listed as untested.
+- If no reading had a command, no findings or untested bits are printed, not even "stuck bits: 0",
+  and it exits with 2. A run only exits with 0, 1 or 3 after it has written a line for each finding,
+  a line for each bit that's untested, and any list of elements never read back.
+- Such a run exits with 1 just when a bit is stuck. Otherwise it exits with 0 if every bit of every
+  commanded element has read both 0 and 1, and with 3 if not. `--help` also exits with 0.
 
 **Damaged input**
 - No input makes the tool's own code index out of range or overflow, apart from the counts below.
@@ -150,8 +157,11 @@ at a time and shares no table or arithmetic with the scan or the decoder.
 
 - That each line of the log's file reaches the parser, however it ends, and which message and line
   number a bad one gets.
-- The report's text: its wording and order, the names of the bits, and that each number is printed
-  in its own place. A plain model checks the whole report on generated logs and captures.
+- The report's text: its wording and order, the names of the bits, how a list of elements is written,
+  and that each number is printed in its own place. A plain model checks the whole report on
+  generated logs and captures.
+- That no single flipped bit on the link passes an array with a stuck bit, in a short capture of
+  each format.
 - The command line, and that an input which can't be read or a report which can't be written gives a
   message.
 - A sweep of the largest array, by test/large.py.
