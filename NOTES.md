@@ -17,6 +17,10 @@ None.
    both 0 and 1.
 9. Each bit of a commanded element that was read back is just one of these: seen both ways, named
    stuck, or listed as untested.
+10. Each bit that ever differs from its command is just one of these: named stuck, listed as faulty,
+    or counted as tolerated. No other bit is any of them.
+11. A check never exits with 0 if a bit was wrong in more frames than I tolerate.
+12. The wiring faults given or counted for a bit are just those that fit it.
 
 ## Other rules
 - "Every frame" means every decoded frame that carries the element, in all the captures together.
@@ -28,8 +32,15 @@ None.
   count too.
 - Each bit that's untested in any element gets a line, just before `stuck bits: N`, unless nothing
   was compared.
-- With no stuck bit, an untested bit or a commanded element that was never read back makes the run
-  exit with 3. A dropped frame alone doesn't.
+- With no stuck or faulty bit, an untested bit or a commanded element that was never read back makes
+  the run exit with 3. A dropped frame alone doesn't.
+- Only an element's compared frames, which have a command for it, count toward a bit's cause and
+  toward tolerating it. So a bit that only moved in readings with no command isn't stuck, but it's
+  faulty if it was ever wrong, whatever `--tolerate` says.
+- A faulty bit makes the run exit with 1, and a tolerated one doesn't affect the exit code.
+- `--tolerate N` limits each bit's wrong frames, in all the captures together. It doesn't limit how
+  many bits are tolerated, and their readings still count as different.
+- A short to one bit is one wiring fault, whether it's the AND or the OR that fits.
 - A frame begins once its whole sync word has arrived. A capture that ends partway through a sync
   word has no frame cut short.
 - A capture's file is read up to the size that it had when it was opened, so frames that are added
