@@ -1,0 +1,68 @@
+// Works out why a bit reads wrong, from masks that sum up its element's compared frames.
+import ./codes { Bit, Code, code_bits }
+import ./faults { Cause, WiringFault }
+
+// A bit's wiring fault has to fit the frames before its first wrong one too, so every compared
+// frame is added, even for a healthy element.
+pub type Evidence {
+  pub readonly frame_count: Int = 0,
+  right_zeros: u16 = 0,  // The bits that have read 0 when commanded 0.
+  right_ones: u16 = 0,   // The bits that have read 1 when commanded 1.
+
+  // For each bit, the bits whose commands have differed from what it read. The first is for the
+  // frames that commanded that bit to 0, and the second for those that commanded it to 1.
+  unlike_at_zero: [u16; code_bits] = [0; code_bits],
+  unlike_at_one: [u16; code_bits] = [0; code_bits],
+}
+
+pub fn Evidence.new() -> Evidence { Evidence {} }
+
+pub fn Evidence.add(edit self, commanded: Code, read: Code) {
+  @frame_count += 1
+  @right_zeros |= ~commanded & ~read
+  @right_ones |= commanded & read
+  for bit in 0..code_bits {
+    unlike = if codes.is_set(read, bit) { ~commanded } else { commanded }
+    is_one = codes.is_set(commanded, bit)
+    @unlike_at_zero[bit] |= if is_one { 0 } else { unlike }
+    @unlike_at_one[bit] |= if is_one { unlike } else { 0 }
+  }
+}
+
+// Each of these three asks about the frames that commanded the bit to `asked`.
+fn Evidence.was_right(self, bit: Bit, asked: Bool) -> Bool {
+  codes.is_set(if asked { @right_ones } else { @right_zeros }, bit)
+}
+
+fn Evidence.was_wrong(self, bit: Bit, asked: Bool) -> Bool { not @followed(bit, asked, bit) }
+
+// Whether the bit always read what `other` was commanded.
+fn Evidence.followed(self, bit: Bit, asked: Bool, other: Bit) -> Bool {
+  not codes.is_set(if asked { @unlike_at_one[bit] } else { @unlike_at_zero[bit] }, other)
+}
+
+fn Evidence.has_read(self, bit: Bit, value: Bool) -> Bool {
+  @was_right(bit, value) or @was_wrong(bit, not value)
+}
+
+fn Evidence.fits(self, bit: Bit, fault: WiringFault) -> Bool {
+  @has_read(bit, false) and @has_read(bit, true) and match fault {
+    :inverted => not @was_right(bit, false) and not @was_right(bit, true)
+    :follows(other) => other != bit and @followed(bit, false, other) and @followed(bit, true, other)
+
+    // The AND of two commands is 0 if this one is 0, and is the other if this one is 1. The OR is
+    // the same, with the values swapped.
+    :shorted_to(other) => other != bit
+      and ((not @was_wrong(bit, false) and @followed(bit, true, other))
+        or (not @was_wrong(bit, true) and @followed(bit, false, other)))
+  }
+}
+
+// This is for a bit that has been wrong.
+pub fn Evidence.cause(self, bit: Bit) -> Cause {
+  fitting = faults.wiring_faults.filter(fault => @fits(bit, fault))
+  if fitting.size > faults.max_named_faults { return :many_wiring_faults(fitting.size) }
+  if not fitting.is_empty() { return :wiring(fitting) }
+  if @was_wrong(bit, false) and @was_wrong(bit, true) { return :erratic }
+  :sometimes_sticks(at_one: @was_wrong(bit, false))
+}
