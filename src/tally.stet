@@ -1,5 +1,8 @@
-// Finds stuck bits as the frames go by, with one mask for all of an element's bits in a frame.
+// Finds stuck and faulty bits as the frames go by, with one mask for all of an element's bits in a
+// frame.
 import ./codes { Bit, Code, code_bits }
+import ./evidence { Evidence }
+import ./faults { Cause }
 import ./stuck { Readback, Stuck }
 
 // What the frames so far have said about an element, which is the index of each list. The lists are
@@ -10,8 +13,13 @@ pub type Tally {
   seen_one: List<u16> = [],  // The bits that have read one in some frame.
   seen_zero: List<u16> = [],  // The bits that have read zero in some frame.
   wrong: List<[Int; code_bits]> = [],  // How often each bit has differed from its command.
+  evidence: List<Evidence> = [],  // What its compared frames say about causes.
   pub readonly readbacks: ProofOnly<List<Readback>> = proof_only([]),  // All that were added.
-} where seen_one.size == frames.size, seen_zero.size == frames.size, wrong.size == frames.size
+}
+  where seen_one.size == frames.size,
+    seen_zero.size == frames.size,
+    wrong.size == frames.size,
+    evidence.size == frames.size
   claim every element: Size {
     @frames_of(element) == @readbacks.count(frame => frame.carries(element))
   }
@@ -23,6 +31,10 @@ pub type Tally {
   }
 
 pub data Finding { element: Size, bit: Bit, stuck: Stuck }
+
+// `wrong` counts those of the element's `compared` frames in which the bit differed from its
+// command.
+pub data Faulty { element: Size, bit: Bit, cause: Cause, wrong: Int, compared: Int }
 
 // The elements in which this bit only ever read one value, but isn't named stuck.
 pub data Untested { bit: Bit, elements: List<Size> }
@@ -67,10 +79,12 @@ pub fn Tally.add(edit self, readback: Readback) {
   @seen_one.grow_to(end, 0)
   @seen_zero.grow_to(end, 0)
   @wrong.grow_to(end, [0; code_bits])
+  @evidence.grow_to(end, Evidence.new())
 
   count_frame(edit @frames[first..end])
   add_masks(edit @seen_one[first..end], edit @seen_zero[first..end], readback.read)
   count_wrong_bits(edit @wrong[first..end], readback)
+  add_evidence(edit @evidence[first..end], readback)
   @readbacks = proof_only(@readbacks + [readback])
 }
 
@@ -121,6 +135,14 @@ fn count_bits(edit counts: [Int; code_bits], mask: u16) {
 
   for bit in 0..code_bits {
     if codes.is_set(mask, bit) { counts[bit] += 1 }
+  }
+}
+
+fn add_evidence(edit elements: [Evidence], readback: Readback) {
+  require elements.size == readback.read.size
+
+  for index, read in readback.read {
+    if readback.commanded[index] is some(code) { elements[index].add(code, read) }
   }
 }
 
@@ -205,6 +227,18 @@ pub fn Tally.findings(self) -> List<Finding> {
   }
 
   findings
+}
+
+pub fn Tally.faulty_bits(self) -> List<Faulty> {
+  var faulty = List<Faulty>()
+  for element, own in @evidence {
+    for bit, wrong in @wrong[element] {
+      if wrong == 0 or @verdict(element, bit) is not none { continue }
+      faulty.push(Faulty { element, bit, cause: own.cause(bit), wrong, compared: own.frame_count })
+    }
+  }
+
+  faulty
 }
 
 fn Tally.is_untested(self, element: Size, bit: Bit) -> Bool {

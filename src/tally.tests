@@ -50,3 +50,15 @@ test "a bit is untested if it never moved and isn't stuck" {
     == [Untested { bit: 0, elements: [4, 6] }, Untested { bit: 10, elements: [6] }]
   expect tally.untested_among([5]).is_empty()
 }
+
+test "a bit that's wrong but isn't stuck is faulty, by its compared frames alone" {
+  var tally = Tally.new()
+  tally.add(Readback { first_element: 4, read: [1, 1, 1, 1], commanded: [0, 0, 0, none] })
+  tally.add(Readback { first_element: 4, read: [1, 0, 0, 0], commanded: [1, 1, none, 0] })
+
+  // Bit 0 of element 4 is stuck, and element 7 was never wrong.
+  expect tally.faulty_bits() == [
+    Faulty { element: 5, bit: 0, cause: :wiring([:inverted]), wrong: 2, compared: 2 },
+    Faulty { element: 6, bit: 0, cause: :sometimes_sticks(at_one: true), wrong: 1, compared: 1 },
+  ]
+}
