@@ -11,10 +11,11 @@ import ./stuck
 import ./survey { FrameCounts, Survey, counts_add_up, readbacks_of }
 import ./wire { RawFrame }
 
-// Names the stuck phase and attenuator bits in the readback from a phased array. Exits with 0 if
-// every bit of every commanded element read both 0 and 1, with 1 if a bit is stuck, and with 2 if
-// there was an error or nothing was compared. Exits with 3 if no bit is stuck, but a bit is
-// untested (it only ever read one value) or a commanded element was never read back.
+// Names the stuck phase and attenuator bits in the readback from a phased array, and the faulty
+// ones, which read wrong in some other way. Exits with 1 if a bit is stuck or faulty, and with 2 if
+// there was an error or nothing was compared. Exits with 3 if no bit is stuck or faulty, but a bit
+// is untested (it only ever read one value) or a commanded element was never read back. Otherwise
+// every bit of every commanded element read both 0 and 1, and it exits with 0.
 data Options {
   log: cli.File,  // the command log, with a line STEP ELEMENT PHASE ATTENUATOR for each command
   captures: Captures,  // the raw readback streams, or - for standard input
@@ -180,12 +181,12 @@ fn print_findings(survey: Survey) -> u8 {
   }
 
   claim if succeeds {
-    (result == 1) == any element: Size, bit: codes.Bit, value: Bool {
-      stuck.is_stuck_at(survey.tally.readbacks, element, bit, value)
+    (result == 1) == any element: Size, bit: codes.Bit {
+      survey.tally.readbacks.any(frame => frame.is_wrong(element, bit))
     }
   }
 
-  // With no stuck bit, it passes just when every bit of every commanded element has read both ways.
+  // Otherwise it passes just when every bit of every commanded element has read both ways.
   claim if succeeds and result != 1 {
     result == if survey.is_fully_tested() { 0 } else { 3 }
   }
@@ -213,7 +214,9 @@ fn print_findings(survey: Survey) -> u8 {
   }
 
   print_lines(report.finding_lines(findings))
-  if not findings.is_empty() { return 1 }
+  faulty = survey.tally.faulty_bits()
+  if not faulty.is_empty() { print_lines(report.faulty_lines(faulty)) }
+  if not findings.is_empty() or not faulty.is_empty() { return 1 }
   if gaps.is_empty() { 0 } else { 3 }
 }
 

@@ -60,7 +60,7 @@ test "a healthy array exits with 0" with scenarios {
 
 test "stuck bits are judged over all the captures, and exit with 1" with scenarios {
   with_tool(() => {
-    // Phase bit 0 looks stuck in a, but b clears it.
+    // Phase bit 0 looks stuck in a, but it moves in b, so it's only faulty.
     write_file("a", frame_of(:words, 0, 5, 0) + frame_of(:packed, 1, 63, 15))
     write_file("b", frame_of(:bytes, 0, 4, 0))
     stdout = """
@@ -70,6 +70,8 @@ test "stuck bits are judged over all the captures, and exit with 1" with scenari
       stuck bits: 2
       element 5: phase bit 2 is stuck at 1 (frames that show it: 2 of 3)
       element 5: attenuator bit 4 is stuck at 0 (frames that show it: 1 of 3)
+      faulty bits: 1
+      element 5: phase bit 0 sometimes sticks at 1 (wrong in 1 of 3 compared frames)
 
       """
     expect run_command("log a b") == CommandResult { exit_code: 1, stdout }
@@ -229,6 +231,59 @@ fn plain_findings(readings: [Reading]) -> List<Text> {
   lines
 }
 
+// One bit in one compared frame, with the whole of its element's command.
+data Sample { read: Int, asked: Int, command: Int }
+
+fn plain_samples(readings: [Reading], element: Int, bit: Int) -> List<Sample> {
+  readings.filter(reading => reading.element == element).filter_map(reading => {
+    command = Int(try reading.commanded)
+    Sample { read: Int(reading.read >> bit) % 2, asked: (command >> bit) % 2, command }
+  })
+}
+
+fn plain_wiring_faults(samples: [Sample], bit: Int) -> List<Text> {
+  var inverted = List<Text>(), follows = List<Text>(), shorts = List<Text>()
+  if Set.of(samples.map(sample => sample.read)).size < 2 { return [] }
+  if samples.all(sample => sample.read != sample.asked) { inverted.push("is inverted") }
+  for other in 0..11 {
+    if other == bit { continue }
+    if samples.all(sample => sample.read == (sample.command >> other) % 2) {
+      follows.push("follows {plain_bit_name(other)}")
+    }
+
+    if samples.all(sample => sample.read == min(sample.asked, (sample.command >> other) % 2))
+        or samples.all(sample => sample.read == max(sample.asked, (sample.command >> other) % 2)) {
+      shorts.push("is shorted to {plain_bit_name(other)}")
+    }
+  }
+
+  inverted + follows + shorts
+}
+
+fn plain_cause(fitting: [Text], wrong: [Sample]) -> Text {
+  if fitting.size > 3 { return "fits {fitting.size} wiring faults" }
+  if fitting.size > 0 { return fitting.join(" or ") }
+  if wrong.all(sample => sample.read == 1) { return "sometimes sticks at 1" }
+  if wrong.all(sample => sample.read == 0) { return "sometimes sticks at 0" }
+  "is erratic"
+}
+
+fn plain_faulty(readings: [Reading], findings: [Text]) -> List<Text> {
+  var lines = List<Text>()
+  for element in 0..3 {
+    for bit in 0..11 {
+      start = "element {element}: {plain_bit_name(bit)} "
+      samples = plain_samples(readings, element, bit)
+      wrong = samples.filter(sample => sample.read != sample.asked)
+      if wrong.is_empty() or findings.any(line => line.starts_with(start)) { continue }
+      cause = plain_cause(plain_wiring_faults(samples, bit), wrong)
+      lines.push("{start}{cause} (wrong in {wrong.size} of {samples.size} compared frames)\n")
+    }
+  }
+
+  lines
+}
+
 // Every way to list some of elements 0, 1 and 2, by the mask of those that are listed.
 const element_lists: List<Text> = ["", "0", "1", "0-1", "2", "0, 2", "1-2", "0-2"]
 
@@ -290,8 +345,10 @@ test "the whole report matches a plain model" (
     findings = plain_findings(readings)
     untested = plain_untested(commands, readings, findings)
     stdout.add("{untested.join("")}stuck bits: {findings.size}\n{findings.join("")}")
+    faulty = plain_faulty(readings, findings)
+    if not faulty.is_empty() { stdout.add("faulty bits: {faulty.size}\n{faulty.join("")}") }
     is_partial = unread != 0 or not untested.is_empty()
-    exit_code = if not findings.is_empty() { 1 } else if is_partial { 3 } else { 0 }
+    exit_code = if findings.size + faulty.size > 0 { 1 } else if is_partial { 3 } else { 0 }
   }
 
   with_tool(() => {

@@ -1,8 +1,9 @@
 // The lines that the command prints.
 import printf
 import ./codes
+import ./faults { Cause, WiringFault }
 import ./survey { FrameCounts, ReadingCounts }
-import ./tally { Finding, Untested }
+import ./tally { Faulty, Finding, Untested }
 
 pub fn finding_lines(findings: [Finding]) -> List<Text> {
   claim result.size == findings.size + 1
@@ -15,6 +16,36 @@ fn finding_line(finding: Finding) -> Text {
   Finding { element, bit, stuck } = finding
   evidence = "frames that show it: {stuck.showing} of {stuck.frames}"
   "element {element}: {codes.bit_name(bit)} is stuck at {Int(stuck.at_one)} ({evidence})"
+}
+
+pub fn faulty_lines(faulty: [Faulty]) -> List<Text> {
+  claim result.size == faulty.size + 1
+  claim every index, entry in faulty { result[index + 1] == faulty_line(entry) }
+
+  ["faulty bits: {faulty.size}"] + faulty.map(faulty_line)
+}
+
+fn faulty_line(faulty: Faulty) -> Text {
+  Faulty { element, bit, cause, wrong, compared } = faulty
+  evidence = "wrong in {wrong} of {compared} compared frames"
+  "element {element}: {codes.bit_name(bit)} {cause_text(cause)} ({evidence})"
+}
+
+fn cause_text(cause: Cause) -> Text {
+  match cause {
+    :wiring(fitting) => fitting.map(wiring_fault_text).join(" or ")
+    :many_wiring_faults(count) => "fits {count} wiring faults"
+    :sometimes_sticks(at_one) => "sometimes sticks at {Int(at_one)}"
+    :erratic => "is erratic"
+  }
+}
+
+fn wiring_fault_text(fault: WiringFault) -> Text {
+  match fault {
+    :inverted => "is inverted"
+    :follows(other) => "follows {codes.bit_name(other)}"
+    :shorted_to(other) => "is shorted to {codes.bit_name(other)}"
+  }
 }
 
 pub fn capture_line(name: Str, counts: FrameCounts) -> Text {
