@@ -58,6 +58,13 @@ fn Evidence.fits(self, bit: Bit, fault: WiringFault) -> Bool {
   }
 }
 
+// Whether a noisy link could be all that's wrong with the bit, were it wrong seldom enough.
+pub fn Evidence.could_be_noise(self, bit: Bit) -> Bool {
+  @was_right(bit, false)
+    and @was_right(bit, true)
+    and not faults.wiring_faults.any(fault => @fits(bit, fault))
+}
+
 // This is for a bit that has been wrong.
 pub fn Evidence.cause(self, bit: Bit) -> Cause {
   fitting = faults.wiring_faults.filter(fault => @fits(bit, fault))

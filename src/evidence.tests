@@ -61,3 +61,10 @@ test "with no wiring fault, the cause is in the wrong readings" {
   expect evidence_of([(0, 0), (1, 0), (1, 1)]).cause(0) == :sometimes_sticks(at_one: false)
   expect evidence_of([(0, 0), (1, 0), (0, 1)]).cause(0) == :erratic
 }
+
+test "noise is only to blame for a bit that was right both ways, and fits no wiring fault" {
+  expect evidence_of([(0, 0), (0, 1), (1, 1)]).could_be_noise(0)
+  expect not evidence_of([(0, 0), (0, 1), (1, 0)]).could_be_noise(0)
+  expect not evidence_of([(1, 1), (0, 1), (1, 0)]).could_be_noise(0)
+  expect not evidence_of([(0, 0), (2, 3), (1, 1)]).could_be_noise(0)
+}

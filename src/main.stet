@@ -9,16 +9,23 @@ import ./command_log { CommandLog }
 import ./report
 import ./stuck
 import ./survey { FrameCounts, Survey, counts_add_up, readbacks_of }
+import ./tally { Diagnosis, Tolerated }
 import ./wire { RawFrame }
 
 // Names the stuck phase and attenuator bits in the readback from a phased array, and the faulty
 // ones, which read wrong in some other way. Exits with 1 if a bit is stuck or faulty, and with 2 if
 // there was an error or nothing was compared. Exits with 3 if no bit is stuck or faulty, but a bit
 // is untested (it only ever read one value) or a commanded element was never read back. Otherwise
-// every bit of every commanded element read both 0 and 1, and it exits with 0.
+// every bit of every commanded element read both 0 and 1, and it exits with 0. A tolerated bit
+// doesn't affect the exit code.
 data Options {
   log: cli.File,  // the command log, with a line STEP ELEMENT PHASE ATTENUATOR for each command
   captures: Captures,  // the raw readback streams, or - for standard input
+
+  // for a noisy link: tolerate a bit that's wrong in at most N compared frames, if no
+  // wiring fault fits it and it has read both 0 and 1 as commanded. N goes from 0 to
+  // 65535
+  tolerate: u16 = 0,
 }
 
 type Captures = List<cli.FileOrDash> where it.size > 0
@@ -156,23 +163,24 @@ fn read_captures(captures: [cli.FileOrDash], take log: CommandLog) -> Survey {
 // Returns the exit code.
 fn run(options: Options) -> u8 {
   claim if succeeds {
-    any print_findings(_) returned code { code == result }
+    any print_findings(_, _) returned code { code == result }
   }
 
   claim before read_captures(_, log) { last read_log returned found and identical(found, log) }
-  claim before print_findings(judged) {
+  claim before print_findings(judged, tolerance) {
     last read_captures(captures, _) returned surveyed
       and captures == options.captures
       and identical(judged, surveyed)
+      and tolerance == options.tolerate
   }
 
   survey = read_captures(options.captures, read_log(options.log.path()))
   print_lines([report.readings_line(survey.readings)])
-  print_findings(survey)
+  print_findings(survey, options.tolerate)
 }
 
 // Returns the exit code.
-fn print_findings(survey: Survey) -> u8 {
+fn print_findings(survey: Survey, tolerance: u16) -> u8 {
   // Nobody is told that the array is fine when nothing was compared.
   claim if survey.has_commanded_reading() {
     succeeds or fails io.Error
@@ -183,6 +191,7 @@ fn print_findings(survey: Survey) -> u8 {
   claim if succeeds {
     (result == 1) == any element: Size, bit: codes.Bit {
       survey.tally.readbacks.any(frame => frame.is_wrong(element, bit))
+        and not survey.tally.diagnose(tolerance).tolerated.has(Tolerated { element, bit })
     }
   }
 
@@ -214,8 +223,9 @@ fn print_findings(survey: Survey) -> u8 {
   }
 
   print_lines(report.finding_lines(findings))
-  faulty = survey.tally.faulty_bits()
+  Diagnosis { faulty, tolerated } = survey.tally.diagnose(tolerance)
   if not faulty.is_empty() { print_lines(report.faulty_lines(faulty)) }
+  if not tolerated.is_empty() { print_lines([report.tolerated_line(tolerated)]) }
   if not findings.is_empty() or not faulty.is_empty() { return 1 }
   if gaps.is_empty() { 0 } else { 3 }
 }
@@ -224,7 +234,7 @@ fn main() -> u8 {
   // Apart from --help, it only exits with 0, 1 or 3 once it has reported what it found.
   claim result == 2
     or (any cli.read<Options>(_) failed e { e.reason is :help and result == 0 })
-    or any print_findings(_) returned code { result == code }
+    or any print_findings(_, _) returned code { result == code }
 
   // Nor does it give up on a run that it could finish.
   claim cli.read<Options> failed _ or run called

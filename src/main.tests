@@ -132,6 +132,28 @@ test "--help explains exit code 3" with scenarios {
   })
 }
 
+test "--help explains --tolerate, and what a faulty bit exits with" with scenarios {
+  with_tool(() => {
+    help = run_command("--help").stdout.words().list().join(" ")
+    expect help.contains("Exits with 1 if a bit is stuck or faulty")
+    expect help.contains("--tolerate N for a noisy link")
+  })
+}
+
+test "a tolerance that isn't a number from 0 to 65535 is a wrong command line" with scenarios {
+  with_tool(() => {
+    capture = frame_of(:bytes, 0, 0, 0) + frame_of(:bytes, 1, 63, 31)
+    for good in ["0", "65535"] {
+      expect run_command("--tolerate {good} log -", input: capture).exit_code == 0
+    }
+
+    for bad in ["-1", "65536", "18446744073709551616", "1.5", "two", ""] {
+      ran = run_command("log - --tolerate {bad}", input: capture)
+      expect ran.exit_code == 2 and ran.stdout == "" and ran.stderr.contains("tolerate")
+    }
+  })
+}
+
 test "a comment ends with its line, in a log whose lines end with CR" with scenarios {
   with_tool(() => {
     write_file("log", "0 4 0 0 # all off\r0 5 0 0\r1 4 63 31 # all on\r1 5 63 31\r")
@@ -268,20 +290,31 @@ fn plain_cause(fitting: [Text], wrong: [Sample]) -> Text {
   "is erratic"
 }
 
-fn plain_faulty(readings: [Reading], findings: [Text]) -> List<Text> {
-  var lines = List<Text>()
+// Returns the faulty bits' lines, and the element of each tolerated bit.
+fn plain_diagnosis(
+  readings: [Reading],
+  findings: [Text],
+  tolerance: Int,
+) -> (List<Text>, List<Int>) {
+  var lines = List<Text>(), tolerated = List<Int>()
   for element in 0..3 {
     for bit in 0..11 {
       start = "element {element}: {plain_bit_name(bit)} "
       samples = plain_samples(readings, element, bit)
       wrong = samples.filter(sample => sample.read != sample.asked)
       if wrong.is_empty() or findings.any(line => line.starts_with(start)) { continue }
-      cause = plain_cause(plain_wiring_faults(samples, bit), wrong)
-      lines.push("{start}{cause} (wrong in {wrong.size} of {samples.size} compared frames)\n")
+      fitting = plain_wiring_faults(samples, bit)
+      right = samples.filter(sample => sample.read == sample.asked).map(sample => sample.read)
+      if wrong.size <= tolerance and fitting.is_empty() and right.has(0) and right.has(1) {
+        tolerated.push(element)
+      } else {
+        evidence = "wrong in {wrong.size} of {samples.size} compared frames"
+        lines.push("{start}{plain_cause(fitting, wrong)} ({evidence})\n")
+      }
     }
   }
 
-  lines
+  (lines, tolerated)
 }
 
 // Every way to list some of elements 0, 1 and 2, by the mask of those that are listed.
@@ -309,11 +342,12 @@ fn plain_untested(commands: [[Code?; 3]; 3], readings: [Reading], findings: [Tex
   lines
 }
 
-test "the whole report matches a plain model" (
+fn expect_plain_report(
   commands: [[Code?; 3]; 3],
   in_file: Sending,
   in_stdin: Sending,
-) with scenarios {
+  tolerance: Few,
+) {
   var log = "", readings = List<Reading>(), unread = 0
   for sent in (in_file.frames + in_stdin.frames).filter(sent => sent.fate is :good) {
     for index, read in sent.read {
@@ -345,8 +379,13 @@ test "the whole report matches a plain model" (
     findings = plain_findings(readings)
     untested = plain_untested(commands, readings, findings)
     stdout.add("{untested.join("")}stuck bits: {findings.size}\n{findings.join("")}")
-    faulty = plain_faulty(readings, findings)
+    (faulty, tolerated) = plain_diagnosis(readings, findings, tolerance)
     if not faulty.is_empty() { stdout.add("faulty bits: {faulty.size}\n{faulty.join("")}") }
+    if not tolerated.is_empty() {
+      listed = element_lists[Set.of(tolerated).keys().sum(element => 1 << element)]
+      stdout.add("tolerated bits: {tolerated.size}, in elements: {listed}\n")
+    }
+
     is_partial = unread != 0 or not untested.is_empty()
     exit_code = if findings.size + faulty.size > 0 { 1 } else if is_partial { 3 } else { 0 }
   }
@@ -354,9 +393,53 @@ test "the whole report matches a plain model" (
   with_tool(() => {
     write_file("log", log)
     write_file("a", capture_of(in_file))
-    ran = run_command("log a -", input: capture_of(in_stdin))
+    ran = run_command("--tolerate {tolerance} log a -", input: capture_of(in_stdin))
     expect ran.stdout == stdout and ran.exit_code == exit_code
   })
+}
+
+test "the whole report matches a plain model" (
+  commands: [[Code?; 3]; 3],
+  in_file: Sending,
+  in_stdin: Sending,
+  tolerance: Few,
+) with scenarios {
+  expect_plain_report(commands, in_file, in_stdin, tolerance)
+}
+
+type Flip { frame: Few, step: Few, element: Few, bit: codes.Bit }
+type Flips = List<Flip> where it.size <= 6
+
+// Codes that are drawn at random are hardly ever nearly right, as a tolerated bit's have to be.
+test "the report on a nearly healthy array matches the plain model" (
+  first_codes: [Code; 3],
+  last_codes: [Code; 3],
+  flips: Flips,
+  tolerance: Few,
+) with scenarios {
+  var commands: [[Code?; 3]; 3] = [[none; 3]; 3], frames = List<Sent>()
+  for step in 0..3 {
+    for frame in 0..3 {
+      var read = List<Code>()
+      for element in 0..3 {
+        var code = [first_codes[element], first_codes[element] ^ 0x7ff, last_codes[element]][step]
+        commands[step][element] = code
+        for flip in flips {
+          if flip.frame == frame and flip.step == step and flip.element == element {
+            code ^= u16(1) << flip.bit
+          }
+        }
+
+        read.push(code)
+      }
+
+      frames.push(Sent { format: Format.all[frame], step: u16(step), first: 0, read, fate: :good })
+    }
+  }
+
+  in_file = Sending { frames: frames[..5], is_cut_short: false }
+  in_stdin = Sending { frames: frames[5..], is_cut_short: false }
+  expect_plain_report(commands, in_file, in_stdin, tolerance)
 }
 
 table Ending | characters: Str {

@@ -3,7 +3,7 @@ import printf
 import ./codes
 import ./faults { Cause, WiringFault }
 import ./survey { FrameCounts, ReadingCounts }
-import ./tally { Faulty, Finding, Untested }
+import ./tally { Faulty, Finding, Tolerated, Untested }
 
 pub fn finding_lines(findings: [Finding]) -> List<Text> {
   claim result.size == findings.size + 1
@@ -46,6 +46,12 @@ fn wiring_fault_text(fault: WiringFault) -> Text {
     :follows(other) => "follows {codes.bit_name(other)}"
     :shorted_to(other) => "is shorted to {codes.bit_name(other)}"
   }
+}
+
+pub fn tolerated_line(tolerated: [Tolerated]) -> Text {
+  var elements = tolerated.map(entry => entry.element)
+  elements.dedup()
+  "tolerated bits: {tolerated.size}, in elements: {element_list(elements)}"
 }
 
 pub fn capture_line(name: Str, counts: FrameCounts) -> Text {

@@ -36,6 +36,11 @@ pub data Finding { element: Size, bit: Bit, stuck: Stuck }
 // command.
 pub data Faulty { element: Size, bit: Bit, cause: Cause, wrong: Int, compared: Int }
 
+pub data Tolerated { element: Size, bit: Bit }
+
+// The bits that have been wrong but aren't stuck, in order of element and then of bit.
+pub data Diagnosis { faulty: List<Faulty>, tolerated: List<Tolerated> }
+
 // The elements in which this bit only ever read one value, but isn't named stuck.
 pub data Untested { bit: Bit, elements: List<Size> }
 
@@ -229,16 +234,22 @@ pub fn Tally.findings(self) -> List<Finding> {
   findings
 }
 
-pub fn Tally.faulty_bits(self) -> List<Faulty> {
-  var faulty = List<Faulty>()
+// `tolerance` is the most frames that a bit can be wrong in and still be tolerated.
+pub fn Tally.diagnose(self, tolerance: u16) -> Diagnosis {
+  var faulty = List<Faulty>(), tolerated = List<Tolerated>()
   for element, own in @evidence {
     for bit, wrong in @wrong[element] {
       if wrong == 0 or @verdict(element, bit) is not none { continue }
-      faulty.push(Faulty { element, bit, cause: own.cause(bit), wrong, compared: own.frame_count })
+      if wrong <= tolerance and own.could_be_noise(bit) {
+        tolerated.push(Tolerated { element, bit })
+      } else {
+        cause = own.cause(bit)
+        faulty.push(Faulty { element, bit, cause, wrong, compared: own.frame_count })
+      }
     }
   }
 
-  faulty
+  Diagnosis { faulty, tolerated }
 }
 
 fn Tally.is_untested(self, element: Size, bit: Bit) -> Bool {

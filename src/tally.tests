@@ -57,8 +57,26 @@ test "a bit that's wrong but isn't stuck is faulty, by its compared frames alone
   tally.add(Readback { first_element: 4, read: [1, 0, 0, 0], commanded: [1, 1, none, 0] })
 
   // Bit 0 of element 4 is stuck, and element 7 was never wrong.
-  expect tally.faulty_bits() == [
+  expect tally.diagnose(tolerance: 0).faulty == [
     Faulty { element: 5, bit: 0, cause: :wiring([:inverted]), wrong: 2, compared: 2 },
     Faulty { element: 6, bit: 0, cause: :sometimes_sticks(at_one: true), wrong: 1, compared: 1 },
   ]
+}
+
+test "a bit is tolerated in up to 65,535 wrong frames, and never in more" {
+  var tally = Tally.new()
+  for code in [u16(0), 0x7ff] {
+    tally.add(Readback { first_element: 9, read: [code], commanded: [code] })
+  }
+
+  flipped = Readback { first_element: 9, read: [4], commanded: [0] }
+  for _ in 0..65_535 { tally.add(flipped) }
+  expect tally.diagnose(65_535)
+    == Diagnosis { faulty: [], tolerated: [Tolerated { element: 9, bit: 2 }] }
+  expect tally.diagnose(65_534).faulty.size == 1
+
+  tally.add(flipped)
+  cause = Cause.sometimes_sticks(at_one: true)
+  faulty = Faulty { element: 9, bit: 2, cause, wrong: 65_536, compared: 65_538 }
+  expect tally.diagnose(65_535) == Diagnosis { faulty: [faulty], tolerated: [] }
 }
