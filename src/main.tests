@@ -513,10 +513,10 @@ fn wide_frame(step: u8, records: [(Size, u8, u8)] = []) -> List<u8> {
   controller.frame(:bytes, payload)
 }
 
-fn check(log: Str, capture: [u8]) -> CommandResult {
+fn check(log: Str, capture: [u8], options: Str = "") -> CommandResult {
   write_file("log", log)
   write_file("cap", capture)
-  run_command("log cap")
+  run_command("{options} log cap")
 }
 
 // Only step 3 asks for phase bit 2, and its frame shows that element 5's is stuck at 0.
@@ -659,5 +659,204 @@ test "no bit is listed as untested when nothing was compared" with scenarios {
   stderr = "stuckbits: nothing was compared, since no decoded reading has a command in the log\n"
   with_tool(() => {
     expect check("9 4 0 0\n", wide_frame(0)) == CommandResult { exit_code: 2, stdout, stderr }
+  })
+}
+
+// Commands each of the elements to the same phase and attenuator codes, which are given by step.
+fn log_of(elements: [Size], steps: [(u16, u16)]) -> Text {
+  var log = ""
+  for step, (phase, attenuator) in steps {
+    for element in elements { log.add("{step} {element} {phase} {attenuator}\n") }
+  }
+
+  log
+}
+
+// A wide frame in which each of these elements reads this phase and attenuator code.
+fn wide_reading(step: Int, read: [(Size, u16, u16)]) -> List<u8> {
+  wide_frame(
+    u8(step),
+    read.map(((element, phase, attenuator)) => {
+      (element, u8(if phase < 32 { phase | 0x40 } else { phase }), u8(attenuator | 0x40))
+    }),
+  )
+}
+
+test "a walking one and a walking zero locate an inversion, a swap and both kinds of short"
+    with scenarios {
+  ones = List.filled_by(11, bit => u16(1) << bit)
+  walk = ones + ones.map(code => code ^ 0x7ff)
+  var capture = List<u8>()
+  for step, code in walk {
+    read: List<(Size, u16)> = [
+      (4, code),
+      (5, code ^ 0x40),
+      (6, if code & 0x60 == 0x60 { code } else { code & ~0x60 }),
+      (7, if code & 6 is 2 | 4 { code ^ 6 } else { code }),
+      (8, if code & 0x18 == 0 { code } else { code | 0x18 }),
+    ]
+
+    capture += wide_reading(step, read.map(((element, got)) => (element, got % 64, got / 64)))
+  }
+
+  log = log_of([4, 5, 6, 7, 8], walk.map(code => (code % 64, code / 64)))
+  stdout = """
+    frames in cap: 22 decoded, {nothing_dropped}
+    readings: 76 as commanded, 34 different, 1254 with no command
+    stuck bits: 0
+    faulty bits: 7
+    element 5: attenuator bit 0 is inverted (wrong in 22 of 22 compared frames)
+    element 6: phase bit 5 is shorted to attenuator bit 0 (wrong in 2 of 22 compared frames)
+    element 6: attenuator bit 0 is shorted to phase bit 5 (wrong in 2 of 22 compared frames)
+    element 7: phase bit 1 follows phase bit 2 (wrong in 4 of 22 compared frames)
+    element 7: phase bit 2 follows phase bit 1 (wrong in 4 of 22 compared frames)
+    element 8: phase bit 3 is shorted to phase bit 4 (wrong in 2 of 22 compared frames)
+    element 8: phase bit 4 is shorted to phase bit 3 (wrong in 2 of 22 compared frames)
+
+    """
+  with_tool(() => {
+    expect check(log, capture) == CommandResult { exit_code: 1, stdout }
+  })
+}
+
+test "a bit can follow a stuck one, and no wiring fault is tolerated" with scenarios {
+  log = log_of([4, 7], [(0, 0), (2, 2), (4, 4), (63, 31)])
+  capture = wide_frame(0)
+    + wide_reading(1, [(4, 0, 2), (7, 4, 2)])
+    + wide_reading(2, [(4, 4, 4), (7, 2, 0)])
+    + wide_reading(3, [(4, 63, 31), (7, 63, 27)])
+  stdout = """
+    frames in cap: 4 decoded, {nothing_dropped}
+    readings: 4 as commanded, 4 different, 240 with no command
+    stuck bits: 1
+    element 7: attenuator bit 2 is stuck at 0 (frames that show it: 2 of 4)
+    faulty bits: 3
+    element 4: phase bit 1 fits 16 wiring faults (wrong in 1 of 4 compared frames)
+    element 7: phase bit 1 follows phase bit 2 or follows attenuator bit 2 (wrong in 2 of 4 compared frames)
+    element 7: phase bit 2 follows phase bit 1 or follows attenuator bit 1 (wrong in 2 of 4 compared frames)
+
+    """
+  with_tool(() => {
+    expect check(log, capture, "--tolerate 2") == CommandResult { exit_code: 1, stdout }
+  })
+}
+
+test "three wiring faults are named, and four are counted" with scenarios {
+  log = log_of([4, 7], [(21, 21), (38, 25), (56, 1), (0, 30)])
+  capture = wide_reading(0, [(4, 21, 20), (7, 19, 21)])
+    + wide_reading(1, [(4, 38, 24), (7, 38, 25)])
+    + wide_reading(2, [(4, 56, 0), (7, 56, 1)])
+    + wide_reading(3, [(4, 0, 31), (7, 0, 30)])
+  stdout = """
+    frames in cap: 4 decoded, {nothing_dropped}
+    readings: 3 as commanded, 5 different, 240 with no command
+    stuck bits: 0
+    faulty bits: 3
+    element 4: attenuator bit 0 is inverted or follows attenuator bit 1 (wrong in 4 of 4 compared frames)
+    element 7: phase bit 1 follows phase bit 2 or is shorted to phase bit 0 or is shorted to phase bit 2 (wrong in 1 of 4 compared frames)
+    element 7: phase bit 2 fits 4 wiring faults (wrong in 1 of 4 compared frames)
+
+    """
+  with_tool(() => {
+    expect check(log, capture) == CommandResult { exit_code: 1, stdout }
+  })
+}
+
+// Five bits are wrong now and then in two captures, and a sixth only in a frame that's dropped.
+fn check_noisy(options: Str) -> CommandResult {
+  var dropped = wide_reading(0, [(9, 2, 0)])
+  dropped[7] ^= 1
+  write_file("log", log_of([4, 5, 6, 9], [(0, 0), (63, 31)]))
+  write_file("cap", concat([
+    wide_reading(0, [(4, 4, 0)]),
+    wide_reading(1, [(4, 63, 31), (5, 63, 15), (6, 63, 31), (9, 63, 31)]),
+    wide_reading(0, [(4, 4, 0), (6, 1, 0)]),
+    wide_reading(1, [(4, 63, 31), (5, 63, 31), (6, 63, 31), (9, 63, 31)]),
+    dropped,
+  ]))
+
+  run_command("{options} log cap -", input: concat([
+    wide_reading(0, [(4, 4, 0), (5, 32, 0)]),
+    wide_reading(1, [(4, 63, 31), (5, 63, 31), (6, 62, 31), (9, 63, 31)]),
+    wide_reading(0, [(9, 0, 1)]),
+    wide_reading(1, [(4, 63, 31), (5, 63, 31), (6, 63, 31), (9, 63, 31)]),
+  ]))
+}
+
+test "no wrong frame is tolerated by default" with scenarios {
+  stdout = """
+    frames in cap: 4 decoded, 1 with a bad check byte, 0 malformed, 0 cut short
+    frames in -: 4 decoded, {nothing_dropped}
+    readings: 24 as commanded, 8 different, 464 with no command
+    stuck bits: 0
+    faulty bits: 5
+    element 4: phase bit 2 sometimes sticks at 1 (wrong in 3 of 8 compared frames)
+    element 5: phase bit 5 sometimes sticks at 1 (wrong in 1 of 8 compared frames)
+    element 5: attenuator bit 4 sometimes sticks at 0 (wrong in 1 of 8 compared frames)
+    element 6: phase bit 0 is erratic (wrong in 2 of 8 compared frames)
+    element 9: attenuator bit 0 sometimes sticks at 1 (wrong in 1 of 8 compared frames)
+
+    """
+  with_tool(() => {
+    expect check_noisy("") == CommandResult { exit_code: 1, stdout }
+  })
+}
+
+test "a bit's wrong frames add up over the captures, against the tolerance" with scenarios {
+  stdout = """
+    frames in cap: 4 decoded, 1 with a bad check byte, 0 malformed, 0 cut short
+    frames in -: 4 decoded, {nothing_dropped}
+    readings: 24 as commanded, 8 different, 464 with no command
+    stuck bits: 0
+    faulty bits: 1
+    element 4: phase bit 2 sometimes sticks at 1 (wrong in 3 of 8 compared frames)
+    tolerated bits: 4, in elements: 5-6, 9
+
+    """
+  with_tool(() => {
+    expect check_noisy("--tolerate 2") == CommandResult { exit_code: 1, stdout }
+  })
+}
+
+test "tolerated bits alone exit with 0" with scenarios {
+  stdout = """
+    frames in cap: 4 decoded, 1 with a bad check byte, 0 malformed, 0 cut short
+    frames in -: 4 decoded, {nothing_dropped}
+    readings: 24 as commanded, 8 different, 464 with no command
+    stuck bits: 0
+    tolerated bits: 5, in elements: 4-6, 9
+
+    """
+  with_tool(() => {
+    expect check_noisy("--tolerate 3") == CommandResult { stdout }
+  })
+}
+
+test "no tolerance covers a stuck bit, or one that only moved with no command" with scenarios {
+  log = "0 4 0 0\n0 5 0 0\n0 6 0 0\n1 4 63 31\n1 5 63 31\n1 6 63 15\n"
+  capture = wide_reading(0, [(4, 4, 0)])
+    + wide_reading(1, [(4, 63, 31), (5, 63, 30), (6, 63, 15)])
+    + wide_reading(2, [(6, 9, 9)])
+  stdout = """
+    frames in cap: 3 decoded, {nothing_dropped}
+    readings: 4 as commanded, 2 different, 180 with no command
+    attenuator bit 4 is untested in elements: 6
+    stuck bits: 1
+    element 5: attenuator bit 0 is stuck at 0 (frames that show it: 1 of 3)
+    faulty bits: 1
+    element 4: phase bit 2 sometimes sticks at 1 (wrong in 1 of 2 compared frames)
+
+    """
+  with_tool(() => {
+    expect check(log, capture, "--tolerate 65535") == CommandResult { exit_code: 1, stdout }
+  })
+}
+
+test "a tolerance of 65536 is refused before anything is printed" with scenarios {
+  log = log_of([4, 5, 6, 9], [(0, 0), (63, 31)])
+  capture = wide_frame(0) + wide_reading(1, [(4, 63, 31), (5, 63, 31), (6, 63, 31), (9, 63, 31)])
+  stderr = "stuckbits: --tolerate must be from 0 to 65535 (see --help)\n"
+  with_tool(() => {
+    expect check(log, capture, "--tolerate 65536") == CommandResult { exit_code: 2, stderr }
   })
 }
