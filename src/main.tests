@@ -860,3 +860,19 @@ test "a tolerance of 65536 is refused before anything is printed" with scenarios
     expect check(log, capture, "--tolerate 65536") == CommandResult { exit_code: 2, stderr }
   })
 }
+
+test "a tolerated bit doesn't change exit code 3" with scenarios {
+  capture = wide_frame(0) + wide_reading(1, [(4, 63, 15)]) + wide_reading(0, [(4, 1, 0)])
+  stdout = """
+    frames in cap: 3 decoded, {nothing_dropped}
+    readings: 2 as commanded, 1 different, 183 with no command
+    attenuator bit 4 is untested in elements: 4
+    stuck bits: 0
+    tolerated bits: 1, in elements: 4
+
+    """
+  with_tool(() => {
+    expect check(log_of([4], [(0, 0), (63, 15)]), capture, "--tolerate 1")
+      == CommandResult { exit_code: 3, stdout }
+  })
+}

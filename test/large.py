@@ -1,6 +1,7 @@
 #!/usr/bin/env python3
 # Runs the built program, $PROGRAM, on a sweep of the largest array: 65,536 elements, in frames of
-# every format, with planted faults, noise, and a damaged copy of some frames.
+# every format, with planted stuck bits and wiring faults, noise, a damaged copy of some frames, and
+# some damage that the check byte misses.
 import itertools
 import os
 import random
@@ -9,6 +10,7 @@ import subprocess
 ELEMENTS = 65536
 STEPS = [0, 1, 2, 255, 256, 65535]
 REPEATS = 100
+TOLERANCE = 2
 NAMES = [f"phase bit {bit}" for bit in range(6)] + [f"attenuator bit {bit}" for bit in range(5)]
 rng = random.Random(1)
 
@@ -50,20 +52,37 @@ def element_list(elements):
     return ", ".join(f"{run[0]}-{run[-1]}" if len(run) > 1 else f"{run[0]}" for run in runs)
 
 
+# Each cause's words, with the ways in which it turns a command into what this bit reads.
+def wiring_faults(bit):
+    others = [other for other in range(11) if other != bit]
+    yield "is inverted", [lambda code: ~code >> bit & 1]
+    for other in others:
+        yield f"follows {NAMES[other]}", [lambda code, other=other: code >> other & 1]
+    for other in others:
+        yield f"is shorted to {NAMES[other]}", [
+            lambda code, other=other: code >> bit & code >> other & 1,
+            lambda code, other=other: (code >> bit | code >> other) & 1,
+        ]
+
+
 commanded = {step: [rng.randrange(2048) for _ in range(ELEMENTS)] for step in STEPS}
 with open("log", "w") as log:
     for step, codes in commanded.items():
         log.writelines(f"{step} {e} {c % 64} {c // 64}\n" for e, c in enumerate(codes))
 
 faulty = [0, ELEMENTS - 1] + rng.sample(range(1, ELEMENTS - 1), 500)
-faults = sorted((element, rng.randrange(11), rng.randrange(2)) for element in faulty)
-sweep, decoded, damaged, different = bytearray(), 0, 0, 0
+faults = [(e, rng.randrange(11), lambda _, value=rng.randrange(2): value) for e in faulty]
+for element in [0, ELEMENTS - 1] + rng.sample(range(1, ELEMENTS - 1), 500):
+    bit = rng.randrange(11)
+    _, ways = rng.choice(list(wiring_faults(bit)))
+    faults.append((element, bit, rng.choice(ways)))
+
+sweep, decoded, damaged = bytearray(), 0, 0
 reads = []
 for step in STEPS:
     read = list(commanded[step])
-    for element, bit, value in faults:
-        read[element] = read[element] & ~(1 << bit) | value << bit
-        different += read[element] != commanded[step][element]
+    for element, bit, way in faults:
+        read[element] = read[element] & ~(1 << bit) | way(commanded[step][element]) << bit
     reads.append(read)
     first = 0
     while first < ELEMENTS:
@@ -78,34 +97,78 @@ for step in STEPS:
             damaged += 1
         first += len(codes)
 
-with open("capture", "wb") as capture:
-    capture.writelines([sweep] * REPEATS)
+# Each element's command and reading in each of its frames, with how often that frame comes.
+samples = [
+    [(commanded[step][e], read[e], REPEATS) for step, read in zip(STEPS, reads)]
+    for e in range(ELEMENTS)
+]
 
-findings, named = [], set()
-for element, bit, value in faults:
-    showing = sum(commanded[step][element] >> bit & 1 != value for step in STEPS)
-    evidence = f"frames that show it: {showing * REPEATS} of {len(STEPS) * REPEATS}"
-    if showing > 0:
-        findings.append(f"element {element}: {NAMES[bit]} is stuck at {value} ({evidence})")
-        named.add((element, bit))
+# These frames come once, and each has a flipped bit under a good check byte.
+flipped = []
+for element in rng.sample(range(ELEMENTS), 300):
+    bit = rng.randrange(11)
+    for at in rng.sample(range(len(STEPS)), rng.randint(1, TOLERANCE + 1)):
+        code = reads[at][element] ^ 1 << bit
+        flipped.append(frame(*rng.choice(FORMATS)[:3], STEPS[at], element, [code]))
+        samples[element].append((commanded[STEPS[at]][element], code, 1))
+
+with open("capture", "wb") as capture:
+    capture.writelines([sweep] * REPEATS + flipped)
+
+findings, named, faulty_lines, tolerated = [], set(), [], []
+for element, own in enumerate(samples):
+    if all(code == read for code, read, _ in own):
+        continue
+    frames = sum(times for _, _, times in own)
+    for bit, name in enumerate(NAMES):
+        wrong = sum(times for code, read, times in own if (code ^ read) >> bit & 1)
+        if wrong == 0:
+            continue
+        misread = {read >> bit & 1 for code, read, _ in own if (code ^ read) >> bit & 1}
+        right = {read >> bit & 1 for code, read, _ in own if not (code ^ read) >> bit & 1}
+        if len(misread | right) == 1:
+            evidence = f"frames that show it: {wrong} of {frames}"
+            findings.append(f"element {element}: {name} is stuck at {min(misread)} ({evidence})")
+            named.add((element, bit))
+            continue
+        fitting = [
+            words for words, ways in wiring_faults(bit)
+            if any(all(way(code) == read >> bit & 1 for code, read, _ in own) for way in ways)
+        ]
+        if wrong <= TOLERANCE and not fitting and len(right) == 2:
+            tolerated.append(element)
+            continue
+        if len(fitting) > 3:
+            cause = f"fits {len(fitting)} wiring faults"
+        elif fitting:
+            cause = " or ".join(fitting)
+        else:
+            cause = f"sometimes sticks at {min(misread)}" if len(misread) == 1 else "is erratic"
+        evidence = f"wrong in {wrong} of {frames} compared frames"
+        faulty_lines.append(f"element {element}: {name} {cause} ({evidence})")
 
 # In so few random steps, each bit stays put in some 2,000 elements.
 untested = []
 for bit, name in enumerate(NAMES):
-    unmoved = [e for e in range(ELEMENTS) if len({read[e] >> bit & 1 for read in reads}) == 1]
+    unmoved = [e for e, own in enumerate(samples) if len({r >> bit & 1 for _, r, _ in own}) == 1]
     listed = element_list(e for e in unmoved if (e, bit) not in named)
     untested.append(f"{name} is untested in elements: {listed}")
 
-matching = ELEMENTS * len(STEPS) - different
+matching = sum(times for own in samples for code, read, times in own if code == read)
+different = sum(times for own in samples for code, read, times in own if code != read)
 expected = [
-    f"frames in capture: {decoded * REPEATS} decoded, {damaged * REPEATS} with a bad check byte, "
-    "0 malformed, 0 cut short",
-    f"readings: {matching * REPEATS} as commanded, {different * REPEATS} different, "
-    "0 with no command",
+    f"frames in capture: {decoded * REPEATS + len(flipped)} decoded, "
+    f"{damaged * REPEATS} with a bad check byte, 0 malformed, 0 cut short",
+    f"readings: {matching} as commanded, {different} different, 0 with no command",
     *untested,
     f"stuck bits: {len(findings)}",
-] + findings
+    *findings,
+    f"faulty bits: {len(faulty_lines)}",
+    *faulty_lines,
+    f"tolerated bits: {len(tolerated)}, in elements: {element_list(sorted(set(tolerated)))}",
+]
 
-run = subprocess.run([os.environ["PROGRAM"], "log", "capture"], capture_output=True, text=True)
+command = [os.environ["PROGRAM"], "--tolerate", str(TOLERANCE), "log", "capture"]
+run = subprocess.run(command, capture_output=True, text=True)
 assert (run.returncode, run.stderr) == (1, ""), (run.returncode, run.stderr)
 assert run.stdout.splitlines() == expected, run.stdout[:2000]
