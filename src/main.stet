@@ -9,7 +9,7 @@ import ./command_log { CommandLog }
 import ./report
 import ./stuck
 import ./survey { FrameCounts, Survey, counts_add_up, readbacks_of }
-import ./tally { Diagnosis, Tolerated }
+import ./tally { Diagnosis, Faulty, Tolerated }
 import ./wire { RawFrame }
 
 // Names the stuck phase and attenuator bits in the readback from a phased array, and the faulty
@@ -37,6 +37,8 @@ type NothingCompared {}
 
 // This has to be more than the longest frame, so that each piece gets further.
 const piece_size = 1 << 16
+
+const lines_per_write = 256
 
 fn read_log(path: Path) -> CommandLog {
   // A bad line is never passed over.
@@ -224,10 +226,16 @@ fn print_findings(survey: Survey, tolerance: u16) -> u8 {
 
   print_lines(report.finding_lines(findings))
   Diagnosis { faulty, tolerated } = survey.tally.diagnose(tolerance)
-  if not faulty.is_empty() { print_lines(report.faulty_lines(faulty)) }
+  if not faulty.is_empty() { print_faulty(faulty) }
   if not tolerated.is_empty() { print_lines([report.tolerated_line(tolerated)]) }
   if not findings.is_empty() or not faulty.is_empty() { return 1 }
   if gaps.is_empty() { 0 } else { 3 }
+}
+
+// The wrong log makes nearly every bit faulty, so these lines are never all held at once.
+fn print_faulty(faulty: [Faulty]) {
+  print_lines([report.faulty_count_line(faulty)])
+  for batch in faulty.chunks(lines_per_write) { print_lines(batch.map(report.faulty_line)) }
 }
 
 fn main() -> u8 {

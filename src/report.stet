@@ -18,14 +18,9 @@ fn finding_line(finding: Finding) -> Text {
   "element {element}: {codes.bit_name(bit)} is stuck at {Int(stuck.at_one)} ({evidence})"
 }
 
-pub fn faulty_lines(faulty: [Faulty]) -> List<Text> {
-  claim result.size == faulty.size + 1
-  claim every index, entry in faulty { result[index + 1] == faulty_line(entry) }
+pub fn faulty_count_line(faulty: [Faulty]) -> Text { "faulty bits: {faulty.size}" }
 
-  ["faulty bits: {faulty.size}"] + faulty.map(faulty_line)
-}
-
-fn faulty_line(faulty: Faulty) -> Text {
+pub fn faulty_line(faulty: Faulty) -> Text {
   Faulty { element, bit, cause, wrong, compared } = faulty
   evidence = "wrong in {wrong} of {compared} compared frames"
   "element {element}: {codes.bit_name(bit)} {cause_text(cause)} ({evidence})"
