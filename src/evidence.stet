@@ -1,6 +1,6 @@
 // Works out why a bit reads wrong, from masks that sum up its element's compared frames.
 import ./codes { Bit, Code, code_bits }
-import ./faults { Cause, WiringFault }
+import ./faults { Cause, Compared, WiringFault }
 
 // A bit's wiring fault has to fit the frames before its first wrong one too, so every compared
 // frame is added, even for a healthy element.
@@ -13,11 +13,27 @@ pub type Evidence {
   // frames that commanded that bit to 0, and the second for those that commanded it to 1.
   unlike_at_zero: [u16; code_bits] = [0; code_bits],
   unlike_at_one: [u16; code_bits] = [0; code_bits],
+
+  pub readonly frames: ProofOnly<List<Compared>> = proof_only([]),  // All that were added.
+}
+  claim @frame_count == @frames.size
+  claim every bit: Bit, asked: Bool {
+    @was_right(bit, asked) == faults.has_read_as_commanded(@frames, bit, asked)
+  }
+  claim every bit: Bit, asked: Bool, other: Bit {
+    @followed(bit, asked, other)
+      == @frames.all(frame => frame.asked(bit) != asked or frame.got(bit) == frame.asked(other))
+  }
+
+pub fn Evidence.new() -> Evidence {
+  claim result.frames.is_empty()
+
+  Evidence {}
 }
 
-pub fn Evidence.new() -> Evidence { Evidence {} }
-
 pub fn Evidence.add(edit self, commanded: Code, read: Code) {
+  claim @frames == old @frames + [Compared { commanded, read }]
+
   @frame_count += 1
   @right_zeros |= ~commanded & ~read
   @right_ones |= commanded & read
@@ -27,6 +43,8 @@ pub fn Evidence.add(edit self, commanded: Code, read: Code) {
     @unlike_at_zero[bit] |= if is_one { 0 } else { unlike }
     @unlike_at_one[bit] |= if is_one { unlike } else { 0 }
   }
+
+  @frames = proof_only(@frames + [Compared { commanded, read }])
 }
 
 // Each of these three asks about the frames that commanded the bit to `asked`.
@@ -46,6 +64,8 @@ fn Evidence.has_read(self, bit: Bit, value: Bool) -> Bool {
 }
 
 fn Evidence.fits(self, bit: Bit, fault: WiringFault) -> Bool {
+  claim result == faults.fits(@frames, bit, fault)
+
   @has_read(bit, false) and @has_read(bit, true) and match fault {
     :inverted => not @was_right(bit, false) and not @was_right(bit, true)
     :follows(other) => other != bit and @followed(bit, false, other) and @followed(bit, true, other)
@@ -60,6 +80,11 @@ fn Evidence.fits(self, bit: Bit, fault: WiringFault) -> Bool {
 
 // Whether a noisy link could be all that's wrong with the bit, were it wrong seldom enough.
 pub fn Evidence.could_be_noise(self, bit: Bit) -> Bool {
+  claim result
+    == (faults.has_read_as_commanded(@frames, bit, false)
+      and faults.has_read_as_commanded(@frames, bit, true)
+      and faults.fits_none(@frames, bit))
+
   @was_right(bit, false)
     and @was_right(bit, true)
     and not faults.wiring_faults.any(fault => @fits(bit, fault))
@@ -67,6 +92,8 @@ pub fn Evidence.could_be_noise(self, bit: Bit) -> Bool {
 
 // This is for a bit that has been wrong.
 pub fn Evidence.cause(self, bit: Bit) -> Cause {
+  claim result.is_true_of(@frames, bit)
+
   fitting = faults.wiring_faults.filter(fault => @fits(bit, fault))
   if fitting.size > faults.max_named_faults { return :many_wiring_faults(fitting.size) }
   if not fitting.is_empty() { return :wiring(fitting) }

@@ -1,5 +1,6 @@
-// The ways in which a bit that isn't stuck can read wrong.
-import ./codes { Bit, code_bits }
+// The ways in which a bit that isn't stuck can read wrong, and the rules for them in their plain
+// form, which look at one bit of each frame.
+import ./codes { Bit, Code, code_bits }
 
 pub type WiringFault = inverted | follows(Bit) | shorted_to(Bit)
 
@@ -7,6 +8,9 @@ pub type WiringFault = inverted | follows(Bit) | shorted_to(Bit)
 pub const wiring_faults: List<WiringFault> = [WiringFault.inverted]
   + List.filled_by(code_bits, other => WiringFault.follows(other))
   + List.filled_by(code_bits, other => WiringFault.shorted_to(other))
+
+// The rule and the code both go through this list, so neither would show a slip in it.
+claim every fault: WiringFault { wiring_faults.count(listed => listed == fault) == 1 }
 
 // If more wiring faults than this fit a bit, they're only counted.
 pub const max_named_faults = 3
@@ -16,3 +20,47 @@ pub type Cause =
   | many_wiring_faults(Size)
   | sometimes_sticks(at_one: Bool)
   | erratic
+
+// One element's codes in a frame that has a command for it.
+pub data Compared { commanded: Code, read: Code }
+
+pub spec fn Compared.asked(self, bit: Bit) -> Bool { codes.is_set(@commanded, bit) }
+pub spec fn Compared.got(self, bit: Bit) -> Bool { codes.is_set(@read, bit) }
+pub spec fn Compared.is_wrong(self, bit: Bit) -> Bool { @got(bit) != @asked(bit) }
+
+pub spec fn fits(frames: [Compared], bit: Bit, fault: WiringFault) -> Bool {
+  frames.any(frame => frame.got(bit)) and frames.any(frame => not frame.got(bit)) and match fault {
+    :inverted => frames.all(frame => frame.got(bit) != frame.asked(bit))
+    :follows(other) => other != bit and frames.all(frame => frame.got(bit) == frame.asked(other))
+    :shorted_to(other) => other != bit
+      and (frames.all(frame => frame.got(bit) == (frame.asked(bit) and frame.asked(other)))
+        or frames.all(frame => frame.got(bit) == (frame.asked(bit) or frame.asked(other))))
+  }
+}
+
+pub spec fn fits_none(frames: [Compared], bit: Bit) -> Bool {
+  every fault: WiringFault { not fits(frames, bit, fault) }
+}
+
+pub spec fn has_read_as_commanded(frames: [Compared], bit: Bit, value: Bool) -> Bool {
+  frames.any(frame => frame.asked(bit) == value and frame.got(bit) == value)
+}
+
+pub spec fn wrong_readings_are(frames: [Compared], bit: Bit, value: Bool) -> Bool {
+  frames.all(frame => not frame.is_wrong(bit) or frame.got(bit) == value)
+}
+
+// Whether this is the cause to give for a bit that has been wrong.
+pub spec fn Cause.is_true_of(self, frames: [Compared], bit: Bit) -> Bool {
+  match self {
+    :wiring(named) => 1 <= named.size <= 3
+      and named == wiring_faults.filter(fault => fits(frames, bit, fault))
+      and every fault: WiringFault { named.has(fault) == fits(frames, bit, fault) }
+    :many_wiring_faults(count) =>
+      count > 3 and count == wiring_faults.count(fault => fits(frames, bit, fault))
+    :sometimes_sticks(at_one) => fits_none(frames, bit) and wrong_readings_are(frames, bit, at_one)
+    :erratic => fits_none(frames, bit)
+      and not wrong_readings_are(frames, bit, false)
+      and not wrong_readings_are(frames, bit, true)
+  }
+}
