@@ -5,7 +5,6 @@ import ./faults { Cause, Compared, WiringFault }
 // A bit's wiring fault has to fit the frames before its first wrong one too, so every compared
 // frame is added, even for a healthy element.
 pub type Evidence {
-  pub readonly frame_count: Int = 0,
   right_zeros: u16 = 0,  // The bits that have read 0 when commanded 0.
   right_ones: u16 = 0,   // The bits that have read 1 when commanded 1.
 
@@ -16,7 +15,6 @@ pub type Evidence {
 
   pub readonly frames: ProofOnly<List<Compared>> = proof_only([]),  // All that were added.
 }
-  claim @frame_count == @frames.size
   claim every bit: Bit, asked: Bool {
     @was_right(bit, asked) == faults.has_read_as_commanded(@frames, bit, asked)
   }
@@ -34,7 +32,6 @@ pub fn Evidence.new() -> Evidence {
 pub fn Evidence.add(edit self, commanded: Code, read: Code) {
   claim @frames == old @frames + [Compared { commanded, read }]
 
-  @frame_count += 1
   @right_zeros |= ~commanded & ~read
   @right_ones |= commanded & read
   for bit in 0..code_bits {

@@ -1,6 +1,7 @@
 // The ways in which a bit that isn't stuck can read wrong, and the rules for them in their plain
 // form, which look at one bit of each frame.
 import ./codes { Bit, Code, code_bits }
+import ./stuck { Readback }
 
 pub type WiringFault = inverted | follows(Bit) | shorted_to(Bit)
 
@@ -28,6 +29,23 @@ pub spec fn Compared.asked(self, bit: Bit) -> Bool { codes.is_set(@commanded, bi
 pub spec fn Compared.got(self, bit: Bit) -> Bool { codes.is_set(@read, bit) }
 pub spec fn Compared.is_wrong(self, bit: Bit) -> Bool { @got(bit) != @asked(bit) }
 
+pub spec fn compared_in(frame: Readback, element: Int) -> [Compared] {
+  index = element - frame.first_element
+  if frame.carries(element) and frame.commanded[index] is some(commanded) {
+    [Compared { commanded, read: frame.read[index] }]
+  } else {
+    []
+  }
+}
+
+pub spec fn compared_frames(readbacks: [Readback], element: Int) -> [Compared] {
+  readbacks.flat_map(frame => compared_in(frame, element))
+}
+
+pub spec fn wrong_count(readbacks: [Readback], element: Int, bit: Bit) -> Int {
+  readbacks.count(frame => frame.is_wrong(element, bit))
+}
+
 pub spec fn fits(frames: [Compared], bit: Bit, fault: WiringFault) -> Bool {
   frames.any(frame => frame.got(bit)) and frames.any(frame => not frame.got(bit)) and match fault {
     :inverted => frames.all(frame => frame.got(bit) != frame.asked(bit))
@@ -44,6 +62,41 @@ pub spec fn fits_none(frames: [Compared], bit: Bit) -> Bool {
 
 pub spec fn has_read_as_commanded(frames: [Compared], bit: Bit, value: Bool) -> Bool {
   frames.any(frame => frame.asked(bit) == value and frame.got(bit) == value)
+}
+
+pub spec fn is_tolerated(readbacks: [Readback], element: Int, bit: Bit, tolerance: Int) -> Bool {
+  frames = compared_frames(readbacks, element)
+  0 < wrong_count(readbacks, element, bit) <= tolerance
+    and fits_none(frames, bit)
+    and has_read_as_commanded(frames, bit, false)
+    and has_read_as_commanded(frames, bit, true)
+}
+
+pub spec fn is_faulty(readbacks: [Readback], element: Int, bit: Bit, tolerance: Int) -> Bool {
+  wrong_count(readbacks, element, bit) > 0
+    and not stuck.is_stuck_at(readbacks, element, bit, false)
+    and not stuck.is_stuck_at(readbacks, element, bit, true)
+    and not is_tolerated(readbacks, element, bit, tolerance)
+}
+
+// A bit that was ever wrong is stuck, faulty or tolerated, and never two of those.
+pub proof fn is_one_of_three(readbacks: [Readback], element: Int, bit: Bit, tolerance: Int) {
+  claim Int(
+    stuck.is_stuck_at(readbacks, element, bit, false)
+      or stuck.is_stuck_at(readbacks, element, bit, true)
+  )
+      + Int(is_faulty(readbacks, element, bit, tolerance))
+      + Int(is_tolerated(readbacks, element, bit, tolerance))
+    == Int(readbacks.any(frame => frame.is_wrong(element, bit)))
+
+  compared_frames_were_read(readbacks, element, bit, false)
+  compared_frames_were_read(readbacks, element, bit, true)
+}
+
+proof fn compared_frames_were_read(readbacks: [Readback], element: Int, bit: Bit, value: Bool) {
+  claim if has_read_as_commanded(compared_frames(readbacks, element), bit, value) {
+    readbacks.any(frame => frame.reads(element, bit, value))
+  }
 }
 
 pub spec fn wrong_readings_are(frames: [Compared], bit: Bit, value: Bool) -> Bool {

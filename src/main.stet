@@ -6,10 +6,11 @@ import io
 import system
 import ./codes
 import ./command_log { CommandLog }
+import ./faults
 import ./report
 import ./stuck
 import ./survey { FrameCounts, Survey, counts_add_up, readbacks_of }
-import ./tally { Diagnosis, Faulty, Tolerated }
+import ./tally { Diagnosis, Faulty }
 import ./wire { RawFrame }
 
 // Names the stuck phase and attenuator bits in the readback from a phased array, and the faulty
@@ -191,9 +192,16 @@ fn print_findings(survey: Survey, tolerance: u16) -> u8 {
   }
 
   claim if succeeds {
-    (result == 1) == any element: Size, bit: codes.Bit {
-      survey.tally.readbacks.any(frame => frame.is_wrong(element, bit))
-        and not survey.tally.diagnose(tolerance).tolerated.has(Tolerated { element, bit })
+    (result == 1) == any element: Size, bit: codes.Bit, value: Bool {
+      stuck.is_stuck_at(survey.tally.readbacks, element, bit, value)
+        or faults.is_faulty(survey.tally.readbacks, element, bit, tolerance)
+    }
+  }
+
+  // No array passes with a bit that was wrong more often than the engineer allowed.
+  claim if succeeds and result == 0 {
+    every element: Size, bit: codes.Bit {
+      survey.tally.readbacks.count(frame => frame.is_wrong(element, bit)) <= tolerance
     }
   }
 
@@ -202,7 +210,8 @@ fn print_findings(survey: Survey, tolerance: u16) -> u8 {
     result == if survey.is_fully_tested() { 0 } else { 3 }
   }
 
-  // No element that was never read back, and no untested or stuck bit, is kept from the report.
+  // No element that was never read back, and no untested, stuck, faulty or tolerated bit, is kept
+  // from the report.
   claim if succeeds and not survey.gaps().unread.is_empty() {
     any print_lines(lines) returned _ { lines == [report.unread_line(survey.gaps().unread)] }
   }
@@ -213,6 +222,16 @@ fn print_findings(survey: Survey, tolerance: u16) -> u8 {
 
   claim if succeeds {
     any print_lines(lines) returned _ { lines == report.finding_lines(survey.tally.findings()) }
+  }
+
+  claim if succeeds and not survey.tally.diagnose(tolerance).faulty.is_empty() {
+    any print_faulty(faulty) returned _ { faulty == survey.tally.diagnose(tolerance).faulty }
+  }
+
+  claim if succeeds and not survey.tally.diagnose(tolerance).tolerated.is_empty() {
+    any print_lines(lines) returned _ {
+      lines == [report.tolerated_line(survey.tally.diagnose(tolerance).tolerated)]
+    }
   }
 
   if not survey.has_compared() { fail NothingCompared {} }
@@ -226,6 +245,10 @@ fn print_findings(survey: Survey, tolerance: u16) -> u8 {
 
   print_lines(report.finding_lines(findings))
   Diagnosis { faulty, tolerated } = survey.tally.diagnose(tolerance)
+  prove if faulty.first() is some(first) {
+    faults.is_faulty(survey.tally.readbacks, first.element, first.bit, tolerance)
+  }
+
   if not faulty.is_empty() { print_faulty(faulty) }
   if not tolerated.is_empty() { print_lines([report.tolerated_line(tolerated)]) }
   if not findings.is_empty() or not faulty.is_empty() { return 1 }
@@ -234,8 +257,26 @@ fn print_findings(survey: Survey, tolerance: u16) -> u8 {
 
 // The wrong log makes nearly every bit faulty, so these lines are never all held at once.
 fn print_faulty(faulty: [Faulty]) {
+  claim if succeeds {
+    every entry in faulty {
+      any print_lines(lines) returned _ { lines.has(report.faulty_line(entry)) }
+    }
+  }
+
   print_lines([report.faulty_count_line(faulty)])
-  for batch in faulty.chunks(lines_per_write) { print_lines(batch.map(report.faulty_line)) }
+  var done: Size = 0
+  while done < faulty.size {
+    invariant done <= faulty.size
+    invariant every index in 0..done {
+      any print_lines(lines) returned _ { lines.has(report.faulty_line(faulty[index])) }
+    }
+
+    end = min(done + lines_per_write, faulty.size)
+    batch = faulty[done..end].map(report.faulty_line)
+    prove every index in done..end { batch[index - done] == report.faulty_line(faulty[index]) }
+    print_lines(batch)
+    done = end
+  }
 }
 
 fn main() -> u8 {

@@ -2,7 +2,7 @@
 // frame.
 import ./codes { Bit, Code, code_bits }
 import ./evidence { Evidence }
-import ./faults { Cause }
+import ./faults { Cause, Compared }
 import ./stuck { Readback, Stuck }
 
 // What the frames so far have said about an element, which is the index of each list. The lists are
@@ -10,6 +10,7 @@ import ./stuck { Readback, Stuck }
 // cache.
 pub type Tally {
   frames: List<Int> = [],
+  compared: List<Int> = [],  // How many of those frames had a command for it.
   seen_one: List<u16> = [],  // The bits that have read one in some frame.
   seen_zero: List<u16> = [],  // The bits that have read zero in some frame.
   wrong: List<[Int; code_bits]> = [],  // How often each bit has differed from its command.
@@ -19,6 +20,7 @@ pub type Tally {
   where seen_one.size == frames.size,
     seen_zero.size == frames.size,
     wrong.size == frames.size,
+    compared.size == frames.size,
     evidence.size == frames.size
   claim every element: Size {
     @frames_of(element) == @readbacks.count(frame => frame.carries(element))
@@ -29,6 +31,10 @@ pub type Tally {
   claim every element: Size, bit: Bit {
     @wrong_of(element, bit) == @readbacks.count(frame => frame.is_wrong(element, bit))
   }
+  claim every element: Size {
+    @evidence_of(element) == faults.compared_frames(@readbacks, element)
+  }
+  claim every element: Size { @compared_of(element) == @evidence_of(element).size }
 
 pub data Finding { element: Size, bit: Bit, stuck: Stuck }
 
@@ -47,6 +53,8 @@ pub data Untested { bit: Bit, elements: List<Size> }
 // An element past the end of the lists hasn't been in any frame.
 spec fn Tally.frames_of(self, element: Int) -> Int { @frames.get(element) else 0 }
 
+spec fn Tally.compared_of(self, element: Int) -> Int { @compared.get(element) else 0 }
+
 spec fn Tally.has_seen(self, element: Int, bit: Bit, value: Bool) -> Bool {
   0 <= element < @frames.size
     and codes.is_set(if value { @seen_one[element] } else { @seen_zero[element] }, bit)
@@ -54,6 +62,10 @@ spec fn Tally.has_seen(self, element: Int, bit: Bit, value: Bool) -> Bool {
 
 spec fn Tally.wrong_of(self, element: Int, bit: Bit) -> Int {
   if 0 <= element < @wrong.size { @wrong[element][bit] } else { 0 }
+}
+
+spec fn Tally.evidence_of(self, element: Int) -> [Compared] {
+  if 0 <= element < @evidence.size { @evidence[element].frames } else { [] }
 }
 
 pub fn Tally.new() -> Tally {
@@ -78,15 +90,26 @@ pub fn Tally.add(edit self, readback: Readback) {
       == (old self).wrong_of(element, bit) + Int(readback.is_wrong(element, bit))
   }
 
+  claim every element: Size {
+    @evidence_of(element) == (old self).evidence_of(element) + faults.compared_in(readback, element)
+  }
+
+  claim every element: Size {
+    @compared_of(element)
+      == (old self).compared_of(element) + faults.compared_in(readback, element).size
+  }
+
   first = Int(readback.first_element)
   end = first + readback.read.size
   @frames.grow_to(end, 0)
+  @compared.grow_to(end, 0)
   @seen_one.grow_to(end, 0)
   @seen_zero.grow_to(end, 0)
   @wrong.grow_to(end, [0; code_bits])
   @evidence.grow_to(end, Evidence.new())
 
   count_frame(edit @frames[first..end])
+  count_compared(edit @compared[first..end], readback.commanded)
   add_masks(edit @seen_one[first..end], edit @seen_zero[first..end], readback.read)
   count_wrong_bits(edit @wrong[first..end], readback)
   add_evidence(edit @evidence[first..end], readback)
@@ -97,6 +120,17 @@ fn count_frame(edit frames: [Int]) {
   claim every index, count in frames { count == (old frames)[index] + 1 }
 
   for index in 0..frames.size { frames[index] += 1 }
+}
+
+fn count_compared(edit compared: [Int], commanded: [Code?]) {
+  require compared.size == commanded.size
+  claim every index, count in compared {
+    count == (old compared)[index] + Int(commanded[index] is not none)
+  }
+
+  for index, command in commanded {
+    if command is not none { compared[index] += 1 }
+  }
 }
 
 fn add_masks(edit seen_one: [u16], edit seen_zero: [u16], read: [Code]) {
@@ -145,8 +179,21 @@ fn count_bits(edit counts: [Int; code_bits], mask: u16) {
 
 fn add_evidence(edit elements: [Evidence], readback: Readback) {
   require elements.size == readback.read.size
+  claim every index, own in elements {
+    own.frames
+      == (old elements)[index].frames + faults.compared_in(readback, readback.first_element + index)
+  }
 
   for index, read in readback.read {
+    invariant every k, own in elements {
+      own.frames
+        == if k < index {
+          (old elements)[k].frames + faults.compared_in(readback, readback.first_element + k)
+        } else {
+          (old elements)[k].frames
+        }
+    }
+
     if readback.commanded[index] is some(code) { elements[index].add(code, read) }
   }
 }
@@ -234,22 +281,121 @@ pub fn Tally.findings(self) -> List<Finding> {
   findings
 }
 
+pub spec fn Diagnosis.lists(self, element: Size, bit: Bit) -> Bool {
+  any entry in @faulty { entry.element == element and entry.bit == bit }
+}
+
+pub spec fn Diagnosis.tolerates(self, element: Size, bit: Bit) -> Bool {
+  any entry in @tolerated { entry.element == element and entry.bit == bit }
+}
+
+pub spec fn Faulty.is_true_of(self, readbacks: [Readback]) -> Bool {
+  @cause.is_true_of(faults.compared_frames(readbacks, @element), @bit)
+    and @wrong == faults.wrong_count(readbacks, @element, @bit)
+    and @compared == faults.compared_frames(readbacks, @element).size
+}
+
+fn Tally.is_tolerated(self, element: Size, bit: Bit, tolerance: u16) -> Bool {
+  claim result == faults.is_tolerated(@readbacks, element, bit, tolerance)
+
+  element < @frames.size
+    and 0 < @wrong[element][bit] <= tolerance
+    and @evidence[element].could_be_noise(bit)
+}
+
+fn Tally.fault(self, element: Size, bit: Bit, tolerance: u16) -> Faulty? {
+  claim (result is not none) == faults.is_faulty(@readbacks, element, bit, tolerance)
+  claim if result is some(found) {
+    found.element == element and found.bit == bit and found.is_true_of(@readbacks)
+  }
+
+  if element >= @frames.size or @wrong[element][bit] == 0 { return none }
+  if @verdict(element, bit) is not none or @is_tolerated(element, bit, tolerance) { return none }
+  Faulty {
+    element,
+    bit,
+    cause: @evidence[element].cause(bit),
+    wrong: @wrong[element][bit],
+    compared: @compared[element],
+  }
+}
+
+spec fn Faulty.is_before(self, element: Int, bit: Int) -> Bool {
+  @element < element or (@element == element and @bit < bit)
+}
+
+spec fn Tolerated.is_before(self, element: Int, bit: Int) -> Bool {
+  @element < element or (@element == element and @bit < bit)
+}
+
+// Whether `found` has just the faulty and tolerated bits that come before this one.
+spec fn Tally.has_diagnosed(
+  self,
+  found: Diagnosis,
+  tolerance: u16,
+  element: Int,
+  bit: Int,
+) -> Bool {
+  (every entry in found.faulty {
+    entry.is_before(element, bit) and @fault(entry.element, entry.bit, tolerance) == entry
+  })
+    and (every entry in found.tolerated {
+      entry.is_before(element, bit) and @is_tolerated(entry.element, entry.bit, tolerance)
+    })
+    and every earlier: Size, other: Bit {
+      if earlier < element or (earlier == element and other < bit) {
+        (if @fault(earlier, other, tolerance) is not none { found.lists(earlier, other) })
+          and if @is_tolerated(earlier, other, tolerance) { found.tolerates(earlier, other) }
+      }
+    }
+}
+
 // `tolerance` is the most frames that a bit can be wrong in and still be tolerated.
 pub fn Tally.diagnose(self, tolerance: u16) -> Diagnosis {
-  var faulty = List<Faulty>(), tolerated = List<Tolerated>()
-  for element, own in @evidence {
-    for bit, wrong in @wrong[element] {
-      if wrong == 0 or @verdict(element, bit) is not none { continue }
-      if wrong <= tolerance and own.could_be_noise(bit) {
-        tolerated.push(Tolerated { element, bit })
-      } else {
-        cause = own.cause(bit)
-        faulty.push(Faulty { element, bit, cause, wrong, compared: own.frame_count })
-      }
+  claim every element: Size, bit: Bit {
+    result.lists(element, bit) == faults.is_faulty(@readbacks, element, bit, tolerance)
+  }
+
+  claim every element: Size, bit: Bit {
+    result.tolerates(element, bit) == faults.is_tolerated(@readbacks, element, bit, tolerance)
+  }
+
+  claim every entry in result.faulty { entry.is_true_of(@readbacks) }
+
+  // Each bit that was ever wrong is put down just once, and no other bit is.
+  claim every element: Size, bit: Bit {
+    Int(is_named(@findings(), element, bit))
+        + Int(result.lists(element, bit))
+        + Int(result.tolerates(element, bit))
+      == Int(@readbacks.any(frame => frame.is_wrong(element, bit)))
+  } by {
+    faults.is_one_of_three(@readbacks, element, bit, tolerance)
+  }
+
+  // Both lists are in order, so no bit is listed or counted twice.
+  claim every j in 0..result.faulty.size, i in 0..j {
+    result.faulty[i].is_before(result.faulty[j].element, result.faulty[j].bit)
+  }
+
+  claim every j in 0..result.tolerated.size, i in 0..j {
+    result.tolerated[i].is_before(result.tolerated[j].element, result.tolerated[j].bit)
+  }
+
+  claim terminates
+
+  var found = Diagnosis { faulty: [], tolerated: [] }
+  for element in 0..@frames.size {
+    invariant @has_diagnosed(found, tolerance, element, 0)
+
+    for bit in 0..code_bits {
+      invariant @has_diagnosed(found, tolerance, element, bit)
+
+      if @fault(element, bit, tolerance) is some(faulty) { found.faulty.push(faulty) }
+      if @is_tolerated(element, bit, tolerance) { found.tolerated.push(Tolerated { element, bit }) }
     }
   }
 
-  Diagnosis { faulty, tolerated }
+  found
 }
 
 fn Tally.is_untested(self, element: Size, bit: Bit) -> Bool {
@@ -306,8 +452,10 @@ pub fn tally_bit(readbacks: [Readback], element: Size, bit: Bit) -> Stuck? {
     // No element's counts can overflow.
     invariant every other: Size { tally.frames_of(other) <= at }
     invariant every other: Size, other_bit: Bit { tally.wrong_of(other, other_bit) <= at }
+    invariant every other: Size { tally.compared_of(other) <= at }
 
     prove every other, count in tally.frames { count == tally.frames_of(other) and count <= at }
+    prove every other, count in tally.compared { count == tally.compared_of(other) and count <= at }
     prove every other, counts in tally.wrong {
       every b: Bit { counts[b] == tally.wrong_of(other, b) and counts[b] <= at }
     }
