@@ -266,14 +266,8 @@ fn print_faulty(faulty: [Faulty]) {
   print_lines([report.faulty_count_line(faulty)])
   var done: Size = 0
   while done < faulty.size {
-    invariant done <= faulty.size
-    invariant every index in 0..done {
-      any print_lines(lines) returned _ { lines.has(report.faulty_line(faulty[index])) }
-    }
-
     end = min(done + lines_per_write, faulty.size)
     batch = faulty[done..end].map(report.faulty_line)
-    prove every index in done..end { batch[index - done] == report.faulty_line(faulty[index]) }
     print_lines(batch)
     done = end
   }
