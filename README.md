@@ -1,7 +1,7 @@
 # Stuck Phase Bit Finder
 
 `stuckbits` compares what a phased array's elements read back with what they were commanded, and
-names each phase or attenuator bit that seems stuck.
+names each phase or attenuator bit that seems stuck or reads wrong in some other way.
 
 A bit is stuck at 1 if it reads 1 in every frame that carries its element, and at least one of those
 frames was commanded 0. The frames that were commanded 0 are the ones that *show* it. Stuck at 0 is
@@ -12,10 +12,14 @@ stuck. Perhaps it was never commanded the other way, or the frames for that were
 read both values is never untested, even if those readings had no command. Elements that the log
 never commands aren't listed.
 
+An element's *compared frames* are the decoded frames, in all the captures together, that carry it
+and have a command for it. A bit is *faulty* if it differs from its command in any of them, and is
+neither named stuck nor tolerated (see "A noisy link").
+
 ## Running it
 
     stet build -o tmp/stuckbits
-    tmp/stuckbits LOG CAPTURE...
+    tmp/stuckbits [--tolerate N] LOG CAPTURE...
 
 A capture is a file, or `-` for standard input. For example, in bash:
 
@@ -41,13 +45,64 @@ decoded frame carries, and then a line for each bit that's untested in any of th
 
 | Exit code | When |
 |-|-|
-| 0 | Every bit of every commanded element has read both 0 and 1, even if some frames were dropped |
-| 1 | A bit is stuck |
+| 0 | No bit is stuck or faulty, and every bit of every commanded element has read both 0 and 1, even if some frames were dropped |
+| 1 | A bit is stuck or faulty |
 | 2 | The command line is wrong, an input can't be read, the log has a bad line, no reading could be compared with a command, or the report can't be written |
-| 3 | No bit is stuck, but a bit is untested or a commanded element was never read back |
+| 3 | No bit is stuck or faulty, but a bit is untested or a commanded element was never read back |
 
-Captures are read a piece at a time, so their size doesn't affect its memory. It takes about a third
-of a second for 78 MB of frames from 65,536 elements.
+A tolerated bit doesn't affect the exit code.
+
+Captures are read a piece at a time, so their size doesn't affect its memory. It takes about half a
+second for 78 MB of frames from 65,536 elements.
+
+## Faulty bits
+
+If any bits are faulty, they're listed after the stuck ones, in the same order, each with a cause.
+
+    faulty bits: 2
+    element 7: phase bit 1 follows phase bit 2 (wrong in 28 of 64 compared frames)
+    element 7: phase bit 2 follows phase bit 1 (wrong in 28 of 64 compared frames)
+
+Only compared frames count toward a cause. The first three causes are *wiring faults*, which can fit
+only a bit that has read both values in those frames. X is any of the element's ten other bits, even
+a stuck one.
+
+| Cause | When |
+|-|-|
+| `is inverted` | It always read the opposite of its command |
+| `follows X` | It always read what X was commanded. Two swapped lines follow each other |
+| `is shorted to X` | It always read the AND of its own command and X's, or always the OR |
+| `fits 7 wiring faults` | More than three wiring faults fit, so they're only counted |
+| `sometimes sticks at 1`, or `at 0` | No wiring fault fits, and all its wrong readings were that value |
+| `is erratic` | No wiring fault fits, and it has read wrong both ways |
+
+Up to three wiring faults are joined by `or`, in the table's order and then in order of X, phase bits
+first. To tell them apart, walk a single one across the eleven bits, and then a single zero. After
+these 22 steps, a bit that has one of the wiring faults fits no other.
+
+| Steps | Phase | Attenuator |
+|-|-|-|
+| 0 to 5 | 1, 2, 4, 8, 16, 32 | 0 |
+| 6 to 10 | 0 | 1, 2, 4, 8, 16 |
+| 11 to 16 | 62, 61, 59, 55, 47, 31 | 31 |
+| 17 to 21 | 63 | 30, 29, 27, 23, 15 |
+
+**A swap or a short can't show between bits that are always commanded alike.** A log of just all
+zeros and all ones, like the example's, passes an array that has one, and exits with 0.
+
+## A noisy link
+
+Damage that the check byte misses makes a healthy bit read wrong now and then. `--tolerate N` allows
+for that. N goes from 0 to 65535, and is 0 by default. A bit that differs from its command is
+*tolerated* if all of these hold, so a stuck bit never is:
+
+- It's wrong in N compared frames at most.
+- No wiring fault fits it.
+- It has read 0 when commanded 0, and 1 when commanded 1.
+
+If any bits are tolerated, the report ends with their number and their elements.
+
+    tolerated bits: 4, in elements: 5-6, 9
 
 ## The command log
 
@@ -89,7 +144,10 @@ short*), or if its payload isn't a step, an element and whole records up to elem
   damaged length or sync word, or in a capture that begins in the middle of a frame, the search may
   resume inside what was sent as a payload. Only the check byte stands against a false frame there.
 - Damage that a check byte misses, such as the same bit flipped in two bytes under XOR, is believed.
-  It can make a stuck bit seem to have read both ways.
+  It can make a stuck bit seem to have read both ways, so that it's listed as faulty instead.
+- A wiring fault has to fit every compared frame, so one such damaged reading can rule out the true
+  one. The bit is then given another cause, or tolerated if it's wrong seldom enough. A short is
+  wrong in just 2 of the 22 steps above, so on a noisy link, repeat them until that's more than N.
 - The bytes between frames aren't counted, so a frame whose sync word is damaged shows in no count.
 - The log's last line needs no ending, so a log that's cut short in its last number, as from `31` to
   `3`, is believed. That can hide a stuck bit or name a healthy one.
@@ -128,11 +186,18 @@ at a time and shares no table or arithmetic with the scan or the decoder.
 - The bits listed as untested are just those of commanded elements that the rule at the top calls
   untested. Each bit of a commanded element that was read back is just one of these: seen both ways,
   named stuck, or listed as untested.
+- The bits listed as faulty, and those counted as tolerated, are just the ones that the rules above
+  say, in order, and none twice. Each bit that ever differs from its command is just one of these:
+  named stuck, listed as faulty, or counted as tolerated. No other bit is any of them.
+- A faulty bit has its true numbers of wrong and compared frames, and the cause that the table of
+  causes gives. The wiring faults that are named or counted for it are just those that fit it.
 - If no reading had a command, no findings or untested bits are printed, not even "stuck bits: 0",
   and it exits with 2. A run only exits with 0, 1 or 3 after it has written a line for each finding,
-  a line for each bit that's untested, and any list of elements never read back.
-- Such a run exits with 1 just when a bit is stuck. Otherwise it exits with 0 if every bit of every
-  commanded element has read both 0 and 1, and with 3 if not. `--help` also exits with 0.
+  a line for each bit that's faulty or untested, any count of tolerated bits, and any list of
+  elements never read back.
+- Such a run exits with 1 just when a bit is stuck or faulty. Otherwise it exits with 0 if every bit
+  of every commanded element has read both 0 and 1, and with 3 if not. `--help` also exits with 0.
+- A check never exits with 0 if a bit was wrong in more frames than `--tolerate` allows.
 
 **Damaged input**
 - No input makes the tool's own code index out of range or overflow, apart from the counts below.
@@ -157,11 +222,13 @@ at a time and shares no table or arithmetic with the scan or the decoder.
 
 - That each line of the log's file reaches the parser, however it ends, and which message and line
   number a bad one gets.
-- The report's text: its wording and order, the names of the bits, how a list of elements is written,
-  and that each number is printed in its own place. A plain model checks the whole report on
-  generated logs and captures.
+- The report's text: its wording and order, the names of the bits and causes, how a list of elements
+  is written, the line that counts the faulty bits, the elements in the line for tolerated ones, and
+  that each number is printed in its own place. A plain model checks the whole report on generated
+  logs and captures.
+- That the 22 steps tell all the wiring faults apart, by trying each fault on each bit.
 - That no single flipped bit on the link passes an array with a stuck bit, in a short capture of
   each format.
-- The command line, and that an input which can't be read or a report which can't be written gives a
-  message.
+- The command line, including which values `--tolerate` takes, and that an input which can't be read
+  or a report which can't be written gives a message.
 - A sweep of the largest array, by test/large.py.
