@@ -1,7 +1,12 @@
 # Notes
 
 ## Open questions about the spec
-None.
+Should a warm-up reading keep a bit from being named stuck? Today it does. SPEC.md names a bit stuck
+at one only if it reads one in *every* frame (rule 1), and the ticket for `--warm-up` doesn't lift
+that. So if a controller reads back zeros in the warm-up, a bit that reads 1 in all the later frames,
+even when commanded 0, is listed as faulty (`sometimes sticks at 1`) and as untested, and not as
+stuck. The run exits with 1 either way. To have it named stuck, rule 1 would have to say "every frame
+after the warm-up".
 
 ## Rules that must always hold
 1. A bit is named stuck at one only if it reads one in every frame, and I asked for zero at least
@@ -14,29 +19,37 @@ None.
 6. No capture, however damaged, crashes the tool or makes it hang.
 7. I'm never told that the array is fine when nothing was compared.
 8. A check exits with 0 only if every bit of every element that I commanded has been read back as
-   both 0 and 1.
-9. Each bit of a commanded element that was read back is just one of these: seen both ways, named
-   stuck, or listed as untested.
-10. Each bit that ever differs from its command is just one of these: named stuck, listed as faulty,
-    or counted as tolerated. No other bit is any of them.
+   both 0 and 1 after the warm-up.
+9. Each bit of a commanded element that was read back after the warm-up is just one of these: seen
+   both ways, named stuck, or listed as untested.
+10. Each bit that ever differs from its command after the warm-up is just one of these: named stuck,
+    listed as faulty, or counted as tolerated. No other bit is any of them.
 11. A check never exits with 0 if a bit was wrong in more frames than I tolerate.
 12. The wiring faults given or counted for a bit are just those that fit it.
+13. The codes that the elements read during the warm-up never change the exit code.
+14. Each reading is in just one of the counts on the readings line.
 
 ## Other rules
 - "Every frame" means every decoded frame that carries the element, in all the captures together.
+  That includes warm-up frames.
+- With `--warm-up N`, the steps numbered below N are the warm-up, wherever their frames come. Nothing
+  counts as asked for in them, so their readings are never wrong and their frames are never compared.
+  Both numbers in a stuck or faulty bit's line leave those frames out.
+- If N is above 0, the readings line has a fourth count, which takes every warm-up reading.
 - A frame shows a stuck bit if its command asked for the other value.
-- A reading that has no command in the log can clear a bit, by reading the other value, but it can't
-  show one.
-- A bit is untested if the log commands its element at any step, a decoded frame carries that
-  element, and the bit reads the same in every frame but isn't named stuck. Readings with no command
-  count too.
+- A reading that has no command in the log, or is in the warm-up, can keep a bit from being named
+  stuck, by reading the other value, but it can't show one.
+- A bit is untested if the log commands its element at any step, a decoded frame carries that element
+  after the warm-up, and the bit reads the same in all such frames but isn't named stuck. Readings
+  with no command count too.
+- A commanded element that only warm-up frames carry is listed as never read back.
 - Each bit that's untested in any element gets a line, just before `stuck bits: N`, unless nothing
   was compared.
 - With no stuck or faulty bit, an untested bit or a commanded element that was never read back makes
   the run exit with 3. A dropped frame alone doesn't.
 - Only an element's compared frames, which have a command for it, count toward a bit's cause and
-  toward tolerating it. So a bit that only moved in readings with no command isn't stuck, but it's
-  faulty if it was ever wrong, whatever `--tolerate` says.
+  toward tolerating it. So a bit that only moved in the warm-up, or in readings with no command,
+  isn't stuck, but it's faulty if it was ever wrong, whatever `--tolerate` says.
 - A faulty bit makes the run exit with 1, and a tolerated one doesn't affect the exit code.
 - `--tolerate N` limits each bit's wrong frames, in all the captures together. It doesn't limit how
   many bits are tolerated, and their readings still count as different.
