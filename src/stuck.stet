@@ -2,12 +2,16 @@
 import ./codes { Bit, Code }
 
 // What one frame read back from a run of elements, beside what each was commanded. A command is
-// none if the log doesn't have it.
-pub data Readback { first_element: u16, read: List<Code>, commanded: List<Code?> }
-  where read.size == commanded.size
+// none if the log doesn't have it, and nothing counts as asked for in the warm-up.
+pub data Readback {
+  first_element: u16,
+  read: List<Code>,
+  commanded: List<Code?>,
+  is_warm_up: Bool = false,
+} where read.size == commanded.size, not is_warm_up or commanded.all(command => command is none)
 
 // `showing` counts the frames whose command asked for the other value, and `frames` counts all that
-// carry the element.
+// carry the element after the warm-up.
 pub data Stuck { at_one: Bool, showing: Int, frames: Int }
 
 pub fn Readback.carries(self, element: Int) -> Bool {
@@ -16,6 +20,15 @@ pub fn Readback.carries(self, element: Int) -> Bool {
 
 pub spec fn Readback.reads(self, element: Int, bit: Bit, value: Bool) -> Bool {
   @carries(element) and codes.is_set(@read[element - @first_element], bit) == value
+}
+
+// A later frame is one whose step is after the warm-up.
+pub spec fn Readback.carries_later(self, element: Int) -> Bool {
+  not @is_warm_up and @carries(element)
+}
+
+pub spec fn Readback.reads_later(self, element: Int, bit: Bit, value: Bool) -> Bool {
+  not @is_warm_up and @reads(element, bit, value)
 }
 
 pub spec fn Readback.asked_for(self, element: Int, bit: Bit, value: Bool) -> Bool {
@@ -28,39 +41,41 @@ pub spec fn Readback.is_wrong(self, element: Int, bit: Bit) -> Bool {
   @asked_for(element, bit, @reads(element, bit, false))
 }
 
-// The rule, in the words of SPEC.md.
+// The rule, in the words of SPEC.md. It says "every frame", so warm-up frames count here.
 pub spec fn is_stuck_at(readbacks: [Readback], element: Int, bit: Bit, value: Bool) -> Bool {
   readbacks.all(frame => not frame.carries(element) or frame.reads(element, bit, value))
     and readbacks.any(frame => frame.asked_for(element, bit, not value))
 }
 
 pub spec fn has_read_both(readbacks: [Readback], element: Int, bit: Bit) -> Bool {
-  readbacks.any(frame => frame.reads(element, bit, false))
-    and readbacks.any(frame => frame.reads(element, bit, true))
+  readbacks.any(frame => frame.reads_later(element, bit, false))
+    and readbacks.any(frame => frame.reads_later(element, bit, true))
 }
 
-// The bit reads the same value in every frame that carries its element, but isn't named stuck.
+// The bit reads the same value in every later frame that carries its element, but isn't named
+// stuck.
 pub spec fn is_untested(readbacks: [Readback], element: Int, bit: Bit) -> Bool {
-  readbacks.any(frame => frame.carries(element)) and any value: Bool {
-    readbacks.all(frame => not frame.carries(element) or frame.reads(element, bit, value))
+  readbacks.any(frame => frame.carries_later(element)) and any value: Bool {
+    readbacks.all(frame => not frame.carries_later(element) or frame.reads(element, bit, value))
       and not is_stuck_at(readbacks, element, bit, value)
   }
 }
 
-// A bit that was read back has read both ways, is stuck or is untested, and never two of those.
+// A bit that a later frame carries has read both ways, is stuck or is untested, and never two of
+// those.
 pub proof fn is_one_of_three(readbacks: [Readback], element: Int, bit: Bit) {
   claim Int(has_read_both(readbacks, element, bit))
       + Int(
         is_stuck_at(readbacks, element, bit, false) or is_stuck_at(readbacks, element, bit, true)
       )
       + Int(is_untested(readbacks, element, bit))
-    == Int(readbacks.any(frame => frame.carries(element)))
+    == Int(readbacks.any(frame => frame.carries_later(element)))
 }
 
 // Whether the bit is stuck that way, in just those numbers of frames.
 pub spec fn Stuck.is_true_of(self, readbacks: [Readback], element: Int, bit: Bit) -> Bool {
   is_stuck_at(readbacks, element, bit, @at_one)
-    and @frames == readbacks.count(frame => frame.carries(element))
+    and @frames == readbacks.count(frame => frame.carries_later(element))
     and @showing == readbacks.count(frame => frame.asked_for(element, bit, not @at_one))
 }
 
@@ -70,7 +85,7 @@ pub fn check_bit(readbacks: [Readback], element: Size, bit: Bit) -> Stuck? {
   }
 
   claim if result is some(stuck) {
-    stuck.frames == readbacks.count(frame => frame.carries(element))
+    stuck.frames == readbacks.count(frame => frame.carries_later(element))
       and stuck.showing == readbacks.count(frame => frame.asked_for(element, bit, not stuck.at_one))
   }
 
@@ -83,10 +98,11 @@ pub fn check_bit(readbacks: [Readback], element: Size, bit: Bit) -> Stuck? {
     )
   }
 
-  var frames = 0, ones = 0, wrong = 0
+  var frames = 0, later_frames = 0, ones = 0, wrong = 0
   for at, readback in readbacks {
     invariant 0 <= ones <= frames and 0 <= wrong
     invariant frames == readbacks[..at].count(frame => frame.carries(element))
+    invariant later_frames == readbacks[..at].count(frame => frame.carries_later(element))
     invariant (ones == frames)
       == readbacks[..at].all(frame => not frame.carries(element) or frame.reads(element, bit, true))
     invariant (ones == 0) == readbacks[..at].all(
@@ -104,10 +120,11 @@ pub fn check_bit(readbacks: [Readback], element: Size, bit: Bit) -> Stuck? {
     index = element - readback.first_element
     is_one = codes.is_set(readback.read[index], bit)
     frames += 1
+    if not readback.is_warm_up { later_frames += 1 }
     if is_one { ones += 1 }
     if readback.commanded[index] is some(code) and codes.is_set(code, bit) != is_one { wrong += 1 }
   }
 
   if wrong == 0 or 0 < ones < frames { return none }
-  Stuck { at_one: ones == frames, showing: wrong, frames }
+  Stuck { at_one: ones == frames, showing: wrong, frames: later_frames }
 }

@@ -41,3 +41,11 @@ test "only the frames that carry the element count" {
   expect check_bit(readbacks, 7, 1) is none
   expect check_bit(readbacks, 6, 2) is none
 }
+
+test "a warm-up reading can clear a bit, but isn't one of a stuck bit's frames" {
+  later = Readback { first_element: 7, read: [3], commanded: [0] }
+  warm_up = Readback { first_element: 7, read: [1], commanded: [none], is_warm_up: true }
+  expect check_bit([warm_up, later], 7, 0) == Stuck { at_one: true, showing: 1, frames: 1 }
+  expect check_bit([warm_up, later], 7, 1) is none
+  expect check_bit([warm_up], 7, 0) is none
+}

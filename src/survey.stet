@@ -195,7 +195,8 @@ pub fn Gaps.is_empty(self) -> Bool { @unread.is_empty() and @untested.is_empty()
 pub fn Survey.gaps(self) -> Gaps {
   claim every element: Size {
     result.unread.has(element)
-      == (@log.is_commanded(element) and not @tally.readbacks.any(frame => frame.carries(element)))
+      == (@log.is_commanded(element)
+        and not @tally.readbacks.any(frame => frame.carries_later(element)))
   }
 
   claim every j in 0..result.unread.size, i in 0..j { result.unread[i] < result.unread[j] }
@@ -214,7 +215,7 @@ pub fn Survey.gaps(self) -> Gaps {
 
   // No bit of a commanded element that was read back goes unaccounted for, or is put down twice.
   claim every element: Size, bit: Bit {
-    if @log.is_commanded(element) and @tally.readbacks.any(frame => frame.carries(element)) {
+    if @log.is_commanded(element) and @tally.readbacks.any(frame => frame.carries_later(element)) {
       Int(stuck.has_read_both(@tally.readbacks, element, bit))
           + Int(tally.is_named(@tally.findings(), element, bit))
           + Int(tally.is_listed(result.untested, element, bit))
@@ -237,7 +238,7 @@ pub fn Survey.gaps(self) -> Gaps {
     Int(stuck.has_read_both(@tally.readbacks, element, bit))
         + Int(tally.is_named(@tally.findings(), element, bit))
         + Int(stuck.is_untested(@tally.readbacks, element, bit))
-      == Int(@tally.readbacks.any(frame => frame.carries(element)))
+      == Int(@tally.readbacks.any(frame => frame.carries_later(element)))
   } by {
     stuck.is_one_of_three(@tally.readbacks, element, bit)
   }

@@ -7,7 +7,7 @@ import ./stuck { Readback, Stuck }
 
 // What the frames so far have said about an element, which is the index of each list. The lists are
 // separate so that a frame's run of elements is updated by vectors, and `wrong` stays out of the
-// cache.
+// cache. A warm-up frame only changes the two masks that are named after it.
 pub type Tally {
   frames: List<Int> = [],
   compared: List<Int> = [],  // How many of those frames had a command for it.
@@ -15,18 +15,27 @@ pub type Tally {
   seen_zero: List<u16> = [],  // The bits that have read zero in some frame.
   wrong: List<[Int; code_bits]> = [],  // How often each bit has differed from its command.
   evidence: List<Evidence> = [],  // What its compared frames say about causes.
+  warm_up_one: List<u16> = [],  // The bits that have read one in the warm-up.
+  warm_up_zero: List<u16> = [],  // The bits that have read zero in the warm-up.
   pub readonly readbacks: ProofOnly<List<Readback>> = proof_only([]),  // All that were added.
 }
   where seen_one.size == frames.size,
     seen_zero.size == frames.size,
     wrong.size == frames.size,
     compared.size == frames.size,
-    evidence.size == frames.size
+    evidence.size == frames.size,
+    warm_up_one.size == frames.size,
+    warm_up_zero.size == frames.size
   claim every element: Size {
-    @frames_of(element) == @readbacks.count(frame => frame.carries(element))
+    @frames_of(element) == @readbacks.count(frame => frame.carries_later(element))
   }
   claim every element: Size, bit: Bit, value: Bool {
-    @has_seen(element, bit, value) == @readbacks.any(frame => frame.reads(element, bit, value))
+    @has_seen(element, bit, value)
+      == @readbacks.any(frame => frame.reads_later(element, bit, value))
+  }
+  claim every element: Size, bit: Bit, value: Bool {
+    @has_seen_in_warm_up(element, bit, value)
+      == @readbacks.any(frame => frame.is_warm_up and frame.reads(element, bit, value))
   }
   claim every element: Size, bit: Bit {
     @wrong_of(element, bit) == @readbacks.count(frame => frame.is_wrong(element, bit))
@@ -47,7 +56,7 @@ pub data Tolerated { element: Size, bit: Bit }
 // The bits that have been wrong but aren't stuck, in order of element and then of bit.
 pub data Diagnosis { faulty: List<Faulty>, tolerated: List<Tolerated> }
 
-// The elements in which this bit only ever read one value, but isn't named stuck.
+// The elements in which this bit only read one value after the warm-up, but isn't named stuck.
 pub data Untested { bit: Bit, elements: List<Size> }
 
 // An element past the end of the lists hasn't been in any frame.
@@ -58,6 +67,11 @@ spec fn Tally.compared_of(self, element: Int) -> Int { @compared.get(element) el
 spec fn Tally.has_seen(self, element: Int, bit: Bit, value: Bool) -> Bool {
   0 <= element < @frames.size
     and codes.is_set(if value { @seen_one[element] } else { @seen_zero[element] }, bit)
+}
+
+spec fn Tally.has_seen_in_warm_up(self, element: Int, bit: Bit, value: Bool) -> Bool {
+  0 <= element < @frames.size
+    and codes.is_set(if value { @warm_up_one[element] } else { @warm_up_zero[element] }, bit)
 }
 
 spec fn Tally.wrong_of(self, element: Int, bit: Bit) -> Int {
@@ -77,12 +91,18 @@ pub fn Tally.new() -> Tally {
 pub fn Tally.add(edit self, readback: Readback) {
   claim @readbacks == old @readbacks + [readback]
   claim every element: Size {
-    @frames_of(element) == (old self).frames_of(element) + Int(readback.carries(element))
+    @frames_of(element) == (old self).frames_of(element) + Int(readback.carries_later(element))
   }
 
   claim every element: Size, bit: Bit, value: Bool {
     @has_seen(element, bit, value)
-      == ((old self).has_seen(element, bit, value) or readback.reads(element, bit, value))
+      == ((old self).has_seen(element, bit, value) or readback.reads_later(element, bit, value))
+  }
+
+  claim every element: Size, bit: Bit, value: Bool {
+    @has_seen_in_warm_up(element, bit, value)
+      == ((old self).has_seen_in_warm_up(element, bit, value)
+        or (readback.is_warm_up and readback.reads(element, bit, value)))
   }
 
   claim every element: Size, bit: Bit {
@@ -107,12 +127,19 @@ pub fn Tally.add(edit self, readback: Readback) {
   @seen_zero.grow_to(end, 0)
   @wrong.grow_to(end, [0; code_bits])
   @evidence.grow_to(end, Evidence.new())
+  @warm_up_one.grow_to(end, 0)
+  @warm_up_zero.grow_to(end, 0)
 
-  count_frame(edit @frames[first..end])
-  count_compared(edit @compared[first..end], readback.commanded)
-  add_masks(edit @seen_one[first..end], edit @seen_zero[first..end], readback.read)
-  count_wrong_bits(edit @wrong[first..end], readback)
-  add_evidence(edit @evidence[first..end], readback)
+  if readback.is_warm_up {
+    add_masks(edit @warm_up_one[first..end], edit @warm_up_zero[first..end], readback.read)
+  } else {
+    count_frame(edit @frames[first..end])
+    count_compared(edit @compared[first..end], readback.commanded)
+    add_masks(edit @seen_one[first..end], edit @seen_zero[first..end], readback.read)
+    count_wrong_bits(edit @wrong[first..end], readback)
+    add_evidence(edit @evidence[first..end], readback)
+  }
+
   @readbacks = proof_only(@readbacks + [readback])
 }
 
@@ -199,7 +226,7 @@ fn add_evidence(edit elements: [Evidence], readback: Readback) {
 }
 
 pub fn Tally.has_read(self, element: Size) -> Bool {
-  claim result == @readbacks.any(frame => frame.carries(element))
+  claim result == @readbacks.any(frame => frame.carries_later(element))
 
   element < @frames.size and @frames[element] > 0
 }
@@ -214,12 +241,12 @@ fn Tally.verdict(self, element: Size, bit: Bit) -> Stuck? {
   }
 
   if element >= @frames.size or @wrong[element][bit] == 0 { return none }
-  if codes.is_set(@seen_one[element] & @seen_zero[element], bit) { return none }
-  Stuck {
-    at_one: codes.is_set(@seen_one[element], bit),
-    showing: @wrong[element][bit],
-    frames: @frames[element],
-  }
+
+  // A stuck bit reads the same in every frame, even in the warm-up.
+  ones = @seen_one[element] | @warm_up_one[element]
+  zeros = @seen_zero[element] | @warm_up_zero[element]
+  if codes.is_set(ones & zeros, bit) { return none }
+  Stuck { at_one: codes.is_set(ones, bit), showing: @wrong[element][bit], frames: @frames[element] }
 }
 
 // Whether these are all the bits that the rule names, each with its true numbers, and no others.
@@ -442,9 +469,11 @@ pub fn tally_bit(readbacks: [Readback], element: Size, bit: Bit) -> Stuck? {
 
   var tally = Tally.new()
   for at, readback in readbacks {
-    invariant tally.frames_of(element) == stuck.check_bit.after(at).frames
-    invariant tally.has_seen(element, bit, true) == (stuck.check_bit.after(at).ones > 0)
-    invariant tally.has_seen(element, bit, false)
+    invariant tally.frames_of(element) == stuck.check_bit.after(at).later_frames
+    invariant (tally.has_seen(element, bit, true) or tally.has_seen_in_warm_up(element, bit, true))
+      == (stuck.check_bit.after(at).ones > 0)
+    invariant (tally.has_seen(element, bit, false)
+        or tally.has_seen_in_warm_up(element, bit, false))
       == (stuck.check_bit.after(at).ones < stuck.check_bit.after(at).frames)
     invariant tally.wrong_of(element, bit) == stuck.check_bit.after(at).wrong
     invariant 0 <= stuck.check_bit.after(at).ones <= stuck.check_bit.after(at).frames

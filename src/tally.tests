@@ -1,12 +1,13 @@
 // With so few elements, generated frames often overlap.
 type FirstElement = u16 where it < 4
-type Frame { first_element: FirstElement, readings: List<(Code, Code?)> }
+type Frame { first_element: FirstElement, readings: List<(Code, Code?)>, is_warm_up: Bool }
 
 test "the tally names the same bits as the plain rule" (frames: List<Frame>) {
   readbacks = frames.map(frame => Readback {
     first_element: frame.first_element,
     read: frame.readings.map(reading => reading.0),
-    commanded: frame.readings.map(reading => reading.1),
+    commanded: frame.readings.map(reading => if frame.is_warm_up { none } else { reading.1 }),
+    is_warm_up: frame.is_warm_up,
   })
 
   var tally = Tally.new(), expected = List<Finding>()
@@ -79,4 +80,15 @@ test "a bit is tolerated in up to 65,535 wrong frames, and never in more" {
   cause = Cause.sometimes_sticks(at_one: true)
   faulty = Faulty { element: 9, bit: 2, cause, wrong: 65_536, compared: 65_538 }
   expect tally.diagnose(65_535) == Diagnosis { faulty: [faulty], tolerated: [] }
+}
+
+test "a warm-up reading doesn't test a bit, or read back its element" {
+  var tally = Tally.new()
+  tally.add(Readback { first_element: 4, read: [1, 1], commanded: [none, none], is_warm_up: true })
+  for code in [u16(0), 0x7fe] {
+    tally.add(Readback { first_element: 4, read: [code], commanded: [code] })
+  }
+
+  expect tally.has_read(4) and not tally.has_read(5)
+  expect tally.untested_among([4, 5]) == [Untested { bit: 0, elements: [4] }]
 }
