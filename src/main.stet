@@ -27,6 +27,11 @@ data Options {
   // wiring fault fits it and it has read both 0 and 1 as commanded. N goes from 0 to
   // 65535
   tolerate: u16 = 0,
+
+  // leave the steps numbered below N out of the comparison. Their readings are never
+  // wrong, and don't help to test a bit, but a stuck bit has to read the same in them
+  // too. N goes from 0 to 65535
+  warm_up: u16 = 0,
 }
 
 type Captures = List<cli.FileOrDash> where it.size > 0
@@ -60,14 +65,15 @@ fn read_log(path: Path) -> CommandLog {
 fn read_capture(take reader: io.Reader, edit survey: Survey) -> FrameCounts {
   proved require reader.position() == 0 and reader.end == system.no_limit
   claim never uses files except [files.read]
-  claim identical(survey.log, old survey.log)
+  claim identical(survey.log, old survey.log) and survey.warm_up == old survey.warm_up
 
   // Each of the capture's frames is counted once, and each good one is tallied once.
   // - That supposes that nothing changes the file while it's read.
   claim every capture: List<u8> {
     if succeeds and io.holds(old reader.name, capture) {
       survey.tally.readbacks
-          == old survey.tally.readbacks + readbacks_of(survey.log, wire.split(capture).frames)
+          == old survey.tally.readbacks
+            + readbacks_of(survey.log, survey.warm_up, wire.split(capture).frames)
         and result.has_added(FrameCounts {}, wire.split(capture).frames)
         and result.cut_short == Int(wire.split(capture).is_cut_short)
     }
@@ -77,8 +83,9 @@ fn read_capture(take reader: io.Reader, edit survey: Survey) -> FrameCounts {
   spec var done: [RawFrame] = []
   loop {
     invariant reader.name == old reader.name and reader.end == system.no_limit
-    invariant identical(survey.log, old survey.log)
-    invariant survey.tally.readbacks == old survey.tally.readbacks + readbacks_of(survey.log, done)
+    invariant identical(survey.log, old survey.log) and survey.warm_up == old survey.warm_up
+    invariant survey.tally.readbacks
+      == old survey.tally.readbacks + readbacks_of(survey.log, survey.warm_up, done)
     invariant counts.has_added(FrameCounts {}, done) and counts.cut_short == 0
     invariant every capture: List<u8> {
       if io.holds(reader.name, capture) {
@@ -131,28 +138,30 @@ spec fn hold(captures: [cli.FileOrDash], contents: [List<u8>]) -> Bool {
   }
 }
 
-spec fn readbacks_in(log: CommandLog, contents: [List<u8>]) -> [stuck.Readback] {
-  contents.flat_map(capture => readbacks_of(log, wire.split(capture).frames))
+spec fn readbacks_in(log: CommandLog, warm_up: u16, contents: [List<u8>]) -> [stuck.Readback] {
+  contents.flat_map(capture => readbacks_of(log, warm_up, wire.split(capture).frames))
 }
 
-fn read_captures(captures: [cli.FileOrDash], take log: CommandLog) -> Survey {
+fn read_captures(captures: [cli.FileOrDash], take log: CommandLog, warm_up: u16) -> Survey {
   claim never uses files except [files.read]
   claim if succeeds {
-    identical(result.log, log) and read_capture.calls.size == captures.size
+    identical(result.log, log)
+      and result.warm_up == warm_up
+      and read_capture.calls.size == captures.size
   }
 
   // The bits are judged over all the captures together, and over nothing else.
   claim every contents: List<List<u8>> {
     if succeeds and hold(captures, contents) {
-      result.tally.readbacks == readbacks_in(log, contents)
+      result.tally.readbacks == readbacks_in(log, warm_up, contents)
     }
   }
 
-  var survey = Survey.new(log)
+  var survey = Survey.new(log, warm_up)
   for at, capture in captures {
     invariant every contents: List<List<u8>> {
       if hold(captures, contents) {
-        survey.tally.readbacks == readbacks_in(survey.log, contents[..at])
+        survey.tally.readbacks == readbacks_in(survey.log, survey.warm_up, contents[..at])
       }
     }
 
@@ -169,16 +178,17 @@ fn run(options: Options) -> u8 {
     any print_findings(_, _) returned code { code == result }
   }
 
-  claim before read_captures(_, log) { last read_log returned found and identical(found, log) }
+  claim before read_captures(_, log, _) { last read_log returned found and identical(found, log) }
   claim before print_findings(judged, tolerance) {
-    last read_captures(captures, _) returned surveyed
+    last read_captures(captures, _, warm_up) returned surveyed
       and captures == options.captures
+      and warm_up == options.warm_up
       and identical(judged, surveyed)
       and tolerance == options.tolerate
   }
 
-  survey = read_captures(options.captures, read_log(options.log.path()))
-  print_lines([report.readings_line(survey.readings)])
+  survey = read_captures(options.captures, read_log(options.log.path()), options.warm_up)
+  print_lines([report.readings_line(survey.readings, has_warm_up: options.warm_up > 0)])
   print_findings(survey, options.tolerate)
 }
 
@@ -288,8 +298,10 @@ fn main() -> u8 {
     message = match failure {
       io.Error(error) => "{error}"
       BadLine(line) => "{options.log.text()}:{line.number}: {line.problem.message}"
-      NothingCompared(_) =>
-        "nothing was compared, since no decoded reading has a command in the log"
+      NothingCompared(_) => {
+        exception = if options.warm_up > 0 { ", apart from any in the warm-up" } else { "" }
+        "nothing was compared, since no decoded reading has a command in the log{exception}"
+      }
     }
 
     io.report(2, "stuckbits: {system.unquoted_line(message)}")

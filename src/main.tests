@@ -140,6 +140,97 @@ test "--help explains --tolerate, and what a faulty bit exits with" with scenari
   })
 }
 
+test "--help explains --warm-up" with scenarios {
+  with_tool(() => {
+    help = run_command("--help").stdout.words().list().join(" ")
+    expect help.contains("--warm-up N leave the steps numbered below N out of the comparison")
+  })
+}
+
+test "a warm-up that isn't a number from 0 to 65535 is a wrong command line" with scenarios {
+  with_tool(() => {
+    for bad in ["-1", "65536", "18446744073709551616", "1.5", "two", ""] {
+      ran = run_command("log - --warm-up {bad}")
+      expect ran.exit_code == 2 and ran.stdout == "" and ran.stderr.contains("warm-up")
+    }
+  })
+}
+
+test "the longest warm-up leaves just the last step" with scenarios {
+  with_tool(() => {
+    write_file("log", "65534 4 0 0\n65535 4 0 0\n")
+    stdout = """
+      frames in -: 2 decoded, {nothing_dropped}
+      readings: 1 as commanded, 0 different, 0 with no command, 1 in the warm-up
+      {all_untested("4")}
+      stuck bits: 0
+
+      """
+    capture = frame_from(:bytes, 65_535, 4, [0]) + frame_from(:bytes, 65_534, 4, [0x7ff])
+    expect run_command("--warm-up 65535 log -", input: capture)
+      == CommandResult { exit_code: 3, stdout }
+  })
+}
+
+test "nothing is compared if every step is in the warm-up" with scenarios {
+  with_tool(() => {
+    stdout = """
+      frames in -: 2 decoded, {nothing_dropped}
+      readings: 0 as commanded, 0 different, 0 with no command, 4 in the warm-up
+
+      """
+    reason = "no decoded reading has a command in the log, apart from any in the warm-up"
+    stderr = "stuckbits: nothing was compared, since {reason}\n"
+    capture = frame_of(:bytes, 0, 0, 0) + frame_of(:packed, 1, 63, 31)
+    expect run_command("--warm-up 2 log -", input: capture)
+      == CommandResult { exit_code: 2, stdout, stderr }
+  })
+}
+
+test "a bit that only moved in the warm-up isn't named stuck, but is faulty" with scenarios {
+  with_tool(() => {
+    write_file("log", "0 5 0 0\n1 5 0 0\n2 5 63 31\n")
+    stdout = """
+      frames in -: 3 decoded, {nothing_dropped}
+      readings: 1 as commanded, 1 different, 0 with no command, 1 in the warm-up
+      phase bit 2 is untested in elements: 5
+      stuck bits: 0
+      faulty bits: 1
+      element 5: phase bit 2 sometimes sticks at 1 (wrong in 1 of 2 compared frames)
+
+      """
+    capture = frame_from(:bytes, 0, 5, [0])
+      + frame_from(:bytes, 1, 5, [4])
+      + frame_from(:bytes, 2, 5, [0x7ff])
+    expect run_command("--warm-up 1 --tolerate 65535 log -", input: capture)
+      == CommandResult { exit_code: 1, stdout }
+  })
+}
+
+test "the log's warm-up steps are still checked, and their elements have to be tested"
+    with scenarios {
+  with_tool(() => {
+    write_file("log", "0 4 0 0\n0 4 1 0\n")
+    expect run_command("--warm-up 1 log -") == CommandResult {
+      exit_code: 2,
+      stderr: "stuckbits: log:2: an earlier line gives this element other codes at the same step\n",
+    }
+
+    write_file("log", "0 5 0 0\n0 6 0 0\n1 4 0 0\n2 4 63 31\n")
+    stdout = """
+      frames in -: 2 decoded, {nothing_dropped}
+      readings: 2 as commanded, 0 different, 1 with no command, 0 in the warm-up
+      elements commanded but never read back: 6
+      {all_untested("5")}
+      stuck bits: 0
+
+      """
+    capture = frame_from(:bytes, 1, 4, [0, 0]) + frame_from(:bytes, 2, 4, [0x7ff])
+    expect run_command("--warm-up 1 log -", input: capture)
+      == CommandResult { exit_code: 3, stdout }
+  })
+}
+
 test "a tolerance that isn't a number from 0 to 65535 is a wrong command line" with scenarios {
   with_tool(() => {
     capture = frame_of(:bytes, 0, 0, 0) + frame_of(:bytes, 1, 63, 31)

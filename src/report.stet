@@ -55,9 +55,10 @@ pub fn capture_line(name: Str, counts: FrameCounts) -> Text {
   "frames in {printf.replace_control_chars(name)}: {decoded} decoded, {dropped}"
 }
 
-pub fn readings_line(counts: ReadingCounts) -> Text {
-  ReadingCounts { matching, differing, not_commanded } = counts
-  "readings: {matching} as commanded, {differing} different, {not_commanded} with no command"
+pub fn readings_line(counts: ReadingCounts, has_warm_up: Bool) -> Text {
+  ReadingCounts { matching, differing, not_commanded, in_warm_up } = counts
+  later = "{matching} as commanded, {differing} different, {not_commanded} with no command"
+  if has_warm_up { "readings: {later}, {in_warm_up} in the warm-up" } else { "readings: {later}" }
 }
 
 pub fn unread_line(elements: [Size]) -> Text {

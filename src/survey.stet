@@ -1,5 +1,5 @@
 // Compares the frames of the captures with the command log, and keeps the counts for the report.
-import ./codes { Bit }
+import ./codes { Bit, Code }
 import ./command_log { CommandLog }
 import ./formats { Frame }
 import ./framing
@@ -36,17 +36,26 @@ pub proof fn counts_add_up(
 }
 
 // A reading is one element's codes in one frame.
-pub data ReadingCounts { matching: Int = 0, differing: Int = 0, not_commanded: Int = 0 }
+pub data ReadingCounts {
+  matching: Int = 0,
+  differing: Int = 0,
+  not_commanded: Int = 0,
+  in_warm_up: Int = 0,
+}
 
 pub type Survey {
   pub readonly log: CommandLog,
+  pub readonly warm_up: u16,  // The steps below this one are the warm-up.
   pub readonly tally: Tally = Tally.new(),
   pub readonly readings: ReadingCounts = ReadingCounts {},
 }
   claim @readings.matching == @tally.readbacks.sum(frame => matching_in(frame, frame.read.size))
   claim @readings.differing == @tally.readbacks.sum(frame => differing_in(frame, frame.read.size))
-  claim @readings.not_commanded
-    == @tally.readbacks.sum(frame => frame.commanded.count(command => command is none))
+  claim @readings.not_commanded == @tally.readbacks.sum(frame => {
+    if frame.is_warm_up { 0 } else { frame.commanded.count(command => command is none) }
+  })
+  claim @readings.in_warm_up
+    == @tally.readbacks.sum(frame => if frame.is_warm_up { frame.read.size } else { 0 })
 
 // These count among a frame's first `size` readings.
 spec fn matching_in(frame: Readback, size: Int) -> Int {
@@ -63,29 +72,39 @@ spec fn differing_in(frame: Readback, size: Int) -> Int {
     .count(at => frame.commanded.get(at) is some(some(code)) and frame.read.get(at) != code)
 }
 
-pub fn Survey.new(take log: CommandLog) -> Survey {
-  claim identical(result.log, log) and result.tally.readbacks.is_empty()
+pub fn Survey.new(take log: CommandLog, warm_up: u16) -> Survey {
+  claim identical(result.log, log) and result.warm_up == warm_up
+  claim result.tally.readbacks.is_empty()
 
-  Survey { log }
+  Survey { log, warm_up }
 }
 
-// A frame's codes, beside what the log commands of the same elements at the frame's own step.
-spec fn readback_of(log: CommandLog, frame: Frame) -> Readback {
-  commanded = range_list(0, frame.read.size)
-    .map(index => log.command(frame.step, u16(frame.first_element + index)))
-  Readback { first_element: frame.first_element, read: frame.read, commanded }
+// A frame's codes, beside what the log commands of the same elements at the frame's own step,
+// unless that's in the warm-up.
+spec fn readback_of(log: CommandLog, warm_up: u16, frame: Frame) -> Readback {
+  is_warm_up = frame.step < warm_up
+  commanded = range_list(0, frame.read.size).map(index => {
+    if is_warm_up { none } else { log.command(frame.step, u16(frame.first_element + index)) }
+  })
+
+  Readback { first_element: frame.first_element, read: frame.read, commanded, is_warm_up }
 }
 
 // One readback for each frame that isn't dropped, in order.
-pub spec fn readbacks_of(log: CommandLog, frames: [RawFrame]) -> [Readback] {
-  frames.flat_map(raw => if raw.decoded() is some(frame) { [readback_of(log, frame)] } else { [] })
+pub spec fn readbacks_of(log: CommandLog, warm_up: u16, frames: [RawFrame]) -> [Readback] {
+  frames.flat_map(raw => if raw.decoded() is some(frame) {
+    [readback_of(log, warm_up, frame)]
+  } else {
+    []
+  })
 }
 
 // Returns how many of the bytes it's done with. The capture's next piece has to begin with the
 // rest.
 pub fn Survey.add_piece(edit self, bytes: [u8], is_last: Bool, edit counts: FrameCounts) -> Size {
-  claim identical(@log, old @log)
-  claim @tally.readbacks == old @tally.readbacks + readbacks_of(@log, wire.split(bytes).frames)
+  claim identical(@log, old @log) and @warm_up == old @warm_up
+  claim @tally.readbacks
+    == old @tally.readbacks + readbacks_of(@log, @warm_up, wire.split(bytes).frames)
   claim counts.has_added(old counts, wire.split(bytes).frames)
   claim counts.cut_short == old counts.cut_short + Int(is_last and wire.split(bytes).is_cut_short)
   claim wire.can_resume(bytes, result)
@@ -95,8 +114,9 @@ pub fn Survey.add_piece(edit self, bytes: [u8], is_last: Bool, edit counts: Fram
   found = framing.scan(bytes)
   spec frames = framing.frames_of(bytes, found.spans)
   for at, span in found.spans {
-    invariant identical(@log, old @log) and counts.cut_short == old counts.cut_short
-    invariant @tally.readbacks == old @tally.readbacks + readbacks_of(@log, frames[..at])
+    invariant identical(@log, old @log) and @warm_up == old @warm_up
+    invariant counts.cut_short == old counts.cut_short
+    invariant @tally.readbacks == old @tally.readbacks + readbacks_of(@log, @warm_up, frames[..at])
     invariant counts.has_added(old counts, frames[..at])
 
     prove frames[at] == RawFrame { format: span.format, body: bytes[span.body..span.end] }
@@ -125,25 +145,37 @@ fn Survey.add_frame(edit self, format: formats.Format, body: [u8], edit counts: 
 
   // Any other is tallied once, with the commands for its own step.
   claim if RawFrame { format, body }.decoded() is some(frame) {
-    @tally.readbacks == old @tally.readbacks + [readback_of(@log, frame)]
+    @tally.readbacks == old @tally.readbacks + [readback_of(@log, @warm_up, frame)]
       and counts == FrameCounts { ..old counts, decoded: (old counts).decoded + 1 }
   }
 
-  claim identical(@log, old @log)
+  claim identical(@log, old @log) and @warm_up == old @warm_up
 
   match take formats.decode(format, body) {
     :good(frame) => {
       counts.decoded += 1
-      @compare(frame)
+      if frame.step < @warm_up { @add_warm_up(frame) } else { @compare(frame) }
     }
     :bad_check => counts.bad_check += 1
     :malformed => counts.malformed += 1
   }
 }
 
+fn Survey.add_warm_up(edit self, take frame: Frame) {
+  require frame.step < @warm_up
+  claim identical(@log, old @log) and @warm_up == old @warm_up
+  claim @tally.readbacks == old @tally.readbacks + [readback_of(@log, @warm_up, frame)]
+
+  Frame { first_element, read, .. } = frame
+  commanded: List<Code?> = List.filled(read.size, none)
+  @readings.in_warm_up += read.size
+  @tally.add(Readback { first_element, read, commanded, is_warm_up: true })
+}
+
 fn Survey.compare(edit self, take frame: Frame) {
-  claim identical(@log, old @log)
-  claim @tally.readbacks == old @tally.readbacks + [readback_of(@log, frame)]
+  require frame.step >= @warm_up
+  claim identical(@log, old @log) and @warm_up == old @warm_up
+  claim @tally.readbacks == old @tally.readbacks + [readback_of(@log, @warm_up, frame)]
 
   commanded = @log.commands(frame.step, frame.first_element, frame.read.size)
   spec readback = Readback { first_element: frame.first_element, read: frame.read, commanded }

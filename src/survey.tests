@@ -6,10 +6,10 @@ fn frame_of(format: formats.Format, step: u16, phase: codes.Phase) -> List<u8> {
 }
 
 // Element 9 is commanded to phase 0 at step 0, and to phase 1 at step 1.
-fn survey_of(capture: [u8]) -> (Survey, FrameCounts) {
+fn survey_of(capture: [u8], warm_up: u16 = 0) -> (Survey, FrameCounts) {
   var log = CommandLog.new()
   for line in ["0 9 0 0", "1 9 1 0"] { log.add_line(line) }
-  var survey = Survey.new(log), counts = FrameCounts {}
+  var survey = Survey.new(log, warm_up), counts = FrameCounts {}
   _ = survey.add_piece(capture, is_last: true, edit counts)
   (survey, counts)
 }
@@ -39,6 +39,14 @@ test "a dropped frame is counted, and neither shows a bit nor clears one" {
 test "readings with no command aren't a comparison" {
   expect not survey_of(frame_of(:bytes, 2, 0)).0.has_compared()
   expect survey_of(frame_of(:bytes, 0, each(u16(0), u16(1)))).0.has_compared()
+}
+
+test "a warm-up reading has its own count, with a command or without, and isn't a comparison" {
+  capture = frame_of(:bytes, 2, 0) + frame_of(:packed, 0, 1) + frame_of(:words, 1, 1)
+  (survey, counts) = survey_of(capture + frame_of(:bytes, 3, 0), warm_up: 3)
+  expect counts == FrameCounts { decoded: 4 }
+  expect survey.readings == ReadingCounts { not_commanded: 1, in_warm_up: 3 }
+  expect not survey.has_compared()
 }
 
 test "only the elements that the log commands can have untested bits" {
