@@ -324,16 +324,17 @@ fn plain_capture_line(name: Str, sending: Sending) -> Text {
 
 data Reading { element: u16, read: Code, commanded: Code? }
 
-fn plain_findings(readings: [Reading]) -> List<Text> {
+fn plain_findings(readings: [Reading], in_warm_up: [Reading]) -> List<Text> {
   var lines = List<Text>()
   for element in 0..5 {
     own = readings.filter(reading => reading.element == element)
+    in_every_frame = own + in_warm_up.filter(reading => reading.element == element)
     for bit in 0..11 {
       name = plain_bit_name(bit)
       for value in 0..2 {
         showing =
           own.count(reading => reading.commanded is some(code) and (code >> bit) % 2 != value)
-        if showing > 0 and own.all(reading => (reading.read >> bit) % 2 == value) {
+        if showing > 0 and in_every_frame.all(reading => (reading.read >> bit) % 2 == value) {
           evidence = "frames that show it: {showing} of {own.size}"
           lines.push("element {element}: {name} is stuck at {value} ({evidence})\n")
         }
@@ -438,13 +439,15 @@ fn expect_plain_report(
   in_file: Sending,
   in_stdin: Sending,
   tolerance: Few,
+  warm_up: Int,
 ) {
-  var log = "", readings = List<Reading>(), unread = 0
+  var log = "", readings = List<Reading>(), in_warm_up = List<Reading>(), unread = 0
   for sent in (in_file.frames + in_stdin.frames).filter(sent => sent.fate is :good) {
     for index, read in sent.read {
       element = u16(sent.first + index)
       commanded = if element < 3 { commands[sent.step][element] } else { none }
-      readings.push(Reading { element, read, commanded })
+      reading = Reading { element, read, commanded }
+      if sent.step < warm_up { in_warm_up.push(reading) } else { readings.push(reading) }
     }
   }
 
@@ -460,14 +463,15 @@ fn expect_plain_report(
   unasked = readings.count(reading => reading.commanded is none)
   different = readings.size - same - unasked
   var stdout = plain_capture_line("a", in_file) + plain_capture_line("-", in_stdin)
-  stdout.add("readings: {same} as commanded, {different} different, {unasked} with no command\n")
+  stdout.add("readings: {same} as commanded, {different} different, {unasked} with no command")
+  stdout.add(if warm_up > 0 { ", {in_warm_up.size} in the warm-up\n" } else { "\n" })
   var exit_code = 2
   if unasked < readings.size {
     if unread != 0 {
       stdout.add("elements commanded but never read back: {element_lists[unread]}\n")
     }
 
-    findings = plain_findings(readings)
+    findings = plain_findings(readings, in_warm_up)
     untested = plain_untested(commands, readings, findings)
     stdout.add("{untested.join("")}stuck bits: {findings.size}\n{findings.join("")}")
     (faulty, tolerated) = plain_diagnosis(readings, findings, tolerance)
@@ -484,7 +488,8 @@ fn expect_plain_report(
   with_tool(() => {
     write_file("log", log)
     write_file("a", capture_of(in_file))
-    ran = run_command("--tolerate {tolerance} log a -", input: capture_of(in_stdin))
+    options = "--tolerate {tolerance} --warm-up {warm_up}"
+    ran = run_command("{options} log a -", input: capture_of(in_stdin))
     expect ran.stdout == stdout and ran.exit_code == exit_code
   })
 }
@@ -495,7 +500,9 @@ test "the whole report matches a plain model" (
   in_stdin: Sending,
   tolerance: Few,
 ) with scenarios {
-  expect_plain_report(commands, in_file, in_stdin, tolerance)
+  for warm_up in 0..=3 {
+    expect_plain_report(commands, in_file, in_stdin, tolerance, warm_up)
+  }
 }
 
 type Flip { frame: Few, step: Few, element: Few, bit: codes.Bit }
@@ -530,7 +537,36 @@ test "the report on a nearly healthy array matches the plain model" (
 
   in_file = Sending { frames: frames[..5], is_cut_short: false }
   in_stdin = Sending { frames: frames[5..], is_cut_short: false }
-  expect_plain_report(commands, in_file, in_stdin, tolerance)
+  for warm_up in 0..3 {
+    expect_plain_report(commands, in_file, in_stdin, tolerance, warm_up)
+  }
+}
+
+// After the warm-up, each code is healthy but for one bit, which can read and be commanded anyhow.
+test "the codes that are read in the warm-up never change the exit code" (
+  stale: [Code; 2],
+  other_stale: [Code; 2],
+  later: [(Bool, Bool); 3],
+  bit: codes.Bit,
+  tolerance: Few,
+) with scenarios {
+  var log = "0 4 0 0\n", later_frames = List<u8>()
+  for at, (is_asked, is_read) in later {
+    rest: Code = if at == 0 { 0x7ff ^ (u16(1) << bit) } else { 0 }
+    code = rest | (u16(Int(is_asked)) << bit)
+    log.add("{at + 2} 4 {code % 64} {code / 64}\n")
+    later_frames += frame_from(:words, u16(at + 2), 4, [rest | (u16(Int(is_read)) << bit)])
+  }
+
+  with_tool(() => {
+    options = "--warm-up 2 --tolerate {tolerance}"
+    exit_code = check(log, later_frames, options).exit_code
+    for read in [stale, other_stale] {
+      capture =
+        frame_from(:bytes, 0, 4, [read[0]]) + later_frames + frame_from(:packed, 1, 4, [read[1]])
+      expect check(log, capture, options).exit_code == exit_code
+    }
+  })
 }
 
 table Ending | characters: Str {
