@@ -628,13 +628,13 @@ test "a bad line is refused by its own number, however the lines end" with scena
   })
 }
 
-// A frame of 62 elements from 0 on, with some spare bits set. Each of `records` is an element and
-// its two bytes. The others read zeros, apart from element 60, which no test commands.
-fn wide_frame(step: u8, records: [(Size, u8, u8)] = []) -> List<u8> {
-  var payload = concat([[0, step, 0, 0], List.filled(121, u8(0x40)), [0xe1, 0x80, 0x80]])
+// A frame of 62 elements from `first` on, with some spare bits set. Each of `records` is an element
+// and its two bytes. The others read zeros, apart from the last but one, which no test commands.
+fn wide_frame(step: u8, records: [(Size, u8, u8)] = [], first: u8 = 0) -> List<u8> {
+  var payload = concat([[0, step, 0, first], List.filled(121, u8(0x40)), [0xe1, 0x80, 0x80]])
   for (element, phase, attenuator) in records {
-    payload[4 + 2 * element] = phase
-    payload[5 + 2 * element] = attenuator
+    payload[4 + 2 * (element - first)] = phase
+    payload[5 + 2 * (element - first)] = attenuator
   }
 
   controller.frame(:bytes, payload)
@@ -1001,5 +1001,143 @@ test "a tolerated bit doesn't change exit code 3" with scenarios {
   with_tool(() => {
     expect check(log_of([4], [(0, 0), (63, 15)]), capture, "--tolerate 1")
       == CommandResult { exit_code: 3, stdout }
+  })
+}
+
+// Element 5 is commanded to phase 1 at step 0, and reads zeros.
+fn check_slow_start(options: Str) -> CommandResult {
+  capture = wide_frame(0) + wide_frame(1) + wide_reading(2, [(5, 63, 31)])
+  check(log_of([5], [(1, 0), (0, 0), (63, 31)]), capture, options)
+}
+
+test "a warm-up reading is never wrong" with scenarios {
+  stdout = """
+    frames in cap: 3 decoded, {nothing_dropped}
+    readings: 2 as commanded, 0 different, 122 with no command, 62 in the warm-up
+    stuck bits: 0
+
+    """
+  with_tool(() => {
+    expect check_slow_start("--warm-up 1") == CommandResult { stdout }
+  })
+}
+
+test "there's no warm-up at 0, or by default" with scenarios {
+  stdout = """
+    frames in cap: 3 decoded, {nothing_dropped}
+    readings: 2 as commanded, 1 different, 183 with no command
+    stuck bits: 0
+    faulty bits: 1
+    element 5: phase bit 0 fits 20 wiring faults (wrong in 1 of 3 compared frames)
+
+    """
+  with_tool(() => {
+    expect check_slow_start(each("--warm-up 0", "")) == CommandResult { exit_code: 1, stdout }
+  })
+}
+
+test "a stuck bit's numbers leave out warm-up frames, wherever they come" with scenarios {
+  stdout = """
+    frames in a: 2 decoded, {nothing_dropped}
+    frames in -: 2 decoded, {nothing_dropped}
+    readings: 1 as commanded, 1 different, 122 with no command, 124 in the warm-up
+    stuck bits: 1
+    element 5: phase bit 2 is stuck at 1 (frames that show it: 1 of 2)
+
+    """
+  with_tool(() => {
+    write_file("log", "0 5 0 0\n2 5 0 0\n3 5 63 31\n")
+    write_file("a", wide_reading(2, [(5, 4, 0)]) + wide_reading(0, [(5, 12, 3)]))
+    input = wide_reading(3, [(5, 63, 31)]) + wide_reading(1, [(5, 4, 9)])
+    expect run_command("--warm-up 2 log a -", input: input)
+      == CommandResult { exit_code: 1, stdout }
+  })
+}
+
+test "a warm-up reading doesn't rule out a wiring fault, or use up the tolerance" with scenarios {
+  log = log_of([7], [(63, 31), (2, 0), (4, 0), (57, 31)])
+    + log_of([8], [(63, 31), (0, 0), (63, 31), (63, 31)])
+  capture = wide_frame(0)
+    + wide_reading(1, [(7, 4, 0)])
+    + wide_reading(2, [(7, 2, 0), (8, 63, 31)])
+    + wide_reading(3, [(7, 57, 31), (8, 62, 31)])
+  stdout = """
+    frames in cap: 4 decoded, {nothing_dropped}
+    readings: 3 as commanded, 3 different, 180 with no command, 62 in the warm-up
+    stuck bits: 0
+    faulty bits: 2
+    element 7: phase bit 1 follows phase bit 2 (wrong in 2 of 3 compared frames)
+    element 7: phase bit 2 follows phase bit 1 (wrong in 2 of 3 compared frames)
+    tolerated bits: 1, in elements: 8
+
+    """
+  with_tool(() => {
+    expect check(log, capture, "--tolerate 1 --warm-up 1") == CommandResult { exit_code: 1, stdout }
+  })
+}
+
+test "a warm-up reading doesn't help a bit to be seen both ways" with scenarios {
+  log = "0 5 63 31\n0 6 63 31\n1 5 0 0\n2 5 63 15\n"
+  capture = wide_reading(0, [(5, 63, 31), (6, 63, 31)])
+    + wide_frame(1)
+    + wide_reading(2, [(5, 63, 15), (6, 62, 31)])
+  stdout = """
+    frames in cap: 3 decoded, {nothing_dropped}
+    readings: 2 as commanded, 0 different, 122 with no command, 62 in the warm-up
+    phase bit 0 is untested in elements: 6
+    attenuator bit 4 is untested in elements: 5
+    stuck bits: 0
+
+    """
+  with_tool(() => {
+    expect check(log, capture, "--warm-up 1") == CommandResult { exit_code: 3, stdout }
+  })
+}
+
+test "an element that only warm-up frames carry was never read back" with scenarios {
+  log = log_of([5, 70], [(0, 0), (63, 31), (0, 0), (63, 31)])
+  var dropped = wide_frame(0)
+  dropped[7] ^= 1
+  capture = concat([
+    dropped,
+    wide_frame(0, first: 64),
+    wide_frame(1, [(70, 0x3f, 0x5f)], first: 64),
+    wide_frame(2),
+    wide_reading(3, [(5, 63, 31)]),
+  ])
+
+  stdout = """
+    frames in cap: 4 decoded, 1 with a bad check byte, 0 malformed, 0 cut short
+    readings: 2 as commanded, 0 different, 122 with no command, 124 in the warm-up
+    elements commanded but never read back: 70
+    stuck bits: 0
+
+    """
+  with_tool(() => {
+    expect check(log, capture, "--warm-up 2") == CommandResult { exit_code: 3, stdout }
+  })
+}
+
+// The capture begins at step 3.
+fn check_late_start(options: Str) -> CommandResult {
+  check("0 5 63 31\n3 5 0 0\n4 5 63 31\n", wide_frame(3) + wide_reading(4, [(5, 63, 31)]), options)
+}
+
+test "the warm-up's count is printed even if it's 0" with scenarios {
+  stdout = """
+    frames in cap: 2 decoded, {nothing_dropped}
+    readings: 2 as commanded, 0 different, 122 with no command, 0 in the warm-up
+    stuck bits: 0
+
+    """
+  with_tool(() => {
+    expect check_late_start("--warm-up 3") == CommandResult { stdout }
+  })
+}
+
+test "a warm-up of 65536 is refused before anything is printed" with scenarios {
+  stderr = "stuckbits: --warm-up must be from 0 to 65535 (see --help)\n"
+  with_tool(() => {
+    expect check_late_start("--warm-up 65536") == CommandResult { exit_code: 2, stderr }
   })
 }
