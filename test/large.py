@@ -1,7 +1,7 @@
 #!/usr/bin/env python3
 # Runs the built program, $PROGRAM, on a sweep of the largest array: 65,536 elements, in frames of
 # every format, with planted stuck bits and wiring faults, noise, a damaged copy of some frames, and
-# some damage that the check byte misses.
+# some damage that the check byte misses. It runs once with no warm-up, and once with one.
 import itertools
 import os
 import random
@@ -97,9 +97,9 @@ for step in STEPS:
             damaged += 1
         first += len(codes)
 
-# Each element's command and reading in each of its frames, with how often that frame comes.
-samples = [
-    [(commanded[step][e], read[e], REPEATS) for step, read in zip(STEPS, reads)]
+# Each element's step, command and reading in each of its frames, with how often that frame comes.
+stepped = [
+    [(step, commanded[step][e], read[e], REPEATS) for step, read in zip(STEPS, reads)]
     for e in range(ELEMENTS)
 ]
 
@@ -110,65 +110,79 @@ for element in rng.sample(range(ELEMENTS), 300):
     for at in rng.sample(range(len(STEPS)), rng.randint(1, TOLERANCE + 1)):
         code = reads[at][element] ^ 1 << bit
         flipped.append(frame(*rng.choice(FORMATS)[:3], STEPS[at], element, [code]))
-        samples[element].append((commanded[STEPS[at]][element], code, 1))
+        stepped[element].append((STEPS[at], commanded[STEPS[at]][element], code, 1))
 
 with open("capture", "wb") as capture:
     capture.writelines([sweep] * REPEATS + flipped)
 
-findings, named, faulty_lines, tolerated = [], set(), [], []
-for element, own in enumerate(samples):
-    if all(code == read for code, read, _ in own):
-        continue
-    frames = sum(times for _, _, times in own)
+
+def check(warm_up):
+    samples = [[sample[1:] for sample in own if sample[0] >= warm_up] for own in stepped]
+    in_warm_up = sum(times for own in stepped for step, _, _, times in own if step < warm_up)
+
+    findings, named, faulty_lines, tolerated = [], set(), [], []
+    for element, own in enumerate(samples):
+        if all(code == read for code, read, _ in own):
+            continue
+        frames = sum(times for _, _, times in own)
+        for bit, name in enumerate(NAMES):
+            wrong = sum(times for code, read, times in own if (code ^ read) >> bit & 1)
+            if wrong == 0:
+                continue
+            misread = {read >> bit & 1 for code, read, _ in own if (code ^ read) >> bit & 1}
+            right = {read >> bit & 1 for code, read, _ in own if not (code ^ read) >> bit & 1}
+            if len({read >> bit & 1 for _, _, read, _ in stepped[element]}) == 1:
+                evidence = f"frames that show it: {wrong} of {frames}"
+                value = min(misread)
+                findings.append(f"element {element}: {name} is stuck at {value} ({evidence})")
+                named.add((element, bit))
+                continue
+            fitting = [
+                words for words, ways in wiring_faults(bit)
+                if len(misread | right) == 2
+                and any(all(way(code) == read >> bit & 1 for code, read, _ in own) for way in ways)
+            ]
+            if wrong <= TOLERANCE and not fitting and len(right) == 2:
+                tolerated.append(element)
+                continue
+            if len(fitting) > 3:
+                cause = f"fits {len(fitting)} wiring faults"
+            elif fitting:
+                cause = " or ".join(fitting)
+            else:
+                cause = f"sometimes sticks at {min(misread)}" if len(misread) == 1 else "is erratic"
+            evidence = f"wrong in {wrong} of {frames} compared frames"
+            faulty_lines.append(f"element {element}: {name} {cause} ({evidence})")
+
+    # In so few random steps, each bit stays put in thousands of elements.
+    untested = []
     for bit, name in enumerate(NAMES):
-        wrong = sum(times for code, read, times in own if (code ^ read) >> bit & 1)
-        if wrong == 0:
-            continue
-        misread = {read >> bit & 1 for code, read, _ in own if (code ^ read) >> bit & 1}
-        right = {read >> bit & 1 for code, read, _ in own if not (code ^ read) >> bit & 1}
-        if len(misread | right) == 1:
-            evidence = f"frames that show it: {wrong} of {frames}"
-            findings.append(f"element {element}: {name} is stuck at {min(misread)} ({evidence})")
-            named.add((element, bit))
-            continue
-        fitting = [
-            words for words, ways in wiring_faults(bit)
-            if any(all(way(code) == read >> bit & 1 for code, read, _ in own) for way in ways)
-        ]
-        if wrong <= TOLERANCE and not fitting and len(right) == 2:
-            tolerated.append(element)
-            continue
-        if len(fitting) > 3:
-            cause = f"fits {len(fitting)} wiring faults"
-        elif fitting:
-            cause = " or ".join(fitting)
-        else:
-            cause = f"sometimes sticks at {min(misread)}" if len(misread) == 1 else "is erratic"
-        evidence = f"wrong in {wrong} of {frames} compared frames"
-        faulty_lines.append(f"element {element}: {name} {cause} ({evidence})")
+        values = [{read >> bit & 1 for _, read, _ in own} for own in samples]
+        unmoved = [element for element, seen in enumerate(values) if len(seen) == 1]
+        listed = element_list(e for e in unmoved if (e, bit) not in named)
+        untested.append(f"{name} is untested in elements: {listed}")
 
-# In so few random steps, each bit stays put in some 2,000 elements.
-untested = []
-for bit, name in enumerate(NAMES):
-    unmoved = [e for e, own in enumerate(samples) if len({r >> bit & 1 for _, r, _ in own}) == 1]
-    listed = element_list(e for e in unmoved if (e, bit) not in named)
-    untested.append(f"{name} is untested in elements: {listed}")
+    matching = sum(times for own in samples for code, read, times in own if code == read)
+    different = sum(times for own in samples for code, read, times in own if code != read)
+    expected = [
+        f"frames in capture: {decoded * REPEATS + len(flipped)} decoded, "
+        f"{damaged * REPEATS} with a bad check byte, 0 malformed, 0 cut short",
+        f"readings: {matching} as commanded, {different} different, 0 with no command"
+        + (f", {in_warm_up} in the warm-up" if warm_up > 0 else ""),
+        *untested,
+        f"stuck bits: {len(findings)}",
+        *findings,
+        f"faulty bits: {len(faulty_lines)}",
+        *faulty_lines,
+        f"tolerated bits: {len(tolerated)}, in elements: {element_list(sorted(set(tolerated)))}",
+    ]
 
-matching = sum(times for own in samples for code, read, times in own if code == read)
-different = sum(times for own in samples for code, read, times in own if code != read)
-expected = [
-    f"frames in capture: {decoded * REPEATS + len(flipped)} decoded, "
-    f"{damaged * REPEATS} with a bad check byte, 0 malformed, 0 cut short",
-    f"readings: {matching} as commanded, {different} different, 0 with no command",
-    *untested,
-    f"stuck bits: {len(findings)}",
-    *findings,
-    f"faulty bits: {len(faulty_lines)}",
-    *faulty_lines,
-    f"tolerated bits: {len(tolerated)}, in elements: {element_list(sorted(set(tolerated)))}",
-]
+    options = ["--tolerate", str(TOLERANCE), "--warm-up", str(warm_up)]
+    command = [os.environ["PROGRAM"], *options, "log", "capture"]
+    run = subprocess.run(command, capture_output=True, text=True)
+    assert (run.returncode, run.stderr) == (1, ""), (run.returncode, run.stderr)
+    assert run.stdout.splitlines() == expected, run.stdout[:2000]
 
-command = [os.environ["PROGRAM"], "--tolerate", str(TOLERANCE), "log", "capture"]
-run = subprocess.run(command, capture_output=True, text=True)
-assert (run.returncode, run.stderr) == (1, ""), (run.returncode, run.stderr)
-assert run.stdout.splitlines() == expected, run.stdout[:2000]
+
+check(warm_up=0)
+check(warm_up=2)
