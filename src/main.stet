@@ -7,6 +7,7 @@ import system
 import ./codes
 import ./command_log { CommandLog }
 import ./faults
+import ./outcome
 import ./report
 import ./stuck
 import ./survey { FrameCounts, Survey, counts_add_up, readbacks_of }
@@ -220,6 +221,14 @@ fn print_findings(survey: Survey, tolerance: u16) -> u8 {
     result == if survey.is_fully_tested() { 0 } else { 3 }
   }
 
+  // The exit code follows from the later frames alone, whatever was read in the warm-up.
+  spec later = outcome.later_frames(survey.tally.readbacks)
+  claim if outcome.exit_code(survey.log, later, tolerance) == 2 {
+    fails
+  } else {
+    fails io.Error or (succeeds and result == outcome.exit_code(survey.log, later, tolerance))
+  }
+
   // No element that was never read back, and no untested, stuck, faulty or tolerated bit, is kept
   // from the report.
   claim if succeeds and not survey.gaps().unread.is_empty() {
@@ -244,6 +253,7 @@ fn print_findings(survey: Survey, tolerance: u16) -> u8 {
     }
   }
 
+  proof outcome.ignores_warm_up(survey.log, survey.tally.readbacks, tolerance)
   if not survey.has_compared() { fail NothingCompared {} }
   gaps = survey.gaps()
   if not gaps.unread.is_empty() { print_lines([report.unread_line(gaps.unread)]) }
@@ -261,7 +271,10 @@ fn print_findings(survey: Survey, tolerance: u16) -> u8 {
 
   if not faulty.is_empty() { print_faulty(faulty) }
   if not tolerated.is_empty() { print_lines([report.tolerated_line(tolerated)]) }
+  spec expected = outcome.exit_code(survey.log, survey.tally.readbacks, tolerance)
+  prove (expected == 1) == (not findings.is_empty() or not faulty.is_empty())
   if not findings.is_empty() or not faulty.is_empty() { return 1 }
+  prove expected == if survey.is_fully_tested() { 0 } else { 3 }
   if gaps.is_empty() { 0 } else { 3 }
 }
 

@@ -79,6 +79,15 @@ pub spec fn Stuck.is_true_of(self, readbacks: [Readback], element: Int, bit: Bit
     and @showing == readbacks.count(frame => frame.asked_for(element, bit, not @at_one))
 }
 
+// A bit that has been wrong, and never read the other value, is stuck. Its wrong frames show it.
+pub proof fn is_stuck_if_unmoved(readbacks: [Readback], element: Int, bit: Bit, value: Bool) {
+  require not readbacks.any(frame => frame.reads(element, bit, not value))
+  require readbacks.any(frame => frame.is_wrong(element, bit))
+  claim is_stuck_at(readbacks, element, bit, value)
+  claim readbacks.count(frame => frame.is_wrong(element, bit))
+    == readbacks.count(frame => frame.asked_for(element, bit, not value))
+}
+
 pub fn check_bit(readbacks: [Readback], element: Size, bit: Bit) -> Stuck? {
   claim every value: Bool {
     (result is some(stuck) and stuck.at_one == value) == is_stuck_at(readbacks, element, bit, value)

@@ -51,11 +51,9 @@ pub type Survey {
 }
   claim @readings.matching == @tally.readbacks.sum(frame => matching_in(frame, frame.read.size))
   claim @readings.differing == @tally.readbacks.sum(frame => differing_in(frame, frame.read.size))
-  claim @readings.not_commanded == @tally.readbacks.sum(frame => {
-    if frame.is_warm_up { 0 } else { frame.commanded.count(command => command is none) }
-  })
-  claim @readings.in_warm_up
-    == @tally.readbacks.sum(frame => if frame.is_warm_up { frame.read.size } else { 0 })
+  claim @readings.not_commanded
+    == @tally.readbacks.sum(frame => not_commanded_in(frame, frame.read.size))
+  claim @readings.in_warm_up == @tally.readbacks.sum(frame => warm_up_in(frame, frame.read.size))
 
 // These count among a frame's first `size` readings.
 spec fn matching_in(frame: Readback, size: Int) -> Int {
@@ -70,6 +68,45 @@ spec fn differing_in(frame: Readback, size: Int) -> Int {
 
   range_list(0, size)
     .count(at => frame.commanded.get(at) is some(some(code)) and frame.read.get(at) != code)
+}
+
+spec fn not_commanded_in(frame: Readback, size: Int) -> Int {
+  if frame.is_warm_up { return 0 }
+  range_list(0, size).count(at => frame.commanded.get(at) is some(none))
+}
+
+spec fn warm_up_in(frame: Readback, size: Int) -> Int {
+  if frame.is_warm_up { size } else { 0 }
+}
+
+// No reading is left out of the counts, or is in two of them.
+pub proof fn each_reading_counts_once(survey: Survey) {
+  claim survey.readings.matching
+      + survey.readings.differing
+      + survey.readings.not_commanded
+      + survey.readings.in_warm_up
+    == survey.tally.readbacks.sum(frame => frame.read.size)
+
+  prove every frame in survey.tally.readbacks {
+    matching_in(frame, frame.read.size)
+        + differing_in(frame, frame.read.size)
+        + not_commanded_in(frame, frame.read.size)
+        + warm_up_in(frame, frame.read.size)
+      == frame.read.size
+  } by {
+    first_readings_count_once(frame, frame.read.size)
+  }
+}
+
+proof fn first_readings_count_once(frame: Readback, size: Int) {
+  require 0 <= size <= frame.read.size
+  claim matching_in(frame, size)
+      + differing_in(frame, size)
+      + not_commanded_in(frame, size)
+      + warm_up_in(frame, size)
+    == size
+
+  if size > 0 { first_readings_count_once(frame, size - 1) }
 }
 
 pub fn Survey.new(take log: CommandLog, warm_up: u16) -> Survey {
@@ -154,45 +191,47 @@ fn Survey.add_frame(edit self, format: formats.Format, body: [u8], edit counts: 
   match take formats.decode(format, body) {
     :good(frame) => {
       counts.decoded += 1
-      if frame.step < @warm_up { @add_warm_up(frame) } else { @compare(frame) }
+      @compare(frame)
     }
     :bad_check => counts.bad_check += 1
     :malformed => counts.malformed += 1
   }
 }
 
-fn Survey.add_warm_up(edit self, take frame: Frame) {
-  require frame.step < @warm_up
-  claim identical(@log, old @log) and @warm_up == old @warm_up
-  claim @tally.readbacks == old @tally.readbacks + [readback_of(@log, @warm_up, frame)]
-
-  Frame { first_element, read, .. } = frame
-  commanded: List<Code?> = List.filled(read.size, none)
-  @readings.in_warm_up += read.size
-  @tally.add(Readback { first_element, read, commanded, is_warm_up: true })
-}
-
 fn Survey.compare(edit self, take frame: Frame) {
-  require frame.step >= @warm_up
   claim identical(@log, old @log) and @warm_up == old @warm_up
   claim @tally.readbacks == old @tally.readbacks + [readback_of(@log, @warm_up, frame)]
 
-  commanded = @log.commands(frame.step, frame.first_element, frame.read.size)
-  spec readback = Readback { first_element: frame.first_element, read: frame.read, commanded }
-  for index, read in frame.read {
+  is_warm_up = frame.step < @warm_up
+  commanded: List<Code?> = if is_warm_up {
+    List.filled(frame.read.size, none)
+  } else {
+    @log.commands(frame.step, frame.first_element, frame.read.size)
+  }
+
+  readback = Readback {
+    first_element: frame.first_element,
+    read: take frame.read,
+    commanded,
+    is_warm_up,
+  }
+
+  for index, read in readback.read {
     invariant @readings.matching == old @readings.matching + matching_in(readback, index)
     invariant @readings.differing == old @readings.differing + differing_in(readback, index)
     invariant @readings.not_commanded
-      == old @readings.not_commanded + commanded[..index].count(command => command is none)
+      == old @readings.not_commanded + not_commanded_in(readback, index)
+    invariant @readings.in_warm_up == old @readings.in_warm_up + warm_up_in(readback, index)
 
-    match commanded[index] {
+    match readback.commanded[index] {
       some(code) if code == read => @readings.matching += 1
       some(_) => @readings.differing += 1
+      none if is_warm_up => @readings.in_warm_up += 1
       none => @readings.not_commanded += 1
     }
   }
 
-  @tally.add(Readback { first_element: frame.first_element, read: take frame.read, commanded })
+  @tally.add(readback)
 }
 
 pub spec fn Survey.has_commanded_reading(self) -> Bool {

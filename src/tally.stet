@@ -245,7 +245,14 @@ fn Tally.verdict(self, element: Size, bit: Bit) -> Stuck? {
   // A stuck bit reads the same in every frame, even in the warm-up.
   ones = @seen_one[element] | @warm_up_one[element]
   zeros = @seen_zero[element] | @warm_up_zero[element]
+  prove codes.is_set(ones, bit)
+    == (@has_seen(element, bit, true) or @has_seen_in_warm_up(element, bit, true))
+  prove codes.is_set(zeros, bit)
+    == (@has_seen(element, bit, false) or @has_seen_in_warm_up(element, bit, false))
+  prove codes.is_set(ones, bit) == @readbacks.any(frame => frame.reads(element, bit, true))
+  prove codes.is_set(zeros, bit) == @readbacks.any(frame => frame.reads(element, bit, false))
   if codes.is_set(ones & zeros, bit) { return none }
+  proof stuck.is_stuck_if_unmoved(@readbacks, element, bit, codes.is_set(ones, bit))
   Stuck { at_one: codes.is_set(ones, bit), showing: @wrong[element][bit], frames: @frames[element] }
 }
 

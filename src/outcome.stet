@@ -1,0 +1,71 @@
+// The exit code in its plain form, and why the codes that are read in the warm-up never change it.
+// They can turn a stuck bit into a faulty one, but either of those exits with 1.
+import ./codes { Bit }
+import ./command_log { CommandLog }
+import ./faults
+import ./stuck { Readback }
+
+pub spec fn later_frames(readbacks: [Readback]) -> [Readback] {
+  readbacks.filter(frame => not frame.is_warm_up)
+}
+
+spec fn has_command(readbacks: [Readback]) -> Bool {
+  any frame in readbacks {
+    any command in frame.commanded { command is not none }
+  }
+}
+
+spec fn is_stuck_or_faulty(readbacks: [Readback], element: Int, bit: Bit, tolerance: Int) -> Bool {
+  stuck.is_stuck_at(readbacks, element, bit, false)
+    or stuck.is_stuck_at(readbacks, element, bit, true)
+    or faults.is_faulty(readbacks, element, bit, tolerance)
+}
+
+// What a check of these frames exits with, if its inputs can be read and its report written.
+pub spec fn exit_code(log: CommandLog, readbacks: [Readback], tolerance: Int) -> Int {
+  if not has_command(readbacks) { return 2 }
+  if any element: Size, bit: Bit { is_stuck_or_faulty(readbacks, element, bit, tolerance) } {
+    return 1
+  }
+
+  is_fully_tested = every element: Size, bit: Bit {
+    if log.is_commanded(element) { stuck.has_read_both(readbacks, element, bit) }
+  }
+
+  if is_fully_tested { 0 } else { 3 }
+}
+
+pub proof fn ignores_warm_up(log: CommandLog, readbacks: [Readback], tolerance: Int) {
+  claim exit_code(log, later_frames(readbacks), tolerance) == exit_code(log, readbacks, tolerance)
+
+  later = later_frames(readbacks)
+  prove has_command(later) == has_command(readbacks)
+  prove every element: Size, bit: Bit {
+    is_stuck_or_faulty(later, element, bit, tolerance)
+        == is_stuck_or_faulty(readbacks, element, bit, tolerance)
+      and stuck.has_read_both(later, element, bit) == stuck.has_read_both(readbacks, element, bit)
+  } by {
+    bit_ignores_warm_up(readbacks, element, bit, tolerance)
+  }
+}
+
+proof fn bit_ignores_warm_up(readbacks: [Readback], element: Int, bit: Bit, tolerance: Int) {
+  claim is_stuck_or_faulty(later_frames(readbacks), element, bit, tolerance)
+    == is_stuck_or_faulty(readbacks, element, bit, tolerance)
+  claim stuck.has_read_both(later_frames(readbacks), element, bit)
+    == stuck.has_read_both(readbacks, element, bit)
+
+  filter_flat_map(
+    readbacks,
+    frame => not frame.is_warm_up,
+    frame => faults.compared_in(frame, element),
+  )
+
+  later = later_frames(readbacks)
+  prove faults.compared_frames(later, element) == faults.compared_frames(readbacks, element)
+  prove faults.wrong_count(later, element, bit) == faults.wrong_count(readbacks, element, bit)
+  prove faults.is_tolerated(later, element, bit, tolerance)
+    == faults.is_tolerated(readbacks, element, bit, tolerance)
+  faults.is_one_of_three(readbacks, element, bit, tolerance)
+  faults.is_one_of_three(later, element, bit, tolerance)
+}
