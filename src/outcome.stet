@@ -64,8 +64,6 @@ proof fn bit_ignores_warm_up(readbacks: [Readback], element: Int, bit: Bit, tole
   later = later_frames(readbacks)
   prove faults.compared_frames(later, element) == faults.compared_frames(readbacks, element)
   prove faults.wrong_count(later, element, bit) == faults.wrong_count(readbacks, element, bit)
-  prove faults.is_tolerated(later, element, bit, tolerance)
-    == faults.is_tolerated(readbacks, element, bit, tolerance)
   faults.is_one_of_three(readbacks, element, bit, tolerance)
   faults.is_one_of_three(later, element, bit, tolerance)
 }

@@ -86,27 +86,6 @@ pub proof fn each_reading_counts_once(survey: Survey) {
       + survey.readings.not_commanded
       + survey.readings.in_warm_up
     == survey.tally.readbacks.sum(frame => frame.read.size)
-
-  prove every frame in survey.tally.readbacks {
-    matching_in(frame, frame.read.size)
-        + differing_in(frame, frame.read.size)
-        + not_commanded_in(frame, frame.read.size)
-        + warm_up_in(frame, frame.read.size)
-      == frame.read.size
-  } by {
-    first_readings_count_once(frame, frame.read.size)
-  }
-}
-
-proof fn first_readings_count_once(frame: Readback, size: Int) {
-  require 0 <= size <= frame.read.size
-  claim matching_in(frame, size)
-      + differing_in(frame, size)
-      + not_commanded_in(frame, size)
-      + warm_up_in(frame, size)
-    == size
-
-  if size > 0 { first_readings_count_once(frame, size - 1) }
 }
 
 pub fn Survey.new(take log: CommandLog, warm_up: u16) -> Survey {
