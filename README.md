@@ -16,10 +16,12 @@ An element's *compared frames* are the decoded frames, in all the captures toget
 and have a command for it. A bit is *faulty* if it differs from its command in any of them, and is
 neither named stuck nor tolerated (see "A noisy link").
 
+With `--warm-up`, a sweep's first steps are left out of most of this (see "Warm-up steps").
+
 ## Running it
 
     stet build -o tmp/stuckbits
-    tmp/stuckbits [--tolerate N] LOG CAPTURE...
+    tmp/stuckbits [--tolerate N] [--warm-up N] LOG CAPTURE...
 
 A capture is a file, or `-` for standard input. For example, in bash:
 
@@ -104,6 +106,30 @@ If any bits are tolerated, the report ends with their number and their elements.
 
     tolerated bits: 4, in elements: 5-6, 9
 
+## Warm-up steps
+
+Controllers can read back zeros or stale codes for the first few steps of a sweep. `--warm-up N`
+leaves the steps numbered below N out of the comparison, wherever their frames come, in any capture.
+N goes from 0 to 65535, and is 0 by default.
+
+- Nothing counts as asked for in a warm-up step. So a warm-up reading is never wrong, can't rule out
+  a wiring fault, and doesn't use up `--tolerate`. Both numbers in a stuck or faulty bit's line leave
+  out warm-up frames.
+- Nor does it help a bit to pass. A bit that doesn't read both 0 and 1 in the later steps is untested,
+  unless it's named stuck. A commanded element that only warm-up frames carry is listed as never read
+  back instead.
+- A stuck bit still has to read the same in *every* frame. So a bit that's stuck at 1 in the later
+  steps, but read 0 in the warm-up, is listed as untested and as faulty, with `sometimes sticks at 1`.
+  The run exits with 1 either way.
+
+If N is above 0, the readings line has a fourth count. It takes every warm-up reading, whether or not
+the log has a command for it.
+
+    readings: 2 as commanded, 0 different, 122 with no command, 62 in the warm-up
+
+Warm-up frames still count in their capture's line. The whole log is checked, and an element that it
+commands at any step has to be tested. Begin the 22 steps above at step N, so that none is left out.
+
 ## The command log
 
 Each line is `STEP ELEMENT PHASE ATTENUATOR`, in decimal, and `#` starts a comment. A step is one
@@ -174,30 +200,35 @@ at a time and shares no table or arithmetic with the scan or the decoder.
 - A line of the log is refused just when it's bad or contradicts an earlier one, and then the log is
   refused too. Any other line stores its own command, if it has one, and changes no other.
 - Each decoded frame of each capture is tallied once, with the commands for its own step and
-  elements, and nothing else is tallied. The three counts of readings are true of those frames.
+  elements, or with none if that step is in the warm-up. Nothing else is tallied.
+- The four counts of readings are true of those frames, and each reading is in just one of them.
 
 **The verdict**
 - The findings are all the bits that the rule at the top names, and no others, with the true numbers
-  of frames. They're in order of element and then of bit, and none is listed twice. The tally's masks
-  also give the same answer as checking each bit of each frame.
+  of frames after the warm-up. They're in order of element and then of bit, and none is listed twice.
+  The tally's masks also give the same answer as checking each bit of each frame.
 - An element that always read what it was commanded is never named.
 - The elements listed as never read back are just those that the log commands and no decoded frame
-  carries.
-- The bits listed as untested are just those of commanded elements that the rule at the top calls
-  untested. Each bit of a commanded element that was read back is just one of these: seen both ways,
-  named stuck, or listed as untested.
+  carries after the warm-up.
+- The bits listed as untested are just those of commanded elements that the rules above call
+  untested. Each bit of a commanded element that was read back after the warm-up is just one of
+  these: seen both ways in those later steps, named stuck, or listed as untested.
 - The bits listed as faulty, and those counted as tolerated, are just the ones that the rules above
-  say, in order, and none twice. Each bit that ever differs from its command is just one of these:
-  named stuck, listed as faulty, or counted as tolerated. No other bit is any of them.
+  say, in order, and none twice. Each bit that ever differs from its command after the warm-up is
+  just one of these: named stuck, listed as faulty, or counted as tolerated. No other bit is any of
+  them.
 - A faulty bit has its true numbers of wrong and compared frames, and the cause that the table of
   causes gives. The wiring faults that are named or counted for it are just those that fit it.
-- If no reading had a command, no findings or untested bits are printed, not even "stuck bits: 0",
-  and it exits with 2. A run only exits with 0, 1 or 3 after it has written a line for each finding,
-  a line for each bit that's faulty or untested, any count of tolerated bits, and any list of
-  elements never read back.
+- If no reading after the warm-up had a command, no findings or untested bits are printed, not even
+  "stuck bits: 0", and it exits with 2. A run only exits with 0, 1 or 3 after it has written a line
+  for each finding, a line for each bit that's faulty or untested, any count of tolerated bits, and
+  any list of elements never read back.
 - Such a run exits with 1 just when a bit is stuck or faulty. Otherwise it exits with 0 if every bit
-  of every commanded element has read both 0 and 1, and with 3 if not. `--help` also exits with 0.
+  of every commanded element has read both 0 and 1 after the warm-up, and with 3 if not. `--help`
+  also exits with 0.
 - A check never exits with 0 if a bit was wrong in more frames than `--tolerate` allows.
+- The codes in the decoded warm-up frames never change the exit code. If the inputs can be read and
+  the report written, it follows from the log, `--tolerate` and the later frames alone.
 
 **Damaged input**
 - No input makes the tool's own code index out of range or overflow, apart from the counts below.
@@ -223,12 +254,12 @@ at a time and shares no table or arithmetic with the scan or the decoder.
 - That each line of the log's file reaches the parser, however it ends, and which message and line
   number a bad one gets.
 - The report's text: its wording and order, the names of the bits and causes, how a list of elements
-  is written, the line that counts the faulty bits, the elements in the line for tolerated ones, and
-  that each number is printed in its own place. A plain model checks the whole report on generated
-  logs and captures.
+  is written, the line that counts the faulty bits, the elements in the line for tolerated ones,
+  when the warm-up's count is printed, and that each number is printed in its own place. A plain
+  model checks the whole report on generated logs and captures.
 - That the 22 steps tell all the wiring faults apart, by trying each fault on each bit.
 - That no single flipped bit on the link passes an array with a stuck bit, in a short capture of
   each format.
-- The command line, including which values `--tolerate` takes, and that an input which can't be read
-  or a report which can't be written gives a message.
-- A sweep of the largest array, by test/large.py.
+- The command line, including which values `--tolerate` and `--warm-up` take, and that an input which
+  can't be read or a report which can't be written gives a message.
+- A sweep of the largest array, with a warm-up and without, by test/large.py.
