@@ -476,6 +476,7 @@ pub fn tally_bit(readbacks: [Readback], element: Size, bit: Bit) -> Stuck? {
 
   var tally = Tally.new()
   for at, readback in readbacks {
+    invariant tally.readbacks == readbacks[..at]
     invariant tally.frames_of(element) == stuck.check_bit.after(at).later_frames
     invariant (tally.has_seen(element, bit, true) or tally.has_seen_in_warm_up(element, bit, true))
       == (stuck.check_bit.after(at).ones > 0)
@@ -499,5 +500,6 @@ pub fn tally_bit(readbacks: [Readback], element: Size, bit: Bit) -> Stuck? {
     tally.add(readback)
   }
 
+  prove tally.readbacks == readbacks
   tally.verdict(element, bit)
 }
