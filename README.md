@@ -181,8 +181,9 @@ short*), or if its payload isn't a step, an element and whole records up to elem
 
 ## What's proved
 
-The claims about frames compare the code with src/wire.stet, which states "The frames" above a bit
-at a time and shares no table or arithmetic with the scan or the decoder.
+These rules are about what the tool works out. The reading of the log's file and the report's text
+are only tested. The rules for frames are proved against src/wire.stet, a separate statement of "The
+frames" above.
 
 **Finding frames**
 - Each frame begins at the first sync word after the frame before it, and ends where its length byte
@@ -204,46 +205,51 @@ at a time and shares no table or arithmetic with the scan or the decoder.
 - The four counts of readings are true of those frames, and each reading is in just one of them.
 
 **The verdict**
-- The findings are all the bits that the rule at the top names, and no others, with the true numbers
-  of frames after the warm-up. They're in order of element and then of bit, and none is listed twice.
-  The tally's masks also give the same answer as checking each bit of each frame.
-- An element that always read what it was commanded is never named.
+- The bits named stuck are just those that meet the rule at the top, with their true numbers of frames
+  after the warm-up. That's the same answer as checking each bit of each frame.
+- An element that always read what it was commanded is never named stuck.
 - The elements listed as never read back are just those that the log commands and no decoded frame
   carries after the warm-up.
 - The bits listed as untested are just those of commanded elements that the rules above call
   untested. Each bit of a commanded element that was read back after the warm-up is just one of
   these: seen both ways in those later steps, named stuck, or listed as untested.
-- The bits listed as faulty, and those counted as tolerated, are just the ones that the rules above
-  say, in order, and none twice. Each bit that ever differs from its command after the warm-up is
-  just one of these: named stuck, listed as faulty, or counted as tolerated. No other bit is any of
-  them.
+- The faulty bits and the tolerated ones are just those that the rules above say. Each bit that ever
+  differs from its command after the warm-up is just one of these: named stuck, listed as faulty, or
+  counted as tolerated. No other bit is any of them.
 - A faulty bit has its true numbers of wrong and compared frames, and the cause that the table of
   causes gives. The wiring faults that are named or counted for it are just those that fit it.
-- If no reading after the warm-up had a command, no findings or untested bits are printed, not even
-  "stuck bits: 0", and it exits with 2. A run only exits with 0, 1 or 3 after it has written a line
-  for each finding, a line for each bit that's faulty or untested, any count of tolerated bits, and
-  any list of elements never read back.
-- Such a run exits with 1 just when a bit is stuck or faulty. Otherwise it exits with 0 if every bit
-  of every commanded element has read both 0 and 1 after the warm-up, and with 3 if not. `--help`
-  also exits with 0.
-- A check never exits with 0 if a bit was wrong in more frames than `--tolerate` allows.
-- The codes in the decoded warm-up frames never change the exit code. If the inputs can be read and
-  the report written, it follows from the log, `--tolerate` and the later frames alone.
+- Each stuck, faulty or tolerated bit is found once, in order of element and then of bit.
+
+**The exit code**
+
+A check *finishes* if it exits with 0, 1 or 3.
+- A check only finishes after it has written a line for each stuck, faulty or untested bit, any count
+  of tolerated bits, and any list of elements never read back.
+- A check that finishes exits with 1 just when a bit is stuck or faulty. Otherwise it exits with 0 if
+  every bit of every commanded element has read both 0 and 1 after the warm-up, and with 3 if not.
+- A check never exits with 0 if a bit was wrong in more compared frames than `--tolerate` allows.
+- If no reading after the warm-up had a command, the check exits with 2, and says nothing about any
+  bit, not even "stuck bits: 0".
+- The codes in the decoded warm-up frames never change the exit code of a check that finishes. It
+  follows from the log, `--tolerate` and the later frames alone.
 
 **Damaged input**
 - No input makes the tool's own code index out of range or overflow, apart from the counts below.
-- The work on a line of the log, on a piece of a capture and on the lists of results always ends, and
+- Parsing a line of the log, scanning a piece of a capture and working out the results always end, and
   each piece gets further into the capture.
 
 ## Where the proofs stop
 
 - They're about the bytes that arrived, and not the frames that were sent. If a sync word or a length
   byte is damaged, bytes are lost, or a capture begins in the middle of a frame, then frames can be
-  missed, and the search can resume inside what was sent as a payload.
+  missed, and the search can resume inside what was sent as a payload. Its codes can then pass for a
+  frame and change the verdict, even if they were sent in the warm-up.
 - They suppose that a capture doesn't change while it's read.
 - That the verdict rests on all the captures' frames is proved for runs whose captures are all files.
   When one is `-`, that's only tested.
 - They rely on the claims of Stet's own libraries, such as the one that searches for the sync words.
+- Exit 0 doesn't mean that every command was checked. A bit can pass on readings that had no command,
+  and a step that was never read back isn't reported.
 
 ## What's checked as it runs
 
@@ -251,12 +257,13 @@ at a time and shares no table or arithmetic with the scan or the decoder.
 
 ## What's only tested
 
-- That each line of the log's file reaches the parser, however it ends, and which message and line
-  number a bad one gets.
-- The report's text: its wording and order, the names of the bits and causes, how a list of elements
-  is written, the line that counts the faulty bits, the elements in the line for tolerated ones,
-  when the warm-up's count is printed, and that each number is printed in its own place. A plain
-  model checks the whole report on generated logs and captures.
+- That a check finishes when its inputs are good and there's something to compare. The proofs don't
+  rule out a needless exit with 2.
+- That the commands used in the comparison are just those in the log's file, however its lines end,
+  and which message and line number a bad line gets.
+- The report's text. That covers its wording and order, that each line has the right names and
+  numbers, that the counts of frames, readings and faulty bits are printed, and that no line is extra
+  or repeated. A plain model checks the whole report on generated logs and captures.
 - That the 22 steps tell all the wiring faults apart, by trying each fault on each bit.
 - That no single flipped bit on the link passes an array with a stuck bit, in a short capture of
   each format.
