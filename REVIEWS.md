@@ -45,3 +45,55 @@ Each of these was seen, and follows what README.md or NOTES.md says. Codes are (
    ending get a warning?
 7. **A capture that's named twice can fail a healthy array.** With `--tolerate 1`, a capture that has
    one noisy reading exits with 0, and with 1 if it's named twice.
+
+## 2027-01-07, a second review, of 9709bf5
+
+**No bug found.** The code is the same as in the review above, so this one looked where that didn't.
+README.md's "What's proved" wasn't gone through again.
+
+### What was tried
+- 55,413 damaged captures of README.md's 22 steps, in each format, from 8 elements that were healthy,
+  had a stuck bit or had a short. Each had one bit flipped, one byte lost or doubled, four bytes zeroed,
+  or its end cut off, at every position. None passed a bad array, and no single flipped bit failed a
+  healthy one. The other damage sometimes got past the check byte and failed one (see 10).
+- A log that comes a byte at a time, line ends on the edge of a read, Latin-1 comments and UTF-16.
+  Captures that come in uneven pieces gave the same reports as their files.
+- Sockets, terminals, non-blocking pipes, deleted and locked files, standard input that's partly read,
+  signals, and few descriptors. Pipes that were idle for 330 s, and a reader that paused for 70 s.
+- `..` through a link, names that aren't UTF-8, and a capture that's made or relinked while an earlier
+  one is being read.
+- A frame across the 4 GiB mark of a file, 3 GB through a pipe (24 s, and at most 32 MB of memory),
+  100 MB of partial sync words or of empty frames (under 1 s each), and a log of 33 million lines in
+  order of element (5 s).
+
+### For the owner to decide
+These are numbered on from the list above. Each was seen, and follows the rules in README.md or
+NOTES.md. Codes are (phase, attenuator).
+
+8. **`--tolerate` can pass a bit that's really stuck.** Take the log `0 5 0 0`, `1 5 63 31`, `2 5 0 0`,
+   and readings (4, 0), (63, 31), (4, 0). With `--tolerate 1`, phase bit 2 is named stuck. Now flip
+   bit 2 of both step 2's phase byte and its check byte, which gives `eb 90 06 00 02 00 05 00 00 01`.
+   The bit is tolerated, and the run exits with 0. README.md says that a stuck bit is never tolerated,
+   and that such damage has it "listed as faulty instead", so a user wouldn't expect this.
+9. **`--tolerate` can pass an element that dies during the sweep.** In the 22 steps, let element 5 read
+   (0, 0) from step 18 on. With `--tolerate 4`, the report ends `tolerated bits: 11, in elements: 5`,
+   and the run exits with 0. Should so many tolerated bits in one element still count as noise?
+10. **The XOR often misses a burst when neighbors are commanded alike,** since equal records cancel. In
+    the 22 steps for elements 0 to 7, in the `bytes` format, zero the first two records of step 11. No
+    frame is dropped, and a healthy array gets 20 faulty bits. Four zeroed bytes failed that array at
+    296 of 525 positions, against 13 of 547 in `words` and none of 459 in `packed`. README.md's 22
+    steps could be staggered from one element to the next.
+11. **Noise between frames that holds a sync word isn't ignored,** even if every frame arrives whole.
+    `eb 90` in front of element 5's 22 `bytes` frames hides them all (1 cut short, exit 2). It can also
+    open a payload to the search. With the log `0 5 0 0`, `1 5 63 31`, put the good packed frame
+    `1a cf fc 1d 0f 00 00 00 10 eb 90 06 00 01 00 05 04 00 06 00 86` before two healthy frames, and the
+    run exits with 0. Put `eb 90 00` in front of that, and element 5 gets 10 faulty bits. These codes
+    were picked for the purpose. README.md says that bytes between frames are ignored, and its "Limits"
+    doesn't have this case.
+12. **A log that has lost whole elements passes them unchecked.** Sort the 22 steps' log for 64 elements
+    by element, and cut it after element 31. With a bit of element 40 stuck at 1, the run says
+    `stuck bits: 0` and exits with 0. The only sign is `704 with no command`. Should elements that are
+    read back but never commanded be listed?
+13. **A live capture only gets a report if its input ends cleanly.** Ctrl-C prints nothing. A terminal
+    that hangs up, or a connection that's reset, exits with 2 and just "the system reported an error",
+    however many frames had come.
