@@ -1141,3 +1141,32 @@ test "a warm-up of 65536 is refused before anything is printed" with scenarios {
     expect check_late_start("--warm-up 65536") == CommandResult { exit_code: 2, stderr }
   })
 }
+
+test "an element doesn't pass on readings that had no command" with scenarios {
+  capture = wide_frame(0) + wide_reading(1, [(5, 63, 31)]) + wide_reading(2, [(5, 9, 9)])
+  stdout = """
+    frames in cap: 3 decoded, {nothing_dropped}
+    readings: 1 as commanded, 0 different, 185 with no command
+    {all_untested("5")}
+    stuck bits: 0
+
+    """
+  with_tool(() => {
+    expect check("0 5 0 0\n", capture) == CommandResult { exit_code: 3, stdout }
+  })
+}
+
+test "an element that's only commanded in the warm-up doesn't pass" with scenarios {
+  log = "0 4 0 0\n0 5 0 0\n1 4 0 0\n2 4 63 31\n"
+  capture = wide_frame(0) + wide_frame(1) + wide_reading(2, [(4, 63, 31), (5, 63, 31)])
+  stdout = """
+    frames in cap: 3 decoded, {nothing_dropped}
+    readings: 2 as commanded, 0 different, 122 with no command, 62 in the warm-up
+    {all_untested("5")}
+    stuck bits: 0
+
+    """
+  with_tool(() => {
+    expect check(log, capture, "--warm-up 1") == CommandResult { exit_code: 3, stdout }
+  })
+}
