@@ -209,6 +209,16 @@ fn print_findings(survey: Survey, tolerance: u16) -> u8 {
     }
   }
 
+  // No array passes unless each commanded element's bits have read both ways in compared frames.
+  claim if succeeds and result == 0 {
+    every element: Size, bit: codes.Bit, value: Bool {
+      if survey.log.is_commanded(element) {
+        faults.compared_frames(survey.tally.readbacks, element)
+          .any(frame => frame.got(bit) == value)
+      }
+    }
+  }
+
   // No array passes with a bit that was wrong more often than the engineer allowed.
   claim if succeeds and result == 0 {
     every element: Size, bit: codes.Bit {
