@@ -19,9 +19,9 @@ after the warm-up".
 6. No capture, however damaged, crashes the tool or makes it hang.
 7. I'm never told that the array is fine when nothing was compared.
 8. A check exits with 0 only if every bit of every element that I commanded has been read back as
-   both 0 and 1 after the warm-up.
+   both 0 and 1 in compared frames.
 9. Each bit of a commanded element that was read back after the warm-up is just one of these: seen
-   both ways, named stuck, or listed as untested.
+   both ways in its compared frames, named stuck, or listed as untested.
 10. Each bit that ever differs from its command after the warm-up is just one of these: named stuck,
     listed as faulty, or counted as tolerated. No other bit is any of them.
 11. A check never exits with 0 if a bit was wrong in more frames than I tolerate.
@@ -40,8 +40,8 @@ after the warm-up".
 - A reading that has no command in the log, or is in the warm-up, can keep a bit from being named
   stuck, by reading the other value, but it can't show one.
 - A bit is untested if the log commands its element at any step, a decoded frame carries that element
-  after the warm-up, and the bit reads the same in all such frames but isn't named stuck. Readings
-  with no command count too.
+  after the warm-up, and the bit neither reads both 0 and 1 in the element's compared frames nor is
+  named stuck. A bit can be both untested and faulty.
 - A commanded element that only warm-up frames carry is listed as never read back.
 - Each bit that's untested in any element gets a line, just before `stuck bits: N`, unless nothing
   was compared.

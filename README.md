@@ -7,14 +7,14 @@ A bit is stuck at 1 if it reads 1 in every frame that carries its element, and a
 frames was commanded 0. The frames that were commanded 0 are the ones that *show* it. Stuck at 0 is
 the same, with the values swapped. So command each bit both ways, or it can't be caught.
 
-A bit is *untested* if it reads the same in every frame that carries its element, but isn't named
-stuck. Perhaps it was never commanded the other way, or the frames for that were lost. A bit that has
-read both values is never untested, even if those readings had no command. Elements that the log
-never commands aren't listed.
-
 An element's *compared frames* are the decoded frames, in all the captures together, that carry it
 and have a command for it. A bit is *faulty* if it differs from its command in any of them, and is
 neither named stuck nor tolerated (see "A noisy link").
+
+A bit is *untested* if it doesn't read both 0 and 1 in its element's compared frames, and isn't named
+stuck. Perhaps it was never commanded the other way, or the frames or the log's lines for that were
+lost. A reading with no command tests nothing, so an element that was read back but has no compared
+frame has eleven untested bits. Elements that the log never commands aren't listed.
 
 With `--warm-up`, a sweep's first steps are left out of most of this (see "Warm-up steps").
 
@@ -47,7 +47,7 @@ decoded frame carries, and then a line for each bit that's untested in any of th
 
 | Exit code | When |
 |-|-|
-| 0 | No bit is stuck or faulty, and every bit of every commanded element has read both 0 and 1, even if some frames were dropped |
+| 0 | No bit is stuck or faulty, and every bit of every commanded element has read both 0 and 1 in compared frames, even if some frames were dropped |
 | 1 | A bit is stuck or faulty |
 | 2 | The command line is wrong, an input can't be read, the log has a bad line, no reading could be compared with a command, or the report can't be written |
 | 3 | No bit is stuck or faulty, but a bit is untested or a commanded element was never read back |
@@ -115,9 +115,9 @@ N goes from 0 to 65535, and is 0 by default.
 - Nothing counts as asked for in a warm-up step. So a warm-up reading is never wrong, can't rule out
   a wiring fault, and doesn't use up `--tolerate`. Both numbers in a stuck or faulty bit's line leave
   out warm-up frames.
-- Nor does it help a bit to pass. A bit that doesn't read both 0 and 1 in the later steps is untested,
-  unless it's named stuck. A commanded element that only warm-up frames carry is listed as never read
-  back instead.
+- Nor does it help a bit to pass, since a warm-up frame is never a compared frame. So an element
+  that's only commanded in the warm-up has eleven untested bits. A commanded element that only warm-up
+  frames carry is listed as never read back instead.
 - A stuck bit still has to read the same in *every* frame. So a bit that's stuck at 1 in the later
   steps, but read 0 in the warm-up, is listed as untested and as faulty, with `sometimes sticks at 1`.
   The run exits with 1 either way.
@@ -212,7 +212,7 @@ frames" above.
   carries after the warm-up.
 - The bits listed as untested are just those of commanded elements that the rules above call
   untested. Each bit of a commanded element that was read back after the warm-up is just one of
-  these: seen both ways in those later steps, named stuck, or listed as untested.
+  these: seen both ways in compared frames, named stuck, or listed as untested.
 - The faulty bits and the tolerated ones are just those that the rules above say. Each bit that ever
   differs from its command after the warm-up is just one of these: named stuck, listed as faulty, or
   counted as tolerated. No other bit is any of them.
@@ -226,7 +226,7 @@ A check *finishes* if it exits with 0, 1 or 3.
 - A check only finishes after it has written a line for each stuck, faulty or untested bit, any count
   of tolerated bits, and any list of elements never read back.
 - A check that finishes exits with 1 just when a bit is stuck or faulty. Otherwise it exits with 0 if
-  every bit of every commanded element has read both 0 and 1 after the warm-up, and with 3 if not.
+  every bit of every commanded element has read both 0 and 1 in compared frames, and with 3 if not.
 - A check never exits with 0 if a bit was wrong in more compared frames than `--tolerate` allows.
 - If no reading after the warm-up had a command, the check exits with 2, and says nothing about any
   bit, not even "stuck bits: 0".
@@ -248,8 +248,7 @@ A check *finishes* if it exits with 0, 1 or 3.
 - That the verdict rests on all the captures' frames is proved for runs whose captures are all files.
   When one is `-`, that's only tested.
 - They rely on the claims of Stet's own libraries, such as the one that searches for the sync words.
-- Exit 0 doesn't mean that every command was checked. A bit can pass on readings that had no command,
-  and a step that was never read back isn't reported.
+- Exit 0 doesn't mean that every command was checked. A step that was never read back isn't reported.
 
 ## What's checked as it runs
 

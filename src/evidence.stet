@@ -60,10 +60,17 @@ fn Evidence.has_read(self, bit: Bit, value: Bool) -> Bool {
   @was_right(bit, value) or @was_wrong(bit, not value)
 }
 
+pub fn Evidence.has_read_both(self, bit: Bit) -> Bool {
+  claim result
+    == (@frames.any(frame => frame.got(bit)) and @frames.any(frame => not frame.got(bit)))
+
+  @has_read(bit, false) and @has_read(bit, true)
+}
+
 fn Evidence.fits(self, bit: Bit, fault: WiringFault) -> Bool {
   claim result == faults.fits(@frames, bit, fault)
 
-  @has_read(bit, false) and @has_read(bit, true) and match fault {
+  @has_read_both(bit) and match fault {
     :inverted => not @was_right(bit, false) and not @was_right(bit, true)
     :follows(other) => other != bit and @followed(bit, false, other) and @followed(bit, true, other)
 

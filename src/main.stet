@@ -17,9 +17,9 @@ import ./wire { RawFrame }
 // Names the stuck phase and attenuator bits in the readback from a phased array, and the faulty
 // ones, which read wrong in some other way. Exits with 1 if a bit is stuck or faulty, and with 2 if
 // there was an error or nothing was compared. Exits with 3 if no bit is stuck or faulty, but a bit
-// is untested (it only ever read one value) or a commanded element was never read back. Otherwise
-// every bit of every commanded element read both 0 and 1, and it exits with 0. A tolerated bit
-// doesn't affect the exit code.
+// is untested (it didn't read both 0 and 1 in frames that were compared with a command) or a
+// commanded element was never read back. Otherwise it exits with 0. A tolerated bit doesn't affect
+// the exit code.
 data Options {
   log: cli.File,  // the command log, with a line STEP ELEMENT PHASE ATTENUATOR for each command
   captures: Captures,  // the raw readback streams, or - for standard input

@@ -129,6 +129,8 @@ test "--help explains exit code 3" with scenarios {
   with_tool(() => {
     help = run_command("--help")
     expect help.exit_code == 0 and help.stdout.contains("Exits with 3 if no bit is stuck")
+    text = help.stdout.words().list().join(" ")
+    expect text.contains("didn't read both 0 and 1 in frames that were compared")
   })
 }
 
@@ -419,11 +421,10 @@ fn plain_untested(commands: [[Code?; 3]; 3], readings: [Reading], findings: [Tex
     var listed = 0
     for element in 0..3 {
       own = readings.filter(reading => reading.element == element)
-      values = Set.of(own.map(reading => (reading.read >> bit) % 2))
+      if own.is_empty() or commands.all(row => row[element] is none) { continue }
+      values = Set.of(plain_samples(readings, element, bit).map(sample => sample.read))
       is_named = findings.any(line => line.starts_with("element {element}: {name} "))
-      if commands.any(row => row[element] is not none) and values.size == 1 and not is_named {
-        listed |= 1 << element
-      }
+      if values.size < 2 and not is_named { listed |= 1 << element }
     }
 
     if listed != 0 {
@@ -599,7 +600,15 @@ test "every command in the log's file counts, however its lines are written" (
   // Every element reads what it's commanded, and a last line makes sure that one is compared.
   read: List<Code> = log.lines.map(line => line.command else 0) + [0]
   last_line = "0 {log.lines.size} 0 0{last_ending?.characters else ""}"
-  commanded = log.lines.count(line => line.command is not none) + 1
+
+  // Step 1 commands the same elements the other way, so that no bit is untested.
+  var inverse = "", commanded = 0
+  for element, code in read {
+    if log.lines.get(element) is some(line) and line.command is none { continue }
+    inverse.add("1 {element} {63 - code % 64} {31 - code / 64}\n")
+    commanded += 2
+  }
+
   stdout = """
     frames in -: 2 decoded, {nothing_dropped}
     readings: {commanded} as commanded, 0 different, {2 * read.size - commanded} with no command
@@ -607,11 +616,10 @@ test "every command in the log's file counts, however its lines are written" (
 
     """
 
-  // Step 1 has no commands, and reads every bit the other way, so that none is untested.
   capture =
     frame_from(:bytes, 0, 0, read) + frame_from(:bytes, 1, 0, read.map(code => code ^ 0x7ff))
   with_tool(() => {
-    write_file("log", concat([log_bytes(log), last_line]))
+    write_file("log", concat([log_bytes(log), inverse, last_line]))
     expect run_command("log -", input: capture) == CommandResult { stdout }
   })
 }
@@ -688,14 +696,13 @@ test "a damaged sync word that hides a stuck bit leaves it untested" with scenar
   })
 }
 
-test "an element that's only read with no command is untested in the bits that didn't move"
-    with scenarios {
+test "an element that's only read with no command is untested in every bit" with scenarios {
   log = "0 4 0 0\n1 4 63 31\n9 6 63 31\n9 7 63 31\n"
   capture = wide_frame(0) + wide_frame(1, [(4, 0x3f, 0x5f), (6, 0x3f, 0x4f), (7, 0x3f, 0x5f)])
   stdout = """
     frames in cap: 2 decoded, {nothing_dropped}
     readings: 2 as commanded, 0 different, 122 with no command
-    attenuator bit 4 is untested in elements: 6
+    {all_untested("6-7")}
     stuck bits: 0
 
     """
@@ -967,6 +974,7 @@ test "no tolerance covers a stuck bit, or one that only moved with no command" w
   stdout = """
     frames in cap: 3 decoded, {nothing_dropped}
     readings: 4 as commanded, 2 different, 180 with no command
+    phase bit 2 is untested in elements: 4
     attenuator bit 4 is untested in elements: 6
     stuck bits: 1
     element 5: attenuator bit 0 is stuck at 0 (frames that show it: 1 of 3)
@@ -1085,7 +1093,16 @@ test "a warm-up reading doesn't help a bit to be seen both ways" with scenarios 
     frames in cap: 3 decoded, {nothing_dropped}
     readings: 2 as commanded, 0 different, 122 with no command, 62 in the warm-up
     phase bit 0 is untested in elements: 6
-    attenuator bit 4 is untested in elements: 5
+    phase bit 1 is untested in elements: 6
+    phase bit 2 is untested in elements: 6
+    phase bit 3 is untested in elements: 6
+    phase bit 4 is untested in elements: 6
+    phase bit 5 is untested in elements: 6
+    attenuator bit 0 is untested in elements: 6
+    attenuator bit 1 is untested in elements: 6
+    attenuator bit 2 is untested in elements: 6
+    attenuator bit 3 is untested in elements: 6
+    attenuator bit 4 is untested in elements: 5-6
     stuck bits: 0
 
     """

@@ -27,8 +27,9 @@ pub spec fn Readback.carries_later(self, element: Int) -> Bool {
   not @is_warm_up and @carries(element)
 }
 
-pub spec fn Readback.reads_later(self, element: Int, bit: Bit, value: Bool) -> Bool {
-  not @is_warm_up and @reads(element, bit, value)
+// A frame is compared for an element if it has a command for it.
+pub spec fn Readback.reads_compared(self, element: Int, bit: Bit, value: Bool) -> Bool {
+  @reads(element, bit, value) and @commanded[element - @first_element] is not none
 }
 
 pub spec fn Readback.asked_for(self, element: Int, bit: Bit, value: Bool) -> Bool {
@@ -48,17 +49,17 @@ pub spec fn is_stuck_at(readbacks: [Readback], element: Int, bit: Bit, value: Bo
 }
 
 pub spec fn has_read_both(readbacks: [Readback], element: Int, bit: Bit) -> Bool {
-  readbacks.any(frame => frame.reads_later(element, bit, false))
-    and readbacks.any(frame => frame.reads_later(element, bit, true))
+  readbacks.any(frame => frame.reads_compared(element, bit, false))
+    and readbacks.any(frame => frame.reads_compared(element, bit, true))
 }
 
-// The bit reads the same value in every later frame that carries its element, but isn't named
-// stuck.
+// A later frame carries the element, but the bit hasn't read both ways in its compared frames, and
+// isn't named stuck.
 pub spec fn is_untested(readbacks: [Readback], element: Int, bit: Bit) -> Bool {
-  readbacks.any(frame => frame.carries_later(element)) and any value: Bool {
-    readbacks.all(frame => not frame.carries_later(element) or frame.reads(element, bit, value))
-      and not is_stuck_at(readbacks, element, bit, value)
-  }
+  readbacks.any(frame => frame.carries_later(element))
+    and not has_read_both(readbacks, element, bit)
+    and not is_stuck_at(readbacks, element, bit, false)
+    and not is_stuck_at(readbacks, element, bit, true)
 }
 
 // A bit that a later frame carries has read both ways, is stuck or is untested, and never two of

@@ -53,9 +53,10 @@ test "only the elements that the log commands can have untested bits" {
   low = Setting { phase: 0, attenuator: 0 }
   high = Setting { phase: 62, attenuator: 31 }
 
-  // The log has neither element 8 nor step 2.
+  // The log doesn't have element 8. Element 9's bit 0 only moves at step 2, which it lacks too.
   capture = controller.frame(:bytes, controller.payload(:bytes, 0, 8, [low, low]))
-    + controller.frame(:bytes, controller.payload(:bytes, 2, 8, [low, high]))
+    + controller.frame(:bytes, controller.payload(:bytes, 0, 8, [low, high]))
+    + frame_of(:bytes, 2, 1)
   expect survey_of(capture).0.gaps()
     == Gaps { unread: [], untested: [Untested { bit: 0, elements: [9] }] }
 }

@@ -7,35 +7,26 @@ import ./stuck { Readback, Stuck }
 
 // What the frames so far have said about an element, which is the index of each list. The lists are
 // separate so that a frame's run of elements is updated by vectors, and `wrong` stays out of the
-// cache. A warm-up frame only changes the two masks that are named after it.
+// cache. A warm-up frame only changes `seen_one` and `seen_zero`.
 pub type Tally {
-  frames: List<Int> = [],
+  frames: List<Int> = [],  // How many frames have carried it after the warm-up.
   compared: List<Int> = [],  // How many of those frames had a command for it.
   seen_one: List<u16> = [],  // The bits that have read one in some frame.
   seen_zero: List<u16> = [],  // The bits that have read zero in some frame.
   wrong: List<[Int; code_bits]> = [],  // How often each bit has differed from its command.
   evidence: List<Evidence> = [],  // What its compared frames say about causes.
-  warm_up_one: List<u16> = [],  // The bits that have read one in the warm-up.
-  warm_up_zero: List<u16> = [],  // The bits that have read zero in the warm-up.
   pub readonly readbacks: ProofOnly<List<Readback>> = proof_only([]),  // All that were added.
 }
   where seen_one.size == frames.size,
     seen_zero.size == frames.size,
     wrong.size == frames.size,
     compared.size == frames.size,
-    evidence.size == frames.size,
-    warm_up_one.size == frames.size,
-    warm_up_zero.size == frames.size
+    evidence.size == frames.size
   claim every element: Size {
     @frames_of(element) == @readbacks.count(frame => frame.carries_later(element))
   }
   claim every element: Size, bit: Bit, value: Bool {
-    @has_seen(element, bit, value)
-      == @readbacks.any(frame => frame.reads_later(element, bit, value))
-  }
-  claim every element: Size, bit: Bit, value: Bool {
-    @has_seen_in_warm_up(element, bit, value)
-      == @readbacks.any(frame => frame.is_warm_up and frame.reads(element, bit, value))
+    @has_seen(element, bit, value) == @readbacks.any(frame => frame.reads(element, bit, value))
   }
   claim every element: Size, bit: Bit {
     @wrong_of(element, bit) == @readbacks.count(frame => frame.is_wrong(element, bit))
@@ -56,7 +47,7 @@ pub data Tolerated { element: Size, bit: Bit }
 // The bits that have been wrong but aren't stuck, in order of element and then of bit.
 pub data Diagnosis { faulty: List<Faulty>, tolerated: List<Tolerated> }
 
-// The elements in which this bit only read one value after the warm-up, but isn't named stuck.
+// The elements in which this bit hasn't read both ways in compared frames, and isn't named stuck.
 pub data Untested { bit: Bit, elements: List<Size> }
 
 // An element past the end of the lists hasn't been in any frame.
@@ -67,11 +58,6 @@ spec fn Tally.compared_of(self, element: Int) -> Int { @compared.get(element) el
 spec fn Tally.has_seen(self, element: Int, bit: Bit, value: Bool) -> Bool {
   0 <= element < @frames.size
     and codes.is_set(if value { @seen_one[element] } else { @seen_zero[element] }, bit)
-}
-
-spec fn Tally.has_seen_in_warm_up(self, element: Int, bit: Bit, value: Bool) -> Bool {
-  0 <= element < @frames.size
-    and codes.is_set(if value { @warm_up_one[element] } else { @warm_up_zero[element] }, bit)
 }
 
 spec fn Tally.wrong_of(self, element: Int, bit: Bit) -> Int {
@@ -96,13 +82,7 @@ pub fn Tally.add(edit self, readback: Readback) {
 
   claim every element: Size, bit: Bit, value: Bool {
     @has_seen(element, bit, value)
-      == ((old self).has_seen(element, bit, value) or readback.reads_later(element, bit, value))
-  }
-
-  claim every element: Size, bit: Bit, value: Bool {
-    @has_seen_in_warm_up(element, bit, value)
-      == ((old self).has_seen_in_warm_up(element, bit, value)
-        or (readback.is_warm_up and readback.reads(element, bit, value)))
+      == ((old self).has_seen(element, bit, value) or readback.reads(element, bit, value))
   }
 
   claim every element: Size, bit: Bit {
@@ -127,15 +107,11 @@ pub fn Tally.add(edit self, readback: Readback) {
   @seen_zero.grow_to(end, 0)
   @wrong.grow_to(end, [0; code_bits])
   @evidence.grow_to(end, Evidence.new())
-  @warm_up_one.grow_to(end, 0)
-  @warm_up_zero.grow_to(end, 0)
 
-  if readback.is_warm_up {
-    add_masks(edit @warm_up_one[first..end], edit @warm_up_zero[first..end], readback.read)
-  } else {
+  add_masks(edit @seen_one[first..end], edit @seen_zero[first..end], readback.read)
+  if not readback.is_warm_up {
     count_frame(edit @frames[first..end])
     count_compared(edit @compared[first..end], readback.commanded)
-    add_masks(edit @seen_one[first..end], edit @seen_zero[first..end], readback.read)
     count_wrong_bits(edit @wrong[first..end], readback)
     add_evidence(edit @evidence[first..end], readback)
   }
@@ -243,12 +219,9 @@ fn Tally.verdict(self, element: Size, bit: Bit) -> Stuck? {
   if element >= @frames.size or @wrong[element][bit] == 0 { return none }
 
   // A stuck bit reads the same in every frame, even in the warm-up.
-  ones = @seen_one[element] | @warm_up_one[element]
-  zeros = @seen_zero[element] | @warm_up_zero[element]
-  prove codes.is_set(ones, bit)
-    == (@has_seen(element, bit, true) or @has_seen_in_warm_up(element, bit, true))
-  prove codes.is_set(zeros, bit)
-    == (@has_seen(element, bit, false) or @has_seen_in_warm_up(element, bit, false))
+  (ones, zeros) = (@seen_one[element], @seen_zero[element])
+  prove codes.is_set(ones, bit) == @has_seen(element, bit, true)
+  prove codes.is_set(zeros, bit) == @has_seen(element, bit, false)
   prove codes.is_set(ones, bit) == @readbacks.any(frame => frame.reads(element, bit, true))
   prove codes.is_set(zeros, bit) == @readbacks.any(frame => frame.reads(element, bit, false))
   if codes.is_set(ones & zeros, bit) { return none }
@@ -436,7 +409,7 @@ fn Tally.is_untested(self, element: Size, bit: Bit) -> Bool {
   claim result == stuck.is_untested(@readbacks, element, bit)
 
   @has_read(element)
-    and not codes.is_set(@seen_one[element] & @seen_zero[element], bit)
+    and not @evidence[element].has_read_both(bit)
     and @verdict(element, bit) is none
 }
 
@@ -478,10 +451,8 @@ pub fn tally_bit(readbacks: [Readback], element: Size, bit: Bit) -> Stuck? {
   for at, readback in readbacks {
     invariant tally.readbacks == readbacks[..at]
     invariant tally.frames_of(element) == stuck.check_bit.after(at).later_frames
-    invariant (tally.has_seen(element, bit, true) or tally.has_seen_in_warm_up(element, bit, true))
-      == (stuck.check_bit.after(at).ones > 0)
-    invariant (tally.has_seen(element, bit, false)
-        or tally.has_seen_in_warm_up(element, bit, false))
+    invariant tally.has_seen(element, bit, true) == (stuck.check_bit.after(at).ones > 0)
+    invariant tally.has_seen(element, bit, false)
       == (stuck.check_bit.after(at).ones < stuck.check_bit.after(at).frames)
     invariant tally.wrong_of(element, bit) == stuck.check_bit.after(at).wrong
     invariant 0 <= stuck.check_bit.after(at).ones <= stuck.check_bit.after(at).frames

@@ -37,14 +37,16 @@ test "any one bit of the last element can be found stuck either way" {
   for other in 0..code_bits { expect other == bit or tally.verdict(65_535, other) is none }
 }
 
-test "a bit is untested if it never moved and isn't stuck" {
+test "a bit is untested if it never moved in compared frames and isn't stuck" {
   var tally = Tally.new()
-  tally.add(Readback { first_element: 4, read: [0, 0, 0x400], commanded: [0, 0, none] })
+  tally.add(Readback { first_element: 4, read: [0, 0, 0x400], commanded: [0, 0, 0x400] })
   tally.add(Readback {
     first_element: 4,
     read: [0x7fe, 0x7fe, 0x7fe],
-    commanded: [0x7fe, 0x7ff, none],
+    commanded: [0x7fe, 0x7ff, 0x7fe],
   })
+
+  tally.add(Readback { first_element: 6, read: [1], commanded: [none] })
 
   // Bit 0 of element 5 is stuck, and no frame carries 3 or 7.
   expect tally.untested_among([3, 4, 5, 6, 7])
