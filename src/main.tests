@@ -816,10 +816,19 @@ fn wide_reading(step: Int, read: [(Size, u16, u16)]) -> List<u8> {
   )
 }
 
+// README.md's 22 steps.
+const walk: List<u16> =
+  List.filled_by(11, bit => u16(1) << bit) + List.filled_by(11, bit => (u16(1) << bit) ^ 0x7ff)
+
+// Commands the element to the 22 steps, beginning with the codes of step `ahead`.
+fn walk_log(element: Size, ahead: Size = 0) -> Text {
+  log_of([element], List.filled_by(22, step => halves(walk[(step + ahead) % 22])))
+}
+
+fn halves(code: u16) -> (u16, u16) { (code % 64, code / 64) }
+
 test "a walking one and a walking zero locate an inversion, a swap and both kinds of short"
     with scenarios {
-  ones = List.filled_by(11, bit => u16(1) << bit)
-  walk = ones + ones.map(code => code ^ 0x7ff)
   var capture = List<u8>()
   for step, code in walk {
     read: List<(Size, u16)> = [
@@ -833,7 +842,7 @@ test "a walking one and a walking zero locate an inversion, a swap and both kind
     capture += wide_reading(step, read.map(((element, got)) => (element, got % 64, got / 64)))
   }
 
-  log = log_of([4, 5, 6, 7, 8], walk.map(code => (code % 64, code / 64)))
+  log = log_of([4, 5, 6, 7, 8], walk.map(halves))
   stdout = """
     frames in cap: 22 decoded, {nothing_dropped}
     readings: 76 as commanded, 34 different, 1254 with no command
@@ -1180,6 +1189,68 @@ test "an element that's only commanded in the warm-up doesn't pass" with scenari
     frames in cap: 3 decoded, {nothing_dropped}
     readings: 2 as commanded, 0 different, 122 with no command, 62 in the warm-up
     {all_untested("5")}
+    stuck bits: 0
+
+    """
+  with_tool(() => {
+    expect check(log, capture, "--warm-up 1") == CommandResult { exit_code: 3, stdout }
+  })
+}
+
+test "an element is listed if the frames that would show a short were lost" with scenarios {
+  var capture = List<u8>()
+  for step, code in walk {
+    // Element 5's phase bit 1 is the AND of itself and bit 2. Elements 6 and 7 are healthy.
+    read: List<(Size, u16)> = [
+      (5, if code & 4 == 0 { code & ~2 } else { code }),
+      (6, walk[(step + 11) % 22]),
+      (7, walk[(step + 9) % 22]),
+    ]
+
+    var frame = wide_reading(step, read.map(((element, got)) => (element, got % 64, got / 64)))
+    if step is 1 | 13 { frame[0] ^= 1 }
+    capture += frame
+  }
+
+  log = walk_log(5) + walk_log(6, ahead: 11) + walk_log(7, ahead: 9)
+  stdout = """
+    frames in cap: 20 decoded, {nothing_dropped}
+    readings: 60 as commanded, 0 different, 1180 with no command
+    lost frames could hide a short in elements: 5-6
+    stuck bits: 0
+
+    """
+  with_tool(() => {
+    expect check(log, capture) == CommandResult { exit_code: 3, stdout }
+  })
+}
+
+test "lost frames that others make up for still pass" with scenarios {
+  var frames =
+    List.filled_by(22, step => wide_reading(step, [(5, walk[step] % 64, walk[step] / 64)]))
+  frames[1][0] ^= 1
+  frames[12][7] ^= 1
+  stdout = """
+    frames in cap: 20 decoded, 1 with a bad check byte, 0 malformed, 0 cut short
+    readings: 20 as commanded, 0 different, 1220 with no command
+    stuck bits: 0
+
+    """
+  with_tool(() => {
+    expect check(walk_log(5), frames.join([])) == CommandResult { stdout }
+  })
+}
+
+test "only later steps can hide a short, and only in elements that were read back" with scenarios {
+  log = "0 4 1 0\n1 4 0 0\n1 5 0 0\n1 6 0 0\n2 4 63 31\n2 5 63 31\n2 6 63 15\n"
+    + "3 4 63 31\n3 5 1 0\n3 70 1 0\n"
+  capture = wide_frame(0) + wide_frame(1) + wide_reading(2, [(4, 63, 31), (5, 63, 31), (6, 63, 15)])
+  stdout = """
+    frames in cap: 3 decoded, {nothing_dropped}
+    readings: 6 as commanded, 0 different, 118 with no command, 62 in the warm-up
+    elements commanded but never read back: 70
+    lost frames could hide a short in elements: 5
+    attenuator bit 4 is untested in elements: 6
     stuck bits: 0
 
     """
