@@ -42,6 +42,12 @@ pub spec fn compared_frames(readbacks: [Readback], element: Int) -> [Compared] {
   readbacks.flat_map(frame => compared_in(frame, element))
 }
 
+pub proof fn compared_frames_read_both(readbacks: [Readback], element: Int, bit: Bit) {
+  claim stuck.has_read_both(readbacks, element, bit)
+    == (compared_frames(readbacks, element).any(frame => frame.got(bit))
+      and compared_frames(readbacks, element).any(frame => not frame.got(bit)))
+}
+
 pub spec fn wrong_count(readbacks: [Readback], element: Int, bit: Bit) -> Int {
   readbacks.count(frame => frame.is_wrong(element, bit))
 }

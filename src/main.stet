@@ -210,13 +210,12 @@ fn print_findings(survey: Survey, tolerance: u16) -> u8 {
   }
 
   // No array passes unless each commanded element's bits have read both ways in compared frames.
-  claim if succeeds and result == 0 {
-    every element: Size, bit: codes.Bit, value: Bool {
-      if survey.log.is_commanded(element) {
-        faults.compared_frames(survey.tally.readbacks, element)
-          .any(frame => frame.got(bit) == value)
-      }
+  claim every element: Size, bit: codes.Bit, value: Bool {
+    if succeeds and result == 0 and survey.log.is_commanded(element) {
+      faults.compared_frames(survey.tally.readbacks, element).any(frame => frame.got(bit) == value)
     }
+  } by {
+    faults.compared_frames_read_both(survey.tally.readbacks, element, bit)
   }
 
   // No array passes with a bit that was wrong more often than the engineer allowed.

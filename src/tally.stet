@@ -408,6 +408,7 @@ pub fn Tally.diagnose(self, tolerance: u16) -> Diagnosis {
 fn Tally.is_untested(self, element: Size, bit: Bit) -> Bool {
   claim result == stuck.is_untested(@readbacks, element, bit)
 
+  proof faults.compared_frames_read_both(@readbacks, element, bit)
   @has_read(element)
     and not @evidence[element].has_read_both(bit)
     and @verdict(element, bit) is none
