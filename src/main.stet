@@ -6,6 +6,7 @@ import io
 import system
 import ./codes
 import ./command_log { CommandLog }
+import ./defects { Defect }
 import ./faults
 import ./outcome
 import ./report
@@ -216,6 +217,15 @@ fn print_findings(survey: Survey, tolerance: u16) -> u8 {
     }
   } by {
     faults.compared_frames_read_both(survey.tally.readbacks, element, bit)
+  }
+
+  // Whichever frames are lost, no array passes with a defect that the log's steps would show.
+  claim if succeeds and result == 0 {
+    every element: u16, bit: codes.Bit, defect: Defect {
+      if defect.gives(faults.compared_frames(survey.tally.readbacks, element), bit) {
+        not defect.would_show(survey.log, survey.warm_up, element, bit)
+      }
+    }
   }
 
   // No array passes with a bit that was wrong more often than the engineer allowed.
