@@ -28,6 +28,8 @@ after the warm-up".
 12. The wiring faults given or counted for a bit are just those that fit it.
 13. The codes that the elements read during the warm-up never change the exit code.
 14. Each reading is in just one of the counts on the readings line.
+15. If frames are only lost, a stuck bit or a wiring fault that my log's steps after the warm-up would
+    show never exits with 0.
 
 ## Other rules
 - "Every frame" means every decoded frame that carries the element, in all the captures together.
@@ -45,8 +47,10 @@ after the warm-up".
 - A commanded element that only warm-up frames carry is listed as never read back.
 - Each bit that's untested in any element gets a line, just before `stuck bits: N`, unless nothing
   was compared.
-- With no stuck or faulty bit, an untested bit or a commanded element that was never read back makes
-  the run exit with 3. A dropped frame alone doesn't.
+- An element that was read back, but has no compared frame, can be listed both as untested and as one
+  where lost frames could hide a short. Neither is listed if nothing was compared.
+- With no stuck or faulty bit, an untested bit, a short that lost frames could hide or a commanded
+  element that was never read back makes the run exit with 3. A dropped frame alone doesn't.
 - Only an element's compared frames, which have a command for it, count toward a bit's cause and
   toward tolerating it. So a bit that only moved in the warm-up, or in readings with no command,
   isn't stuck, but it's faulty if it was ever wrong, whatever `--tolerate` says.

@@ -40,17 +40,23 @@ prints
 
 A reading is one element's codes in one frame, and bit 0 is a code's least significant. Whatever was
 left unchecked comes just before `stuck bits`: first the elements that the log commands but no
-decoded frame carries, and then a line for each bit that's untested in any of the others.
+decoded frame carries, then those of the others in which lost frames could hide a short, and then a
+line for each bit that's untested in any of the others.
 
     elements commanded but never read back: 70-71
+    lost frames could hide a short in elements: 5, 8-9
     phase bit 2 is untested in elements: 4-7, 12
+
+Lost frames *could hide a short* in an element if the log, at a step after the warm-up, commands one
+of its bits to 1 and another to 0, and none of its compared frames has those two commanded that way.
+So a lost frame that others make up for still passes.
 
 | Exit code | When |
 |-|-|
-| 0 | No bit is stuck or faulty, and every bit of every commanded element has read both 0 and 1 in compared frames, even if some frames were dropped |
+| 0 | No bit is stuck or faulty, every bit of every commanded element has read both 0 and 1 in compared frames, and no lost frames could hide a short |
 | 1 | A bit is stuck or faulty |
 | 2 | The command line is wrong, an input can't be read, the log has a bad line, no reading could be compared with a command, or the report can't be written |
-| 3 | No bit is stuck or faulty, but a bit is untested or a commanded element was never read back |
+| 3 | No bit is stuck or faulty, but a bit is untested, lost frames could hide a short, or a commanded element was never read back |
 
 A tolerated bit doesn't affect the exit code.
 

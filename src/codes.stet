@@ -13,6 +13,8 @@ pub type Attenuator = u16 where it < 1 << attenuator_bits
 // Both of an element's codes in one mask, with the phase code in the low bits.
 pub type Code = u16 where it < 1 << code_bits
 
+pub const all_ones: Code = (1 << code_bits) - 1
+
 // A position in a Code.
 pub type Bit = Int where 0 <= it < code_bits
 

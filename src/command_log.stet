@@ -130,26 +130,25 @@ pub fn CommandLog.elements(self) -> List<Size> {
   claim every element: Size { result.has(element) == @is_commanded(element) }
   claim every j in 0..result.size, i in 0..j { result[i] < result[j] }
 
+  @elements_where((_, _, _) => true)
+}
+
+// Returns, in order, the elements that have a command for which `is_wanted(step, element, code)`.
+pub fn CommandLog.elements_where(self, is_wanted: fn(u16, u16, Code) -> Bool) -> List<Size> {
+  claim every element: Size {
+    result.has(element)
+      == (element < codes.element_count and any step: u16 {
+        @command(step, u16(element)) is some(code) and is_wanted(step, u16(element), code)
+      })
+  }
+
+  claim every j in 0..result.size, i in 0..j { result[i] < result[j] }
+
   var elements = Set<Size>()
   for (step, page_number), page in @pages {
-    invariant every element in elements { @is_commanded(element) }
-    invariant every other_step: u16, element: u16 {
-      if @command(other_step, element) is not none
-          and not _rest.has((other_step, element / page_size)) {
-        elements.has(element)
-      }
-    }
-
-    spec before = elements
     for offset, command in page {
-      invariant every element in elements { @is_commanded(element) }
-      invariant every element in before { elements.has(element) }
-      invariant every done in 0..offset {
-        page[done] is none or elements.has(Int(page_number) * page_size + done)
-      }
-
-      prove @command(step, u16(Int(page_number) * page_size + offset)) == command
-      if command is not none { elements.add(Int(page_number) * page_size + offset) }
+      element = u16(Int(page_number) * page_size + offset)
+      if command is some(code) and is_wanted(step, element, code) { elements.add(element) }
     }
   }
 

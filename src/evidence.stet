@@ -13,6 +13,9 @@ pub type Evidence {
   unlike_at_zero: [u16; code_bits] = [0; code_bits],
   unlike_at_one: [u16; code_bits] = [0; code_bits],
 
+  // For each bit, the bits that have been commanded 0 while it was commanded 1.
+  set_apart: [u16; code_bits] = [0; code_bits],
+
   pub readonly frames: ProofOnly<List<Compared>> = proof_only([]),  // All that were added.
 }
   claim every bit: Bit, asked: Bool {
@@ -21,6 +24,9 @@ pub type Evidence {
   claim every bit: Bit, asked: Bool, other: Bit {
     @followed(bit, asked, other)
       == @frames.all(frame => frame.asked(bit) != asked or frame.got(bit) == frame.asked(other))
+  }
+  claim every one: Bit, zero: Bit {
+    codes.is_set(@set_apart[one], zero) == faults.has_set_apart(@frames, one, zero)
   }
 
 pub fn Evidence.new() -> Evidence {
@@ -39,6 +45,7 @@ pub fn Evidence.add(edit self, commanded: Code, read: Code) {
     is_one = codes.is_set(commanded, bit)
     @unlike_at_zero[bit] |= if is_one { 0 } else { unlike }
     @unlike_at_one[bit] |= if is_one { unlike } else { 0 }
+    @set_apart[bit] |= if is_one { ~commanded } else { 0 }
   }
 
   @frames = proof_only(@frames + [Compared { commanded, read }])
@@ -80,6 +87,18 @@ fn Evidence.fits(self, bit: Bit, fault: WiringFault) -> Bool {
       and ((not @was_wrong(bit, false) and @followed(bit, true, other))
         or (not @was_wrong(bit, true) and @followed(bit, false, other)))
   }
+}
+
+// Whether the frames would show every short that a frame with this command would.
+pub fn Evidence.makes_up_for(self, command: Code) -> Bool {
+  claim result == faults.make_up_for(@frames, command)
+
+  zeros = command ^ codes.all_ones
+  for bit in 0..code_bits {
+    if codes.is_set(command, bit) and zeros & ~@set_apart[bit] != 0 { return false }
+  }
+
+  true
 }
 
 // Whether a noisy link could be all that's wrong with the bit, were it wrong seldom enough.

@@ -68,3 +68,16 @@ test "noise is only to blame for a bit that was right both ways, and fits no wir
   expect not evidence_of([(1, 1), (0, 1), (1, 0)]).could_be_noise(0)
   expect not evidence_of([(0, 0), (2, 3), (1, 1)]).could_be_noise(0)
 }
+
+test "of the 22 steps, only one bit's one and another's zero can't both be lost" {
+  ones = List.filled_by(code_bits, bit => u16(1) << bit)
+  walk = ones + ones.map(code => code ^ 0x7ff)
+  for second in 0..22 {
+    for first in 0..second {
+      kept = walk.filter(code => code != walk[first] and code != walk[second])
+      evidence = evidence_of(kept.map(code => (code, code)))
+      hides_short = first < 11 <= second and second != first + 11
+      expect walk.all(code => evidence.makes_up_for(code)) == not hides_short
+    }
+  }
+}

@@ -1,6 +1,7 @@
 // The ways in which a bit that isn't stuck can read wrong, and the rules for them in their plain
 // form, which look at one bit of each frame.
 import ./codes { Bit, Code, code_bits }
+import ./command_log { CommandLog }
 import ./stuck { Readback }
 
 pub type WiringFault = inverted | follows(Bit) | shorted_to(Bit)
@@ -121,5 +122,31 @@ pub spec fn Cause.is_true_of(self, frames: [Compared], bit: Bit) -> Bool {
     :erratic => fits_none(frames, bit)
       and not wrong_readings_are(frames, bit, false)
       and not wrong_readings_are(frames, bit, true)
+  }
+}
+
+pub spec fn has_set_apart(frames: [Compared], one: Bit, zero: Bit) -> Bool {
+  frames.any(frame => frame.asked(one) and not frame.asked(zero))
+}
+
+// Whether each two bits that this command sets to 1 and to 0 are commanded that way in some frame.
+pub spec fn make_up_for(frames: [Compared], command: Code) -> Bool {
+  every one: Bit, zero: Bit {
+    if codes.is_set(command, one) and not codes.is_set(command, zero) {
+      has_set_apart(frames, one, zero)
+    }
+  }
+}
+
+pub spec fn could_hide_short(
+  log: CommandLog,
+  warm_up: u16,
+  readbacks: [Readback],
+  element: Int,
+) -> Bool {
+  0 <= element < codes.element_count and any step: u16 {
+    step >= warm_up
+      and log.command(step, u16(element)) is some(command)
+      and not make_up_for(compared_frames(readbacks, element), command)
   }
 }

@@ -19,8 +19,9 @@ import ./wire { RawFrame }
 // ones, which read wrong in some other way. Exits with 1 if a bit is stuck or faulty, and with 2 if
 // there was an error or nothing was compared. Exits with 3 if no bit is stuck or faulty, but a bit
 // is untested (it didn't read both 0 and 1 in frames that were compared with a command) or a
-// commanded element was never read back. Otherwise it exits with 0. A tolerated bit doesn't affect
-// the exit code.
+// commanded element was never read back, or if lost frames could hide a short (the log commands two
+// of an element's bits to 1 and 0 after the warm-up, and no compared frame does). Otherwise it
+// exits with 0. A tolerated bit doesn't affect the exit code.
 data Options {
   log: cli.File,  // the command log, with a line STEP ELEMENT PHASE ATTENUATOR for each command
   captures: Captures,  // the raw readback streams, or - for standard input
@@ -235,23 +236,27 @@ fn print_findings(survey: Survey, tolerance: u16) -> u8 {
     }
   }
 
-  // Otherwise it passes just when every bit of every commanded element has read both ways.
+  // Otherwise it passes just when every bit of every commanded element has read both ways, and no
+  // short could be hidden.
   claim if succeeds and result != 1 {
     result == if survey.is_fully_tested() { 0 } else { 3 }
   }
 
   // The exit code follows from the later frames alone, whatever was read in the warm-up.
   spec later = outcome.later_frames(survey.tally.readbacks)
-  claim if outcome.exit_code(survey.log, later, tolerance) == 2 {
-    fails
-  } else {
-    fails io.Error or (succeeds and result == outcome.exit_code(survey.log, later, tolerance))
-  }
+  spec from_later = outcome.exit_code(survey.log, survey.warm_up, later, tolerance)
+  claim if from_later == 2 { fails } else { fails io.Error or (succeeds and result == from_later) }
 
-  // No element that was never read back, and no untested, stuck, faulty or tolerated bit, is kept
-  // from the report.
+  // No element that was never read back or could hide a short, and no untested, stuck, faulty or
+  // tolerated bit, is kept from the report.
   claim if succeeds and not survey.gaps().unread.is_empty() {
     any print_lines(lines) returned _ { lines == [report.unread_line(survey.gaps().unread)] }
+  }
+
+  claim if succeeds and not survey.gaps().could_hide_short.is_empty() {
+    any print_lines(lines) returned _ {
+      lines == [report.hidden_short_line(survey.gaps().could_hide_short)]
+    }
   }
 
   claim if succeeds and not survey.gaps().untested.is_empty() {
@@ -272,10 +277,14 @@ fn print_findings(survey: Survey, tolerance: u16) -> u8 {
     }
   }
 
-  proof outcome.ignores_warm_up(survey.log, survey.tally.readbacks, tolerance)
+  proof outcome.ignores_warm_up(survey.log, survey.warm_up, survey.tally.readbacks, tolerance)
   if not survey.has_compared() { fail NothingCompared {} }
   gaps = survey.gaps()
   if not gaps.unread.is_empty() { print_lines([report.unread_line(gaps.unread)]) }
+  if not gaps.could_hide_short.is_empty() {
+    print_lines([report.hidden_short_line(gaps.could_hide_short)])
+  }
+
   if not gaps.untested.is_empty() { print_lines(report.untested_lines(gaps.untested)) }
   findings = survey.tally.findings()
   prove if findings.first() is some(first) {
@@ -290,7 +299,7 @@ fn print_findings(survey: Survey, tolerance: u16) -> u8 {
 
   if not faulty.is_empty() { print_faulty(faulty) }
   if not tolerated.is_empty() { print_lines([report.tolerated_line(tolerated)]) }
-  spec expected = outcome.exit_code(survey.log, survey.tally.readbacks, tolerance)
+  spec expected = outcome.exit_code(survey.log, survey.warm_up, survey.tally.readbacks, tolerance)
   prove (expected == 1) == (not findings.is_empty() or not faulty.is_empty())
   if not findings.is_empty() or not faulty.is_empty() { return 1 }
   prove expected == if survey.is_fully_tested() { 0 } else { 3 }

@@ -131,6 +131,7 @@ test "--help explains exit code 3" with scenarios {
     expect help.exit_code == 0 and help.stdout.contains("Exits with 3 if no bit is stuck")
     text = help.stdout.words().list().join(" ")
     expect text.contains("didn't read both 0 and 1 in frames that were compared")
+    expect text.contains("or if lost frames could hide a short")
   })
 }
 
@@ -435,6 +436,27 @@ fn plain_untested(commands: [[Code?; 3]; 3], readings: [Reading], findings: [Tex
   lines
 }
 
+// Returns the mask of the elements that were read back, but in which a short could be hidden.
+fn plain_hidden_shorts(later_steps: [[Code?; 3]], readings: [Reading]) -> Int {
+  var listed = 0
+  for element in 0..3 {
+    own = readings.filter(reading => reading.element == element)
+    logged = later_steps.filter_map(row => row[element])
+    compared = own.filter_map(reading => reading.commanded)
+    for one in 0..11 {
+      for zero in 0..11 {
+        if not own.is_empty()
+            and logged.any(code => (code >> one) % 2 > (code >> zero) % 2)
+            and not compared.any(code => (code >> one) % 2 > (code >> zero) % 2) {
+          listed |= 1 << element
+        }
+      }
+    }
+  }
+
+  listed
+}
+
 fn expect_plain_report(
   commands: [[Code?; 3]; 3],
   in_file: Sending,
@@ -472,6 +494,11 @@ fn expect_plain_report(
       stdout.add("elements commanded but never read back: {element_lists[unread]}\n")
     }
 
+    hidden = plain_hidden_shorts(commands[warm_up..], readings)
+    if hidden != 0 {
+      stdout.add("lost frames could hide a short in elements: {element_lists[hidden]}\n")
+    }
+
     findings = plain_findings(readings, in_warm_up)
     untested = plain_untested(commands, readings, findings)
     stdout.add("{untested.join("")}stuck bits: {findings.size}\n{findings.join("")}")
@@ -482,7 +509,7 @@ fn expect_plain_report(
       stdout.add("tolerated bits: {tolerated.size}, in elements: {listed}\n")
     }
 
-    is_partial = unread != 0 or not untested.is_empty()
+    is_partial = unread != 0 or hidden != 0 or not untested.is_empty()
     exit_code = if findings.size + faulty.size > 0 { 1 } else if is_partial { 3 } else { 0 }
   }
 
@@ -672,6 +699,7 @@ test "a damaged length that hides a stuck bit leaves it untested" with scenarios
   stdout = """
     frames in cap: 2 decoded, 1 with a bad check byte, 0 malformed, 0 cut short
     readings: 4 as commanded, 0 different, 120 with no command
+    lost frames could hide a short in elements: 4-5
     phase bit 2 is untested in elements: 4-5
     stuck bits: 0
 
@@ -687,6 +715,7 @@ test "a damaged sync word that hides a stuck bit leaves it untested" with scenar
   stdout = """
     frames in cap: 3 decoded, {nothing_dropped}
     readings: 6 as commanded, 0 different, 180 with no command
+    lost frames could hide a short in elements: 4-5
     phase bit 2 is untested in elements: 4-5
     stuck bits: 0
 

@@ -22,21 +22,25 @@ spec fn is_stuck_or_faulty(readbacks: [Readback], element: Int, bit: Bit, tolera
 }
 
 // What a check of these frames exits with, if its inputs can be read and its report written.
-pub spec fn exit_code(log: CommandLog, readbacks: [Readback], tolerance: Int) -> Int {
+pub spec fn exit_code(log: CommandLog, warm_up: u16, readbacks: [Readback], tolerance: Int) -> Int {
   if not has_command(readbacks) { return 2 }
   if any element: Size, bit: Bit { is_stuck_or_faulty(readbacks, element, bit, tolerance) } {
     return 1
   }
 
   is_fully_tested = every element: Size, bit: Bit {
-    if log.is_commanded(element) { stuck.has_read_both(readbacks, element, bit) }
+    if log.is_commanded(element) {
+      stuck.has_read_both(readbacks, element, bit)
+        and not faults.could_hide_short(log, warm_up, readbacks, element)
+    }
   }
 
   if is_fully_tested { 0 } else { 3 }
 }
 
-pub proof fn ignores_warm_up(log: CommandLog, readbacks: [Readback], tolerance: Int) {
-  claim exit_code(log, later_frames(readbacks), tolerance) == exit_code(log, readbacks, tolerance)
+pub proof fn ignores_warm_up(log: CommandLog, warm_up: u16, readbacks: [Readback], tolerance: Int) {
+  claim exit_code(log, warm_up, later_frames(readbacks), tolerance)
+    == exit_code(log, warm_up, readbacks, tolerance)
 
   later = later_frames(readbacks)
   prove has_command(later) == has_command(readbacks)

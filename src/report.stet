@@ -65,6 +65,10 @@ pub fn unread_line(elements: [Size]) -> Text {
   "elements commanded but never read back: {element_list(elements)}"
 }
 
+pub fn hidden_short_line(elements: [Size]) -> Text {
+  "lost frames could hide a short in elements: {element_list(elements)}"
+}
+
 pub fn untested_lines(untested: [Untested]) -> List<Text> {
   claim result.size == untested.size
   claim every index, entry in untested { result[index] == untested_line(entry) }

@@ -1,6 +1,7 @@
 // Compares the frames of the captures with the command log, and keeps the counts for the report.
 import ./codes { Bit, Code }
 import ./command_log { CommandLog }
+import ./faults
 import ./formats { Frame }
 import ./framing
 import ./stuck { Readback }
@@ -232,15 +233,20 @@ pub fn Survey.has_compared(self) -> Bool {
 
 pub spec fn Survey.is_fully_tested(self) -> Bool {
   every element: Size, bit: Bit {
-    if @log.is_commanded(element) { stuck.has_read_both(@tally.readbacks, element, bit) }
+    if @log.is_commanded(element) {
+      stuck.has_read_both(@tally.readbacks, element, bit)
+        and not faults.could_hide_short(@log, @warm_up, @tally.readbacks, element)
+    }
   }
 }
 
 // What the captures left unchecked in the elements that the log commands. None of it shows a stuck
 // bit, so it would otherwise pass for healthy.
-pub data Gaps { unread: List<Size>, untested: List<Untested> }
+pub data Gaps { unread: List<Size>, could_hide_short: List<Size>, untested: List<Untested> }
 
-pub fn Gaps.is_empty(self) -> Bool { @unread.is_empty() and @untested.is_empty() }
+pub fn Gaps.is_empty(self) -> Bool {
+  @unread.is_empty() and @could_hide_short.is_empty() and @untested.is_empty()
+}
 
 pub fn Survey.gaps(self) -> Gaps {
   claim every element: Size {
@@ -250,6 +256,16 @@ pub fn Survey.gaps(self) -> Gaps {
   }
 
   claim every j in 0..result.unread.size, i in 0..j { result.unread[i] < result.unread[j] }
+
+  claim every element: Size {
+    result.could_hide_short.has(element)
+      == (faults.could_hide_short(@log, @warm_up, @tally.readbacks, element)
+        and not result.unread.has(element))
+  }
+
+  claim every j in 0..result.could_hide_short.size, i in 0..j {
+    result.could_hide_short[i] < result.could_hide_short[j]
+  }
 
   claim every element: Size, bit: Bit {
     tally.is_listed(result.untested, element, bit)
@@ -273,7 +289,8 @@ pub fn Survey.gaps(self) -> Gaps {
     }
   }
 
-  // With no stuck bit, there's nothing to list just when every bit has read both ways.
+  // With no stuck bit, there's nothing to list just when every bit has read both ways, and no short
+  // could be hidden.
   claim if @tally.findings().is_empty() { result.is_empty() == @is_fully_tested() }
 
   claim terminates
@@ -281,6 +298,9 @@ pub fn Survey.gaps(self) -> Gaps {
   commanded = @log.elements()
   gaps = Gaps {
     unread: commanded.filter(element => not @tally.has_read(element)),
+    could_hide_short: @log.elements_where((step, element, command) => {
+      step >= @warm_up and @tally.lacks(element, command)
+    }),
     untested: @tally.untested_among(commanded),
   }
 

@@ -58,9 +58,9 @@ test "only the elements that the log commands can have untested bits" {
     + controller.frame(:bytes, controller.payload(:bytes, 0, 8, [low, high]))
     + frame_of(:bytes, 2, 1)
   expect survey_of(capture).0.gaps()
-    == Gaps { unread: [], untested: [Untested { bit: 0, elements: [9] }] }
+    == Gaps { unread: [], could_hide_short: [9], untested: [Untested { bit: 0, elements: [9] }] }
 }
 
 test "an element that was never read back has no untested bits" {
-  expect survey_of([]).0.gaps() == Gaps { unread: [9], untested: [] }
+  expect survey_of([]).0.gaps() == Gaps { unread: [9], could_hide_short: [], untested: [] }
 }

@@ -207,6 +207,15 @@ pub fn Tally.has_read(self, element: Size) -> Bool {
   element < @frames.size and @frames[element] > 0
 }
 
+// Whether the element was read back, but not in frames that make up for one with this command.
+pub fn Tally.lacks(self, element: Size, command: Code) -> Bool {
+  claim result
+    == (@has_read(element)
+      and not faults.make_up_for(faults.compared_frames(@readbacks, element), command))
+
+  @has_read(element) and not @evidence[element].makes_up_for(command)
+}
+
 fn Tally.verdict(self, element: Size, bit: Bit) -> Stuck? {
   claim if result is some(found) { found.is_true_of(@readbacks, element, bit) }
 

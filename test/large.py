@@ -1,7 +1,7 @@
 #!/usr/bin/env python3
 # Runs the built program, $PROGRAM, on a sweep of the largest array: 65,536 elements, in frames of
-# every format, with planted stuck bits and wiring faults, noise, a damaged copy of some frames, and
-# some damage that the check byte misses. It runs once with no warm-up, and once with one.
+# every format, with planted stuck bits and wiring faults, noise, a lost step, a damaged copy of some
+# frames, and some damage that the check byte misses. It runs with no warm-up, and then with one.
 import itertools
 import os
 import random
@@ -9,6 +9,7 @@ import subprocess
 
 ELEMENTS = 65536
 STEPS = [0, 1, 2, 255, 256, 65535]
+LOST_STEP = 300
 REPEATS = 100
 TOLERANCE = 2
 NAMES = [f"phase bit {bit}" for bit in range(6)] + [f"attenuator bit {bit}" for bit in range(5)]
@@ -66,8 +67,11 @@ def wiring_faults(bit):
 
 
 commanded = {step: [rng.randrange(2048) for _ in range(ELEMENTS)] for step in STEPS}
+
+# No frame has this step. It repeats one of each element's other commands, or else has a new one.
+lost = [rng.choice([*own, rng.randrange(2048)]) for own in zip(*commanded.values())]
 with open("log", "w") as log:
-    for step, codes in commanded.items():
+    for step, codes in [*commanded.items(), (LOST_STEP, lost)]:
         log.writelines(f"{step} {e} {c % 64} {c // 64}\n" for e, c in enumerate(codes))
 
 faulty = [0, ELEMENTS - 1] + rng.sample(range(1, ELEMENTS - 1), 500)
@@ -154,6 +158,15 @@ def check(warm_up):
             evidence = f"wrong in {wrong} of {frames} compared frames"
             faulty_lines.append(f"element {element}: {name} {cause} ({evidence})")
 
+    hidden = [
+        element for element, own in enumerate(samples)
+        if any(
+            not any(code >> one & 1 > code >> zero & 1 for code, _, _ in own)
+            for one, zero in itertools.permutations(range(11), 2)
+            if lost[element] >> one & 1 > lost[element] >> zero & 1
+        )
+    ]
+
     # In so few random steps, each bit stays put in thousands of elements.
     untested = []
     for bit, name in enumerate(NAMES):
@@ -169,6 +182,7 @@ def check(warm_up):
         f"{damaged * REPEATS} with a bad check byte, 0 malformed, 0 cut short",
         f"readings: {matching} as commanded, {different} different, 0 with no command"
         + (f", {in_warm_up} in the warm-up" if warm_up > 0 else ""),
+        f"lost frames could hide a short in elements: {element_list(hidden)}",
         *untested,
         f"stuck bits: {len(findings)}",
         *findings,
