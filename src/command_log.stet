@@ -121,6 +121,16 @@ pub fn CommandLog.commands(self, step: u16, first: u16, count: Size) -> List<Cod
   commands
 }
 
+pub spec fn CommandLog.has_command_where(
+  self,
+  element: Int,
+  is_wanted: fn(u16, u16, Code) -> Bool,
+) -> Bool {
+  0 <= element < codes.element_count and any step: u16 {
+    @command(step, u16(element)) is some(code) and is_wanted(step, u16(element), code)
+  }
+}
+
 pub spec fn CommandLog.is_commanded(self, element: Int) -> Bool {
   0 <= element < codes.element_count and any step: u16 { @command(step, u16(element)) is not none }
 }
@@ -136,18 +146,35 @@ pub fn CommandLog.elements(self) -> List<Size> {
 // Returns, in order, the elements that have a command for which `is_wanted(step, element, code)`.
 pub fn CommandLog.elements_where(self, is_wanted: fn(u16, u16, Code) -> Bool) -> List<Size> {
   claim every element: Size {
-    result.has(element)
-      == (element < codes.element_count and any step: u16 {
-        @command(step, u16(element)) is some(code) and is_wanted(step, u16(element), code)
-      })
+    result.has(element) == @has_command_where(element, is_wanted)
   }
 
   claim every j in 0..result.size, i in 0..j { result[i] < result[j] }
 
   var elements = Set<Size>()
   for (step, page_number), page in @pages {
+    invariant every element in elements { @has_command_where(element, is_wanted) }
+    invariant every other_step: u16, element: u16 {
+      if @command(other_step, element) is some(code)
+          and is_wanted(other_step, element, code)
+          and not _rest.has((other_step, element / page_size)) {
+        elements.has(element)
+      }
+    }
+
+    first = Int(page_number) * page_size
+    spec before = elements
     for offset, command in page {
-      element = u16(Int(page_number) * page_size + offset)
+      invariant every element in elements { @has_command_where(element, is_wanted) }
+      invariant every element in before { elements.has(element) }
+      invariant every done in 0..offset {
+        if page[done] is some(code) and is_wanted(step, u16(first + done), code) {
+          elements.has(first + done)
+        }
+      }
+
+      element = u16(first + offset)
+      prove @command(step, element) == command
       if command is some(code) and is_wanted(step, element, code) { elements.add(element) }
     }
   }

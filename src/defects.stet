@@ -3,6 +3,7 @@
 import ./codes { Bit, Code }
 import ./command_log { CommandLog }
 import ./faults { Compared }
+import ./stuck { Readback }
 
 pub spec type Defect = stuck_at(Bool) | inverted | follows(Bit) | and_with(Bit) | or_with(Bit)
 
@@ -28,4 +29,68 @@ pub spec fn Defect.would_show(self, log: CommandLog, warm_up: u16, element: u16,
 // Whether a bit with this defect gives these frames, over a link that loses frames but alters none.
 pub spec fn Defect.gives(self, frames: [Compared], bit: Bit) -> Bool {
   frames.all(frame => frame.got(bit) == @reading(frame.commanded, bit))
+}
+
+// If a defect would show, then either it's found, or the frames leave a gap that's reported.
+pub proof fn is_never_missed(
+  defect: Defect,
+  log: CommandLog,
+  warm_up: u16,
+  readbacks: [Readback],
+  element: u16,
+  bit: Bit,
+  tolerance: Int,
+) {
+  claim if defect.gives(faults.compared_frames(readbacks, element), bit)
+      and defect.would_show(log, warm_up, element, bit) {
+    log.is_commanded(element)
+      and (faults.is_faulty(readbacks, element, bit, tolerance)
+        or not stuck.has_read_both(readbacks, element, bit)
+        or faults.could_hide_short(log, warm_up, readbacks, element))
+  }
+
+  frames = faults.compared_frames(readbacks, element)
+  faults.compared_frames_read_both(readbacks, element, bit)
+  faults.compared_frames_were_wrong(readbacks, element, bit)
+  if defect.gives(frames, bit) and stuck.has_read_both(readbacks, element, bit) {
+    fits_a_wiring_fault(defect, frames, bit)
+    prove every command: Code {
+      if defect.reading(command, bit) != codes.is_set(command, bit)
+          and faults.make_up_for(frames, command) {
+        frames.any(frame => frame.is_wrong(bit))
+      }
+    } by {
+      shows_in_frames(defect, frames, bit, command)
+    }
+  }
+}
+
+proof fn fits_a_wiring_fault(defect: Defect, frames: [Compared], bit: Bit) {
+  require defect.gives(frames, bit)
+  require frames.any(frame => frame.got(bit)), frames.any(frame => not frame.got(bit))
+  claim if frames.any(frame => frame.is_wrong(bit)) { not faults.fits_none(frames, bit) }
+
+  match defect {
+    :stuck_at(_) => {}
+    :inverted => prove faults.fits(frames, bit, :inverted)
+    :follows(other) => prove other == bit or faults.fits(frames, bit, :follows(other))
+    :and_with(other) | :or_with(other) =>
+      prove other == bit or faults.fits(frames, bit, :shorted_to(other))
+  }
+}
+
+proof fn shows_in_frames(defect: Defect, frames: [Compared], bit: Bit, command: Code) {
+  require defect.gives(frames, bit)
+  require frames.any(frame => frame.got(bit)), frames.any(frame => not frame.got(bit))
+  require defect.reading(command, bit) != codes.is_set(command, bit)
+  require faults.make_up_for(frames, command)
+  claim frames.any(frame => frame.is_wrong(bit))
+
+  if defect is :follows(other) | :and_with(other) | :or_with(other) {
+    prove if codes.is_set(command, bit) {
+      faults.has_set_apart(frames, bit, other)
+    } else {
+      faults.has_set_apart(frames, other, bit)
+    }
+  }
 }

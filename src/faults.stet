@@ -49,6 +49,11 @@ pub proof fn compared_frames_read_both(readbacks: [Readback], element: Int, bit:
       and compared_frames(readbacks, element).any(frame => not frame.got(bit)))
 }
 
+pub proof fn compared_frames_were_wrong(readbacks: [Readback], element: Int, bit: Bit) {
+  claim compared_frames(readbacks, element).any(frame => frame.is_wrong(bit))
+    == readbacks.any(frame => frame.is_wrong(element, bit))
+}
+
 pub spec fn wrong_count(readbacks: [Readback], element: Int, bit: Bit) -> Int {
   readbacks.count(frame => frame.is_wrong(element, bit))
 }

@@ -221,12 +221,16 @@ fn print_findings(survey: Survey, tolerance: u16) -> u8 {
   }
 
   // Whichever frames are lost, no array passes with a defect that the log's steps would show.
-  claim if succeeds and result == 0 {
-    every element: u16, bit: codes.Bit, defect: Defect {
-      if defect.gives(faults.compared_frames(survey.tally.readbacks, element), bit) {
-        not defect.would_show(survey.log, survey.warm_up, element, bit)
-      }
+  claim every element: u16, bit: codes.Bit, defect: Defect {
+    if succeeds
+        and defect.gives(faults.compared_frames(survey.tally.readbacks, element), bit)
+        and defect.would_show(survey.log, survey.warm_up, element, bit) {
+      result != 0
     }
+  } by {
+    defects.is_never_missed(
+      defect, survey.log, survey.warm_up, survey.tally.readbacks, element, bit, tolerance,
+    )
   }
 
   // No array passes with a bit that was wrong more often than the engineer allowed.

@@ -44,6 +44,13 @@ pub proof fn ignores_warm_up(log: CommandLog, warm_up: u16, readbacks: [Readback
 
   later = later_frames(readbacks)
   prove has_command(later) == has_command(readbacks)
+  prove every element: Size {
+    faults.could_hide_short(log, warm_up, later, element)
+      == faults.could_hide_short(log, warm_up, readbacks, element)
+  } by {
+    compared_frames_are_later(readbacks, element)
+  }
+
   prove every element: Size, bit: Bit {
     is_stuck_or_faulty(later, element, bit, tolerance)
         == is_stuck_or_faulty(readbacks, element, bit, tolerance)
@@ -59,15 +66,20 @@ proof fn bit_ignores_warm_up(readbacks: [Readback], element: Int, bit: Bit, tole
   claim stuck.has_read_both(later_frames(readbacks), element, bit)
     == stuck.has_read_both(readbacks, element, bit)
 
+  compared_frames_are_later(readbacks, element)
+  later = later_frames(readbacks)
+  prove faults.wrong_count(later, element, bit) == faults.wrong_count(readbacks, element, bit)
+  faults.is_one_of_three(readbacks, element, bit, tolerance)
+  faults.is_one_of_three(later, element, bit, tolerance)
+}
+
+proof fn compared_frames_are_later(readbacks: [Readback], element: Int) {
+  claim faults.compared_frames(later_frames(readbacks), element)
+    == faults.compared_frames(readbacks, element)
+
   filter_flat_map(
     readbacks,
     frame => not frame.is_warm_up,
     frame => faults.compared_in(frame, element),
   )
-
-  later = later_frames(readbacks)
-  prove faults.compared_frames(later, element) == faults.compared_frames(readbacks, element)
-  prove faults.wrong_count(later, element, bit) == faults.wrong_count(readbacks, element, bit)
-  faults.is_one_of_three(readbacks, element, bit, tolerance)
-  faults.is_one_of_three(later, element, bit, tolerance)
 }

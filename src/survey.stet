@@ -317,6 +317,28 @@ pub fn Survey.gaps(self) -> Gaps {
     @log.is_commanded(element) and not stuck.has_read_both(@tally.readbacks, element, 0)
   }
 
+  prove if gaps.could_hide_short.first() is some(element) {
+    @log.is_commanded(element)
+      and faults.could_hide_short(@log, @warm_up, @tally.readbacks, element)
+  }
+
+  prove every element: Size {
+    if @log.is_commanded(element) and gaps.is_empty() {
+      @tally.has_read(element)
+        and not faults.could_hide_short(@log, @warm_up, @tally.readbacks, element)
+    }
+  }
+
+  prove every element: Size, bit: Bit {
+    if @log.is_commanded(element) and gaps.is_empty() and @tally.findings().is_empty() {
+      stuck.has_read_both(@tally.readbacks, element, bit)
+    }
+  } by {
+    prove @tally.has_read(element)
+    prove not tally.is_listed(gaps.untested, element, bit)
+    prove not tally.is_named(@tally.findings(), element, bit)
+  }
+
   prove if gaps.untested.first() is some(entry) and entry.elements.first() is some(element) {
     tally.is_listed(gaps.untested, element, entry.bit)
       and @log.is_commanded(element)
