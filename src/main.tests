@@ -1287,3 +1287,20 @@ test "only later steps can hide a short, and only in elements that were read bac
     expect check(log, capture, "--warm-up 1") == CommandResult { exit_code: 3, stdout }
   })
 }
+
+test "one damaged reading doesn't get a stuck bit tolerated" with scenarios {
+  // Phase bit 2 is stuck at 1, and was flipped on its way at step 2.
+  capture = wide_reading(0, [(5, 4, 0)]) + wide_reading(1, [(5, 63, 31)]) + wide_frame(2)
+  stdout = """
+    frames in cap: 3 decoded, {nothing_dropped}
+    readings: 2 as commanded, 1 different, 183 with no command
+    stuck bits: 0
+    faulty bits: 1
+    element 5: phase bit 2 sometimes sticks at 1 (wrong in 1 of 3 compared frames)
+
+    """
+  with_tool(() => {
+    expect check(log_of([5], [(0, 0), (63, 31), (0, 0)]), capture, "--tolerate 1")
+      == CommandResult { exit_code: 1, stdout }
+  })
+}
