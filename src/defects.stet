@@ -31,6 +31,14 @@ pub spec fn Defect.gives(self, frames: [Compared], bit: Bit) -> Bool {
   frames.all(frame => frame.got(bit) == @reading(frame.commanded, bit))
 }
 
+// Whether a bit that's stuck at `value` gives these frames, over a link that alters at most one of
+// its readings for every two frames that would show it.
+pub spec fn is_stuck_behind_noise(frames: [Compared], bit: Bit, value: Bool) -> Bool {
+  showing = frames.count(frame => frame.asked(bit) != value)
+  altered = frames.count(frame => frame.got(bit) != value)
+  showing > 0 and 2 * altered <= showing
+}
+
 // If a defect would show, then either it's found, or the frames leave a gap that's reported.
 pub proof fn is_never_missed(
   defect: Defect,

@@ -233,6 +233,18 @@ fn print_findings(survey: Survey, tolerance: u16) -> u8 {
     )
   }
 
+  // No tolerance passes a stuck bit on the strength of a few damaged readings.
+  claim every element: Size, bit: codes.Bit, value: Bool {
+    if succeeds
+        and defects.is_stuck_behind_noise(
+          faults.compared_frames(survey.tally.readbacks, element),
+          bit,
+          value,
+        ) {
+      result == 1
+    }
+  }
+
   // No array passes with a bit that was wrong more often than the engineer allowed.
   claim if succeeds and result == 0 {
     every element: Size, bit: codes.Bit {
