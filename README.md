@@ -102,11 +102,11 @@ zeros and all ones, like the example's, passes an array that has one, and exits 
 
 Damage that the check byte misses makes a healthy bit read wrong now and then. `--tolerate N` allows
 for that. N goes from 0 to 65535, and is 0 by default. A bit that differs from its command is
-*tolerated* if all of these hold, so a stuck bit never is:
+*tolerated* if all of these hold, so a bit that's named stuck never is:
 
 - It's wrong in N compared frames at most.
 - No wiring fault fits it.
-- It has read 0 when commanded 0, and 1 when commanded 1.
+- It has read right more often than wrong when commanded 0, and also when commanded 1.
 
 If any bits are tolerated, the report ends with their number and their elements.
 
@@ -176,7 +176,9 @@ short*), or if its payload isn't a step, an element and whole records up to elem
   damaged length or sync word, or in a capture that begins in the middle of a frame, the search may
   resume inside what was sent as a payload. Only the check byte stands against a false frame there.
 - Damage that a check byte misses, such as the same bit flipped in two bytes under XOR, is believed.
-  It can make a stuck bit seem to have read both ways, so that it's listed as faulty instead.
+  It can make a stuck bit seem to have read both ways, so that it's listed as faulty instead. If it
+  makes most of the readings that would show that bit look right, the bit can pass. So on a noisy
+  link, command each bit both ways several times.
 - A wiring fault has to fit every compared frame, so one such damaged reading can rule out the true
   one. The bit is then given another cause, or tolerated if it's wrong seldom enough. A short is
   wrong in just 2 of the 22 steps above, so on a noisy link, repeat them until that's more than N.

@@ -101,16 +101,10 @@ pub fn Evidence.makes_up_for(self, command: Code) -> Bool {
   true
 }
 
-// Whether a noisy link could be all that's wrong with the bit, were it wrong seldom enough.
-pub fn Evidence.could_be_noise(self, bit: Bit) -> Bool {
-  claim result
-    == (faults.has_read_as_commanded(@frames, bit, false)
-      and faults.has_read_as_commanded(@frames, bit, true)
-      and faults.fits_none(@frames, bit))
+pub fn Evidence.fits_none(self, bit: Bit) -> Bool {
+  claim result == faults.fits_none(@frames, bit)
 
-  @was_right(bit, false)
-    and @was_right(bit, true)
-    and not faults.wiring_faults.any(fault => @fits(bit, fault))
+  not faults.wiring_faults.any(fault => @fits(bit, fault))
 }
 
 // This is for a bit that has been wrong.

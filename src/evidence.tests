@@ -62,11 +62,9 @@ test "with no wiring fault, the cause is in the wrong readings" {
   expect evidence_of([(0, 0), (1, 0), (0, 1)]).cause(0) == :erratic
 }
 
-test "noise is only to blame for a bit that was right both ways, and fits no wiring fault" {
-  expect evidence_of([(0, 0), (0, 1), (1, 1)]).could_be_noise(0)
-  expect not evidence_of([(0, 0), (0, 1), (1, 0)]).could_be_noise(0)
-  expect not evidence_of([(1, 1), (0, 1), (1, 0)]).could_be_noise(0)
-  expect not evidence_of([(0, 0), (2, 3), (1, 1)]).could_be_noise(0)
+test "a bit that a wiring fault fits can't be put down to noise" {
+  expect evidence_of([(0, 0), (0, 1), (1, 1)]).fits_none(0)
+  expect not evidence_of([(0, 0), (2, 3), (1, 1)]).fits_none(0)
 }
 
 test "of the 22 steps, only one bit's one and another's zero can't both be lost" {

@@ -76,12 +76,18 @@ pub spec fn has_read_as_commanded(frames: [Compared], bit: Bit, value: Bool) -> 
   frames.any(frame => frame.asked(bit) == value and frame.got(bit) == value)
 }
 
+// Whether the bit read right more often than wrong, when it was commanded to this value.
+pub spec fn is_mostly_right(frames: [Compared], bit: Bit, value: Bool) -> Bool {
+  frames.count(frame => frame.asked(bit) == value and not frame.is_wrong(bit))
+    > frames.count(frame => frame.asked(bit) == value and frame.is_wrong(bit))
+}
+
 pub spec fn is_tolerated(readbacks: [Readback], element: Int, bit: Bit, tolerance: Int) -> Bool {
   frames = compared_frames(readbacks, element)
   0 < wrong_count(readbacks, element, bit) <= tolerance
     and fits_none(frames, bit)
-    and has_read_as_commanded(frames, bit, false)
-    and has_read_as_commanded(frames, bit, true)
+    and is_mostly_right(frames, bit, false)
+    and is_mostly_right(frames, bit, true)
 }
 
 pub spec fn is_faulty(readbacks: [Readback], element: Int, bit: Bit, tolerance: Int) -> Bool {
@@ -106,7 +112,7 @@ pub proof fn is_one_of_three(readbacks: [Readback], element: Int, bit: Bit, tole
 }
 
 proof fn compared_frames_were_read(readbacks: [Readback], element: Int, bit: Bit, value: Bool) {
-  claim if has_read_as_commanded(compared_frames(readbacks, element), bit, value) {
+  claim if is_mostly_right(compared_frames(readbacks, element), bit, value) {
     readbacks.any(frame => frame.reads(element, bit, value))
   }
 }

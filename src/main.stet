@@ -27,8 +27,8 @@ data Options {
   captures: Captures,  // the raw readback streams, or - for standard input
 
   // for a noisy link: tolerate a bit that's wrong in at most N compared frames, if no
-  // wiring fault fits it and it has read both 0 and 1 as commanded. N goes from 0 to
-  // 65535
+  // wiring fault fits it and it has read right more often than wrong, both when
+  // commanded 0 and when commanded 1. N goes from 0 to 65535
   tolerate: u16 = 0,
 
   // leave the steps numbered below N out of the comparison. Their readings are never

@@ -140,6 +140,7 @@ test "--help explains --tolerate, and what a faulty bit exits with" with scenari
     help = run_command("--help").stdout.words().list().join(" ")
     expect help.contains("Exits with 1 if a bit is stuck or faulty")
     expect help.contains("--tolerate N for a noisy link")
+    expect help.contains("right more often than wrong, both when commanded 0 and when commanded 1")
   })
 }
 
@@ -399,8 +400,12 @@ fn plain_diagnosis(
       wrong = samples.filter(sample => sample.read != sample.asked)
       if wrong.is_empty() or findings.any(line => line.starts_with(start)) { continue }
       fitting = plain_wiring_faults(samples, bit)
-      right = samples.filter(sample => sample.read == sample.asked).map(sample => sample.read)
-      if wrong.size <= tolerance and fitting.is_empty() and right.has(0) and right.has(1) {
+      is_mostly_right = [0, 1].all(value => {
+        samples.count(sample => sample.asked == value and sample.read == value)
+          > wrong.count(sample => sample.asked == value)
+      })
+
+      if wrong.size <= tolerance and fitting.is_empty() and is_mostly_right {
         tolerated.push(element)
       } else {
         evidence = "wrong in {wrong.size} of {samples.size} compared frames"
@@ -990,17 +995,36 @@ test "a bit's wrong frames add up over the captures, against the tolerance" with
   })
 }
 
-test "tolerated bits alone exit with 0" with scenarios {
+test "no tolerance covers a bit that's mostly wrong when it's commanded 0" with scenarios {
   stdout = """
     frames in cap: 4 decoded, 1 with a bad check byte, 0 malformed, 0 cut short
     frames in -: 4 decoded, {nothing_dropped}
     readings: 24 as commanded, 8 different, 464 with no command
     stuck bits: 0
-    tolerated bits: 5, in elements: 4-6, 9
+    faulty bits: 1
+    element 4: phase bit 2 sometimes sticks at 1 (wrong in 3 of 8 compared frames)
+    tolerated bits: 4, in elements: 5-6, 9
 
     """
   with_tool(() => {
-    expect check_noisy("--tolerate 3") == CommandResult { stdout }
+    expect check_noisy("--tolerate 3") == CommandResult { exit_code: 1, stdout }
+  })
+}
+
+test "tolerated bits alone exit with 0" with scenarios {
+  all_ones = wide_reading(1, [(4, 63, 31), (5, 63, 31)])
+  noisy = wide_reading(0, [(4, 4, 0)]) + wide_reading(1, [(4, 63, 31), (5, 63, 15)])
+  capture = concat([wide_frame(0), all_ones, noisy, wide_frame(0), all_ones])
+  stdout = """
+    frames in cap: 6 decoded, {nothing_dropped}
+    readings: 10 as commanded, 2 different, 360 with no command
+    stuck bits: 0
+    tolerated bits: 2, in elements: 4-5
+
+    """
+  with_tool(() => {
+    expect check(log_of([4, 5], [(0, 0), (63, 31)]), capture, "--tolerate 1")
+      == CommandResult { stdout }
   })
 }
 
@@ -1035,10 +1059,11 @@ test "a tolerance of 65536 is refused before anything is printed" with scenarios
 }
 
 test "a tolerated bit doesn't change exit code 3" with scenarios {
-  capture = wide_frame(0) + wide_reading(1, [(4, 63, 15)]) + wide_reading(0, [(4, 1, 0)])
+  capture =
+    wide_frame(0) + wide_reading(1, [(4, 63, 15)]) + wide_reading(0, [(4, 1, 0)]) + wide_frame(0)
   stdout = """
-    frames in cap: 3 decoded, {nothing_dropped}
-    readings: 2 as commanded, 1 different, 183 with no command
+    frames in cap: 4 decoded, {nothing_dropped}
+    readings: 3 as commanded, 1 different, 244 with no command
     attenuator bit 4 is untested in elements: 4
     stuck bits: 0
     tolerated bits: 1, in elements: 4
@@ -1100,7 +1125,24 @@ test "a stuck bit's numbers leave out warm-up frames, wherever they come" with s
   })
 }
 
-test "a warm-up reading doesn't rule out a wiring fault, or use up the tolerance" with scenarios {
+test "a warm-up reading doesn't use up the tolerance" with scenarios {
+  log = log_of([8], [(63, 31), (0, 0), (63, 31)])
+  all_ones = wide_reading(2, [(8, 63, 31)])
+  capture =
+    concat([wide_frame(0), wide_frame(1), all_ones, wide_reading(2, [(8, 62, 31)]), all_ones])
+  stdout = """
+    frames in cap: 5 decoded, {nothing_dropped}
+    readings: 3 as commanded, 1 different, 244 with no command, 62 in the warm-up
+    stuck bits: 0
+    tolerated bits: 1, in elements: 8
+
+    """
+  with_tool(() => {
+    expect check(log, capture, "--tolerate 1 --warm-up 1") == CommandResult { stdout }
+  })
+}
+
+test "a warm-up reading doesn't rule out a wiring fault" with scenarios {
   log = log_of([7], [(63, 31), (2, 0), (4, 0), (57, 31)])
     + log_of([8], [(63, 31), (0, 0), (63, 31), (63, 31)])
   capture = wide_frame(0)
@@ -1111,10 +1153,10 @@ test "a warm-up reading doesn't rule out a wiring fault, or use up the tolerance
     frames in cap: 4 decoded, {nothing_dropped}
     readings: 3 as commanded, 3 different, 180 with no command, 62 in the warm-up
     stuck bits: 0
-    faulty bits: 2
+    faulty bits: 3
     element 7: phase bit 1 follows phase bit 2 (wrong in 2 of 3 compared frames)
     element 7: phase bit 2 follows phase bit 1 (wrong in 2 of 3 compared frames)
-    tolerated bits: 1, in elements: 8
+    element 8: phase bit 0 sometimes sticks at 0 (wrong in 1 of 3 compared frames)
 
     """
   with_tool(() => {

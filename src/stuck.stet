@@ -42,6 +42,10 @@ pub spec fn Readback.is_wrong(self, element: Int, bit: Bit) -> Bool {
   @asked_for(element, bit, @reads(element, bit, false))
 }
 
+pub spec fn Readback.is_wrong_at(self, element: Int, bit: Bit, asked: Bool) -> Bool {
+  @asked_for(element, bit, asked) and @is_wrong(element, bit)
+}
+
 // The rule, in the words of SPEC.md. It says "every frame", so warm-up frames count here.
 pub spec fn is_stuck_at(readbacks: [Readback], element: Int, bit: Bit, value: Bool) -> Bool {
   readbacks.all(frame => not frame.carries(element) or frame.reads(element, bit, value))

@@ -6,20 +6,24 @@ import ./faults { Cause, Compared }
 import ./stuck { Readback, Stuck }
 
 // What the frames so far have said about an element, which is the index of each list. The lists are
-// separate so that a frame's run of elements is updated by vectors, and `wrong` stays out of the
-// cache. A warm-up frame only changes `seen_one` and `seen_zero`.
+// separate so that a frame's run of elements is updated by vectors, and the counts of wrong bits
+// stay out of the cache. A warm-up frame only changes `seen_one` and `seen_zero`.
 pub type Tally {
   frames: List<Int> = [],  // How many frames have carried it after the warm-up.
   compared: List<Int> = [],  // How many of those frames had a command for it.
   seen_one: List<u16> = [],  // The bits that have read one in some frame.
   seen_zero: List<u16> = [],  // The bits that have read zero in some frame.
   wrong: List<[Int; code_bits]> = [],  // How often each bit has differed from its command.
+  asked_one: List<[Int; code_bits]> = [],  // How often each bit has been commanded 1.
+  wrong_at_one: List<[Int; code_bits]> = [],  // How often it has read 0 when commanded 1.
   evidence: List<Evidence> = [],  // What its compared frames say about causes.
   pub readonly readbacks: ProofOnly<List<Readback>> = proof_only([]),  // All that were added.
 }
   where seen_one.size == frames.size,
     seen_zero.size == frames.size,
     wrong.size == frames.size,
+    asked_one.size == frames.size,
+    wrong_at_one.size == frames.size,
     compared.size == frames.size,
     evidence.size == frames.size
   claim every element: Size {
@@ -30,6 +34,14 @@ pub type Tally {
   }
   claim every element: Size, bit: Bit {
     @wrong_of(element, bit) == @readbacks.count(frame => frame.is_wrong(element, bit))
+  }
+  claim every element: Size, bit: Bit {
+    count_in(@asked_one, element, bit)
+      == @readbacks.count(frame => frame.asked_for(element, bit, true))
+  }
+  claim every element: Size, bit: Bit {
+    count_in(@wrong_at_one, element, bit)
+      == @readbacks.count(frame => frame.is_wrong_at(element, bit, true))
   }
   claim every element: Size {
     @evidence_of(element) == faults.compared_frames(@readbacks, element)
@@ -60,9 +72,11 @@ spec fn Tally.has_seen(self, element: Int, bit: Bit, value: Bool) -> Bool {
     and codes.is_set(if value { @seen_one[element] } else { @seen_zero[element] }, bit)
 }
 
-spec fn Tally.wrong_of(self, element: Int, bit: Bit) -> Int {
-  if 0 <= element < @wrong.size { @wrong[element][bit] } else { 0 }
+spec fn count_in(counts: [[Int; code_bits]], element: Int, bit: Bit) -> Int {
+  if 0 <= element < counts.size { counts[element][bit] } else { 0 }
 }
+
+spec fn Tally.wrong_of(self, element: Int, bit: Bit) -> Int { count_in(@wrong, element, bit) }
 
 spec fn Tally.evidence_of(self, element: Int) -> [Compared] {
   if 0 <= element < @evidence.size { @evidence[element].frames } else { [] }
@@ -90,6 +104,16 @@ pub fn Tally.add(edit self, readback: Readback) {
       == (old self).wrong_of(element, bit) + Int(readback.is_wrong(element, bit))
   }
 
+  claim every element: Size, bit: Bit {
+    count_in(@asked_one, element, bit)
+      == count_in(old @asked_one, element, bit) + Int(readback.asked_for(element, bit, true))
+  }
+
+  claim every element: Size, bit: Bit {
+    count_in(@wrong_at_one, element, bit)
+      == count_in(old @wrong_at_one, element, bit) + Int(readback.is_wrong_at(element, bit, true))
+  }
+
   claim every element: Size {
     @evidence_of(element) == (old self).evidence_of(element) + faults.compared_in(readback, element)
   }
@@ -106,6 +130,8 @@ pub fn Tally.add(edit self, readback: Readback) {
   @seen_one.grow_to(end, 0)
   @seen_zero.grow_to(end, 0)
   @wrong.grow_to(end, [0; code_bits])
+  @asked_one.grow_to(end, [0; code_bits])
+  @wrong_at_one.grow_to(end, [0; code_bits])
   @evidence.grow_to(end, Evidence.new())
 
   add_masks(edit @seen_one[first..end], edit @seen_zero[first..end], readback.read)
@@ -113,6 +139,7 @@ pub fn Tally.add(edit self, readback: Readback) {
     count_frame(edit @frames[first..end])
     count_compared(edit @compared[first..end], readback.commanded)
     count_wrong_bits(edit @wrong[first..end], readback)
+    count_ones(edit @asked_one[first..end], edit @wrong_at_one[first..end], readback)
     add_evidence(edit @evidence[first..end], readback)
   }
 
@@ -170,14 +197,33 @@ fn count_wrong_bits(edit wrong: [[Int; code_bits]], readback: Readback) {
   }
 }
 
+fn count_ones(edit asked: [[Int; code_bits]], edit wrong: [[Int; code_bits]], readback: Readback) {
+  require asked.size == readback.read.size, wrong.size == readback.read.size
+  claim every index in 0..asked.size, bit: Bit {
+    asked[index][bit]
+      == (old asked)[index][bit]
+        + Int(readback.asked_for(readback.first_element + index, bit, true))
+  }
+
+  claim every index in 0..wrong.size, bit: Bit {
+    wrong[index][bit]
+      == (old wrong)[index][bit]
+        + Int(readback.is_wrong_at(readback.first_element + index, bit, true))
+  }
+
+  for index, read in readback.read {
+    code = readback.commanded[index] else continue
+    count_bits(edit asked[index], code)
+    if code != read { count_bits(edit wrong[index], code & ~read) }
+  }
+}
+
 fn count_bits(edit counts: [Int; code_bits], mask: u16) {
   claim every bit in 0..code_bits {
     counts[bit] == (old counts)[bit] + Int(codes.is_set(mask, bit))
   }
 
-  for bit in 0..code_bits {
-    if codes.is_set(mask, bit) { counts[bit] += 1 }
-  }
+  for bit in 0..code_bits { counts[bit] += (Int(mask) >> bit) & 1 }
 }
 
 fn add_evidence(edit elements: [Evidence], readback: Readback) {
@@ -311,12 +357,25 @@ pub spec fn Faulty.is_true_of(self, readbacks: [Readback]) -> Bool {
     and @compared == faults.compared_frames(readbacks, @element).size
 }
 
+fn Tally.is_mostly_right(self, element: Size, bit: Bit) -> Bool {
+  require element < @frames.size
+  spec frames = faults.compared_frames(@readbacks, element)
+  claim result
+    == (faults.is_mostly_right(frames, bit, false) and faults.is_mostly_right(frames, bit, true))
+
+  (asked_one, wrong_at_one) = (@asked_one[element][bit], @wrong_at_one[element][bit])
+  asked_zero = @compared[element] - asked_one
+  wrong_at_zero = @wrong[element][bit] - wrong_at_one
+  asked_zero - wrong_at_zero > wrong_at_zero and asked_one - wrong_at_one > wrong_at_one
+}
+
 fn Tally.is_tolerated(self, element: Size, bit: Bit, tolerance: u16) -> Bool {
   claim result == faults.is_tolerated(@readbacks, element, bit, tolerance)
 
   element < @frames.size
     and 0 < @wrong[element][bit] <= tolerance
-    and @evidence[element].could_be_noise(bit)
+    and @evidence[element].fits_none(bit)
+    and @is_mostly_right(element, bit)
 }
 
 fn Tally.fault(self, element: Size, bit: Bit, tolerance: u16) -> Faulty? {

@@ -146,7 +146,10 @@ def check(warm_up):
                 if len(misread | right) == 2
                 and any(all(way(code) == read >> bit & 1 for code, read, _ in own) for way in ways)
             ]
-            if wrong <= TOLERANCE and not fitting and len(right) == 2:
+            leads = [0, 0]
+            for code, read, times in own:
+                leads[code >> bit & 1] += -times if (code ^ read) >> bit & 1 else times
+            if wrong <= TOLERANCE and not fitting and min(leads) > 0:
                 tolerated.append(element)
                 continue
             if len(fitting) > 3:
