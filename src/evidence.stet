@@ -2,6 +2,11 @@
 import ./codes { Bit, Code, code_bits }
 import ./faults { Cause, Compared, WiringFault }
 
+// A row has a mask for each bit. It's padded to the size of a vector, so that it's updated at once.
+const lanes = 16
+
+type Row = [u16; lanes]
+
 // A bit's wiring fault has to fit the frames before its first wrong one too, so every compared
 // frame is added, even for a healthy element.
 pub type Evidence {
@@ -10,11 +15,11 @@ pub type Evidence {
 
   // For each bit, the bits whose commands have differed from what it read. The first is for the
   // frames that commanded that bit to 0, and the second for those that commanded it to 1.
-  unlike_at_zero: [u16; code_bits] = [0; code_bits],
-  unlike_at_one: [u16; code_bits] = [0; code_bits],
+  unlike_at_zero: Row = [0; lanes],
+  unlike_at_one: Row = [0; lanes],
 
   // For each bit, the bits that have been commanded 0 while it was commanded 1.
-  set_apart: [u16; code_bits] = [0; code_bits],
+  set_apart: Row = [0; lanes],
 
   pub readonly frames: ProofOnly<List<Compared>> = proof_only([]),  // All that were added.
 }
@@ -40,9 +45,10 @@ pub fn Evidence.add(edit self, commanded: Code, read: Code) {
 
   @right_zeros |= ~commanded & ~read
   @right_ones |= commanded & read
-  for bit in 0..code_bits {
-    unlike = if codes.is_set(read, bit) { ~commanded } else { commanded }
-    is_one = codes.is_set(commanded, bit)
+  for bit in 0..lanes {
+    mask = u16(1) << bit
+    unlike = if read & mask != 0 { ~commanded } else { commanded }
+    is_one = commanded & mask != 0
     @unlike_at_zero[bit] |= if is_one { 0 } else { unlike }
     @unlike_at_one[bit] |= if is_one { unlike } else { 0 }
     @set_apart[bit] |= if is_one { ~commanded } else { 0 }
