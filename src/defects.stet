@@ -102,3 +102,24 @@ proof fn shows_in_frames(defect: Defect, frames: [Compared], bit: Bit, command: 
     }
   }
 }
+
+pub proof fn noise_hides_no_stuck_bit(
+  readbacks: [Readback],
+  element: Int,
+  bit: Bit,
+  value: Bool,
+  tolerance: Int,
+) {
+  claim if is_stuck_behind_noise(faults.compared_frames(readbacks, element), bit, value) {
+    faults.wrong_count(readbacks, element, bit) > 0
+      and not faults.is_tolerated(readbacks, element, bit, tolerance)
+  }
+
+  frames = faults.compared_frames(readbacks, element)
+  faults.compared_frames_were_wrong(readbacks, element, bit)
+  right = frames.count(frame => frame.asked(bit) != value and not frame.is_wrong(bit))
+  wrong = frames.count(frame => frame.asked(bit) != value and frame.is_wrong(bit))
+  prove right + wrong == frames.count(frame => frame.asked(bit) != value)
+  prove right <= frames.count(frame => frame.got(bit) != value)
+  prove faults.is_mostly_right(frames, bit, not value) == (right > wrong)
+}

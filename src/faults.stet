@@ -82,6 +82,40 @@ pub spec fn is_mostly_right(frames: [Compared], bit: Bit, value: Bool) -> Bool {
     > frames.count(frame => frame.asked(bit) == value and frame.is_wrong(bit))
 }
 
+spec fn asked_count(readbacks: [Readback], element: Int, bit: Bit, value: Bool) -> Int {
+  readbacks.count(frame => frame.asked_for(element, bit, value))
+}
+
+spec fn wrong_count_at(readbacks: [Readback], element: Int, bit: Bit, value: Bool) -> Int {
+  readbacks.count(frame => frame.is_wrong_at(element, bit, value))
+}
+
+pub proof fn compared_frames_add_up(readbacks: [Readback], element: Int, bit: Bit, value: Bool) {
+  frames = compared_frames(readbacks, element)
+  asked = asked_count(readbacks, element, bit, value)
+  wrong = wrong_count_at(readbacks, element, bit, value)
+  claim frames.count(frame => frame.asked(bit) == value) == asked
+  claim frames.count(frame => frame.asked(bit) == value and frame.is_wrong(bit)) == wrong
+  claim 0 <= wrong <= asked
+  claim is_mostly_right(frames, bit, value) == (asked - wrong > wrong)
+
+  prove frames.count(frame => frame.asked(bit) == value and not frame.is_wrong(bit))
+      + frames.count(frame => frame.asked(bit) == value and frame.is_wrong(bit))
+    == frames.count(frame => frame.asked(bit) == value)
+}
+
+// The counts for 0 are what's left of the totals once those for 1 are taken away.
+pub proof fn values_add_up(readbacks: [Readback], element: Int, bit: Bit) {
+  claim asked_count(readbacks, element, bit, false) + asked_count(readbacks, element, bit, true)
+    == compared_frames(readbacks, element).size
+  claim wrong_count_at(readbacks, element, bit, false)
+      + wrong_count_at(readbacks, element, bit, true)
+    == wrong_count(readbacks, element, bit)
+
+  compared_frames_add_up(readbacks, element, bit, false)
+  compared_frames_add_up(readbacks, element, bit, true)
+}
+
 pub spec fn is_tolerated(readbacks: [Readback], element: Int, bit: Bit, tolerance: Int) -> Bool {
   frames = compared_frames(readbacks, element)
   0 < wrong_count(readbacks, element, bit) <= tolerance

@@ -243,6 +243,8 @@ fn print_findings(survey: Survey, tolerance: u16) -> u8 {
         ) {
       result == 1
     }
+  } by {
+    defects.noise_hides_no_stuck_bit(survey.tally.readbacks, element, bit, value, tolerance)
   }
 
   // No array passes with a bit that was wrong more often than the engineer allowed.

@@ -212,6 +212,18 @@ fn count_ones(edit asked: [[Int; code_bits]], edit wrong: [[Int; code_bits]], re
   }
 
   for index, read in readback.read {
+    invariant every k in 0..asked.size, bit: Bit {
+      asked[k][bit]
+        == (old asked)[k][bit]
+          + Int(k < index and readback.asked_for(readback.first_element + k, bit, true))
+    }
+
+    invariant every k in 0..wrong.size, bit: Bit {
+      wrong[k][bit]
+        == (old wrong)[k][bit]
+          + Int(k < index and readback.is_wrong_at(readback.first_element + k, bit, true))
+    }
+
     code = readback.commanded[index] else continue
     count_bits(edit asked[index], code)
     if code != read { count_bits(edit wrong[index], code & ~read) }
@@ -223,7 +235,12 @@ fn count_bits(edit counts: [Int; code_bits], mask: u16) {
     counts[bit] == (old counts)[bit] + Int(codes.is_set(mask, bit))
   }
 
-  for bit in 0..code_bits { counts[bit] += (Int(mask) >> bit) & 1 }
+  // This runs for every compared reading, so it has no branch on a bit, and widens the mask to
+  // match the counts' lanes.
+  for bit in 0..code_bits {
+    added = (Int(mask) >> bit) & 1
+    counts[bit] = counts[bit].checked_add(added) else panic("a count of frames fits in 64 bits")
+  }
 }
 
 fn add_evidence(edit elements: [Evidence], readback: Readback) {
@@ -363,6 +380,9 @@ fn Tally.is_mostly_right(self, element: Size, bit: Bit) -> Bool {
   claim result
     == (faults.is_mostly_right(frames, bit, false) and faults.is_mostly_right(frames, bit, true))
 
+  proof faults.compared_frames_add_up(@readbacks, element, bit, false)
+  proof faults.compared_frames_add_up(@readbacks, element, bit, true)
+  proof faults.values_add_up(@readbacks, element, bit)
   (asked_one, wrong_at_one) = (@asked_one[element][bit], @wrong_at_one[element][bit])
   asked_zero = @compared[element] - asked_one
   wrong_at_zero = @wrong[element][bit] - wrong_at_one
@@ -530,11 +550,25 @@ pub fn tally_bit(readbacks: [Readback], element: Size, bit: Bit) -> Stuck? {
     invariant every other: Size { tally.frames_of(other) <= at }
     invariant every other: Size, other_bit: Bit { tally.wrong_of(other, other_bit) <= at }
     invariant every other: Size { tally.compared_of(other) <= at }
+    invariant every other: Size, b: Bit { count_in(tally.asked_one, other, b) <= at }
+    invariant every other: Size, b: Bit { count_in(tally.wrong_at_one, other, b) <= at }
 
     prove every other, count in tally.frames { count == tally.frames_of(other) and count <= at }
     prove every other, count in tally.compared { count == tally.compared_of(other) and count <= at }
     prove every other, counts in tally.wrong {
       every b: Bit { counts[b] == tally.wrong_of(other, b) and counts[b] <= at }
+    }
+
+    prove every other, counts in tally.asked_one {
+      every b: Bit {
+        counts[b] == count_in(tally.asked_one, other, b) and counts[b] <= at
+      }
+    }
+
+    prove every other, counts in tally.wrong_at_one {
+      every b: Bit {
+        counts[b] == count_in(tally.wrong_at_one, other, b) and counts[b] <= at
+      }
     }
 
     tally.add(readback)
