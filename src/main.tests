@@ -1346,3 +1346,60 @@ test "one damaged reading doesn't get a stuck bit tolerated" with scenarios {
       == CommandResult { exit_code: 1, stdout }
   })
 }
+
+test "an element that dies in the last four steps isn't tolerated" with scenarios {
+  var capture = List<u8>()
+  for step, code in walk {
+    capture += if step < 18 {
+      wide_reading(step, [(5, code % 64, code / 64)])
+    } else {
+      wide_frame(u8(step))
+    }
+  }
+
+  faulty = List.filled_by(11, bit => {
+    evidence = "wrong in {if bit < 7 { 4 } else { 3 }} of 22 compared frames"
+    "element 5: {plain_bit_name(bit)} sometimes sticks at 0 ({evidence})"
+  })
+
+  stdout = """
+    frames in cap: 22 decoded, {nothing_dropped}
+    readings: 18 as commanded, 4 different, 1342 with no command
+    stuck bits: 0
+    faulty bits: 11
+    {faulty.join("\n")}
+
+    """
+  with_tool(() => {
+    expect check(walk_log(5), capture, "--tolerate 4") == CommandResult { exit_code: 1, stdout }
+  })
+}
+
+test "an element's noisy bits share the tolerance, and its stuck and other faulty bits don't"
+    with scenarios {
+  log = log_of([4, 5, 6], [(0, 0), (63, 31), (0, 0), (63, 31), (0, 0), (63, 31)])
+  capture = concat([
+    wide_reading(0, [(4, 33, 0), (5, 1, 0)]),
+    wide_reading(1, [(4, 63, 30), (5, 62, 31), (6, 55, 31)]),
+    wide_reading(2, [(4, 32, 0), (6, 0, 2)]),
+    wide_reading(3, [(4, 63, 31), (5, 63, 15), (6, 55, 31)]),
+    wide_reading(4, [(4, 32, 0)]),
+    wide_reading(5, [(4, 63, 31), (5, 63, 31), (6, 63, 31)]),
+  ])
+
+  stdout = """
+    frames in cap: 6 decoded, {nothing_dropped}
+    readings: 8 as commanded, 10 different, 354 with no command
+    stuck bits: 1
+    element 4: phase bit 5 is stuck at 1 (frames that show it: 3 of 6)
+    faulty bits: 3
+    element 5: phase bit 0 is erratic (wrong in 2 of 6 compared frames)
+    element 5: attenuator bit 4 sometimes sticks at 0 (wrong in 1 of 6 compared frames)
+    element 6: phase bit 3 sometimes sticks at 0 (wrong in 2 of 6 compared frames)
+    tolerated bits: 3, in elements: 4, 6
+
+    """
+  with_tool(() => {
+    expect check(log, capture, "--tolerate 2") == CommandResult { exit_code: 1, stdout }
+  })
+}
