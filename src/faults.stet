@@ -58,6 +58,10 @@ pub spec fn wrong_count(readbacks: [Readback], element: Int, bit: Bit) -> Int {
   readbacks.count(frame => frame.is_wrong(element, bit))
 }
 
+pub spec fn wrong_total(readbacks: [Readback], element: Int) -> Int {
+  range_list(0, code_bits).sum(bit => wrong_count(readbacks, element, bit))
+}
+
 pub spec fn fits(frames: [Compared], bit: Bit, fault: WiringFault) -> Bool {
   frames.any(frame => frame.got(bit)) and frames.any(frame => not frame.got(bit)) and match fault {
     :inverted => frames.all(frame => frame.got(bit) != frame.asked(bit))

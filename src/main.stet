@@ -254,6 +254,13 @@ fn print_findings(survey: Survey, tolerance: u16) -> u8 {
     }
   }
 
+  // Nor with an element whose bits, added together, were.
+  claim every element: Size {
+    if succeeds and result == 0 {
+      faults.wrong_total(survey.tally.readbacks, element) <= tolerance
+    }
+  }
+
   // Otherwise it passes just when every bit of every commanded element has read both ways, and no
   // short could be hidden.
   claim if succeeds and result != 1 {
