@@ -24,7 +24,8 @@ after the warm-up".
    both ways in its compared frames, named stuck, or listed as untested.
 10. Each bit that ever differs from its command after the warm-up is just one of these: named stuck,
     listed as faulty, or counted as tolerated. No other bit is any of them.
-11. A check never exits with 0 if a bit was wrong in more frames than I tolerate.
+11. A check never exits with 0 if an element's bits, added together, were wrong more often than I
+    tolerate.
 12. The wiring faults given or counted for a bit are just those that fit it.
 13. The codes that the elements read during the warm-up never change the exit code.
 14. Each reading is in just one of the counts on the readings line.
@@ -55,8 +56,9 @@ after the warm-up".
   toward tolerating it. So a bit that only moved in the warm-up, or in readings with no command,
   isn't stuck, but it's faulty if it was ever wrong, whatever `--tolerate` says.
 - A faulty bit makes the run exit with 1, and a tolerated one doesn't affect the exit code.
-- `--tolerate N` limits each bit's wrong frames, in all the captures together. It doesn't limit how
-  many bits are tolerated, and their readings still count as different.
+- `--tolerate N` limits each element's tolerated bits, in all the captures together. A frame with two
+  of them wrong counts twice. It doesn't limit how many elements have tolerated bits, and their
+  readings still count as different.
 - A short to one bit is one wiring fault, whether it's the AND or the OR that fits.
 - A frame begins once its whole sync word has arrived. A capture that ends partway through a sync
   word has no frame cut short.

@@ -101,12 +101,20 @@ zeros and all ones, like the example's, passes an array that has one, and exits 
 ## A noisy link
 
 Damage that the check byte misses makes a healthy bit read wrong now and then. `--tolerate N` allows
-for that. N goes from 0 to 65535, and is 0 by default. A bit that differs from its command is
-*tolerated* if all of these hold, so a bit that's named stuck never is:
+for that. N goes from 0 to 65535, and is 0 by default. A bit that differs from its command can
+only be *tolerated* if all of these hold, so a bit that's named stuck never is:
 
 - It's wrong in N compared frames at most.
 - No wiring fault fits it.
 - It has read right more often than wrong when commanded 0, and also when commanded 1.
+
+Take an element's bits that meet those three conditions, and add up their numbers of wrong frames.
+If the sum is N at most, they're all tolerated. If it's above N, none of them is, and each is faulty,
+with its usual cause. Stuck bits and other faulty bits don't count toward the sum.
+
+**An element that dies late enough can still pass for noise.** If it reads (0, 0) at just the last
+of the 22 steps above, ten bits are wrong once each, and `--tolerate 10` passes it. If the last steps
+command few bits to 1, a smaller N does. So keep N as low as the link allows.
 
 If any bits are tolerated, the report ends with their number and their elements.
 

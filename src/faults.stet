@@ -120,12 +120,31 @@ pub proof fn values_add_up(readbacks: [Readback], element: Int, bit: Bit) {
   compared_frames_add_up(readbacks, element, bit, true)
 }
 
-pub spec fn is_tolerated(readbacks: [Readback], element: Int, bit: Bit, tolerance: Int) -> Bool {
+// The three conditions for tolerating a bit.
+pub spec fn could_be_noise(readbacks: [Readback], element: Int, bit: Bit, tolerance: Int) -> Bool {
   frames = compared_frames(readbacks, element)
   0 < wrong_count(readbacks, element, bit) <= tolerance
     and fits_none(frames, bit)
     and is_mostly_right(frames, bit, false)
     and is_mostly_right(frames, bit, true)
+}
+
+// A bit's wrong frames only count as noise if it meets those conditions.
+pub spec fn noise_in(readbacks: [Readback], element: Int, bit: Bit, tolerance: Int) -> Int {
+  if could_be_noise(readbacks, element, bit, tolerance) {
+    wrong_count(readbacks, element, bit)
+  } else {
+    0
+  }
+}
+
+pub spec fn noise_total(readbacks: [Readback], element: Int, tolerance: Int) -> Int {
+  range_list(0, code_bits).sum(bit => noise_in(readbacks, element, bit, tolerance))
+}
+
+pub spec fn is_tolerated(readbacks: [Readback], element: Int, bit: Bit, tolerance: Int) -> Bool {
+  could_be_noise(readbacks, element, bit, tolerance)
+    and noise_total(readbacks, element, tolerance) <= tolerance
 }
 
 pub spec fn is_faulty(readbacks: [Readback], element: Int, bit: Bit, tolerance: Int) -> Bool {

@@ -28,7 +28,8 @@ data Options {
 
   // for a noisy link: tolerate a bit that's wrong in at most N compared frames, if no
   // wiring fault fits it and it has read right more often than wrong, both when
-  // commanded 0 and when commanded 1. N goes from 0 to 65535
+  // commanded 0 and when commanded 1. If such bits of one element, added together, were
+  // wrong more than N times, none of them is tolerated. N goes from 0 to 65535
   tolerate: u16 = 0,
 
   // leave the steps numbered below N out of the comparison. Their readings are never

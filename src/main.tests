@@ -141,6 +141,7 @@ test "--help explains --tolerate, and what a faulty bit exits with" with scenari
     expect help.contains("Exits with 1 if a bit is stuck or faulty")
     expect help.contains("--tolerate N for a noisy link")
     expect help.contains("right more often than wrong, both when commanded 0 and when commanded 1")
+    expect help.contains("added together, were wrong more than N times, none of them is tolerated")
   })
 }
 
@@ -386,6 +387,18 @@ fn plain_cause(fitting: [Text], wrong: [Sample]) -> Text {
   "is erratic"
 }
 
+// Returns the bit's number of wrong frames if it meets the three conditions, and otherwise 0.
+fn plain_noise(samples: [Sample], bit: Int, tolerance: Int) -> Int {
+  wrong = samples.filter(sample => sample.read != sample.asked)
+  is_mostly_right = [0, 1].all(value => {
+    samples.count(sample => sample.asked == value and sample.read == value)
+      > wrong.count(sample => sample.asked == value)
+  })
+
+  if wrong.size > tolerance or not is_mostly_right { return 0 }
+  if plain_wiring_faults(samples, bit).is_empty() { wrong.size } else { 0 }
+}
+
 // Returns the faulty bits' lines, and the element of each tolerated bit.
 fn plain_diagnosis(
   readings: [Reading],
@@ -394,18 +407,15 @@ fn plain_diagnosis(
 ) -> (List<Text>, List<Int>) {
   var lines = List<Text>(), tolerated = List<Int>()
   for element in 0..3 {
+    noisy =
+      List.filled_by(11, bit => plain_noise(plain_samples(readings, element, bit), bit, tolerance))
     for bit in 0..11 {
       start = "element {element}: {plain_bit_name(bit)} "
       samples = plain_samples(readings, element, bit)
       wrong = samples.filter(sample => sample.read != sample.asked)
       if wrong.is_empty() or findings.any(line => line.starts_with(start)) { continue }
       fitting = plain_wiring_faults(samples, bit)
-      is_mostly_right = [0, 1].all(value => {
-        samples.count(sample => sample.asked == value and sample.read == value)
-          > wrong.count(sample => sample.asked == value)
-      })
-
-      if wrong.size <= tolerance and fitting.is_empty() and is_mostly_right {
+      if noisy[bit] > 0 and noisy.sum() <= tolerance {
         tolerated.push(element)
       } else {
         evidence = "wrong in {wrong.size} of {samples.size} compared frames"

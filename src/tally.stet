@@ -389,13 +389,30 @@ fn Tally.is_mostly_right(self, element: Size, bit: Bit) -> Bool {
   asked_zero - wrong_at_zero > wrong_at_zero and asked_one - wrong_at_one > wrong_at_one
 }
 
-fn Tally.is_tolerated(self, element: Size, bit: Bit, tolerance: u16) -> Bool {
-  claim result == faults.is_tolerated(@readbacks, element, bit, tolerance)
+fn Tally.could_be_noise(self, element: Size, bit: Bit, tolerance: u16) -> Bool {
+  claim result == faults.could_be_noise(@readbacks, element, bit, tolerance)
 
   element < @frames.size
     and 0 < @wrong[element][bit] <= tolerance
     and @evidence[element].fits_none(bit)
     and @is_mostly_right(element, bit)
+}
+
+fn Tally.noise_total(self, element: Size, tolerance: u16) -> Int {
+  claim result == faults.noise_total(@readbacks, element, tolerance)
+
+  var total = 0
+  for bit in 0..code_bits {
+    if @could_be_noise(element, bit, tolerance) { total += @wrong[element][bit] }
+  }
+
+  total
+}
+
+fn Tally.is_tolerated(self, element: Size, bit: Bit, tolerance: u16) -> Bool {
+  claim result == faults.is_tolerated(@readbacks, element, bit, tolerance)
+
+  @could_be_noise(element, bit, tolerance) and @noise_total(element, tolerance) <= tolerance
 }
 
 fn Tally.fault(self, element: Size, bit: Bit, tolerance: u16) -> Faulty? {
@@ -445,7 +462,7 @@ spec fn Tally.has_diagnosed(
     }
 }
 
-// `tolerance` is the most frames that a bit can be wrong in and still be tolerated.
+// `tolerance` is the most times that an element's tolerated bits can be wrong, added together.
 pub fn Tally.diagnose(self, tolerance: u16) -> Diagnosis {
   claim every element: Size, bit: Bit {
     result.lists(element, bit) == faults.is_faulty(@readbacks, element, bit, tolerance)

@@ -107,9 +107,11 @@ stepped = [
     for e in range(ELEMENTS)
 ]
 
-# These frames come once, and each has a flipped bit under a good check byte.
+# These frames come once, and each has a flipped bit under a good check byte. Some elements get two
+# such bits.
 flipped = []
-for element in rng.sample(range(ELEMENTS), 300):
+noisy = rng.sample(range(ELEMENTS), 300)
+for element in noisy + noisy[:100]:
     bit = rng.randrange(11)
     for at in rng.sample(range(len(STEPS)), rng.randint(1, TOLERANCE + 1)):
         code = reads[at][element] ^ 1 << bit
@@ -129,6 +131,7 @@ def check(warm_up):
         if all(code == read for code, read, _ in own):
             continue
         frames = sum(times for _, _, times in own)
+        unstuck = []
         for bit, name in enumerate(NAMES):
             wrong = sum(times for code, read, times in own if (code ^ read) >> bit & 1)
             if wrong == 0:
@@ -149,9 +152,7 @@ def check(warm_up):
             leads = [0, 0]
             for code, read, times in own:
                 leads[code >> bit & 1] += -times if (code ^ read) >> bit & 1 else times
-            if wrong <= TOLERANCE and not fitting and min(leads) > 0:
-                tolerated.append(element)
-                continue
+            noise = wrong if wrong <= TOLERANCE and not fitting and min(leads) > 0 else 0
             if len(fitting) > 3:
                 cause = f"fits {len(fitting)} wiring faults"
             elif fitting:
@@ -159,7 +160,12 @@ def check(warm_up):
             else:
                 cause = f"sometimes sticks at {min(misread)}" if len(misread) == 1 else "is erratic"
             evidence = f"wrong in {wrong} of {frames} compared frames"
-            faulty_lines.append(f"element {element}: {name} {cause} ({evidence})")
+            unstuck.append((noise, f"element {element}: {name} {cause} ({evidence})"))
+        for noise, line in unstuck:
+            if noise > 0 and sum(count for count, _ in unstuck) <= TOLERANCE:
+                tolerated.append(element)
+            else:
+                faulty_lines.append(line)
 
     hidden = [
         element for element, own in enumerate(samples)
