@@ -168,6 +168,25 @@ pub proof fn is_one_of_three(readbacks: [Readback], element: Int, bit: Bit, tole
   compared_frames_were_read(readbacks, element, bit, true)
 }
 
+// If none of an element's bits is stuck or faulty, all that it got wrong is within the tolerance.
+pub proof fn is_all_noise(readbacks: [Readback], element: Int, tolerance: u16) {
+  claim wrong_total(readbacks, element) <= tolerance or any bit: Bit {
+    stuck.is_stuck_at(readbacks, element, bit, false)
+      or stuck.is_stuck_at(readbacks, element, bit, true)
+      or is_faulty(readbacks, element, bit, tolerance)
+  }
+
+  if every bit: Bit {
+    wrong_count(readbacks, element, bit) == 0 or is_tolerated(readbacks, element, bit, tolerance)
+  } {
+    prove every bit: Bit {
+      noise_in(readbacks, element, bit, tolerance) == wrong_count(readbacks, element, bit)
+    }
+
+    prove noise_total(readbacks, element, tolerance) == wrong_total(readbacks, element)
+  }
+}
+
 proof fn compared_frames_were_read(readbacks: [Readback], element: Int, bit: Bit, value: Bool) {
   claim if is_mostly_right(compared_frames(readbacks, element), bit, value) {
     readbacks.any(frame => frame.reads(element, bit, value))

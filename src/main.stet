@@ -260,6 +260,8 @@ fn print_findings(survey: Survey, tolerance: u16) -> u8 {
     if succeeds and result == 0 {
       faults.wrong_total(survey.tally.readbacks, element) <= tolerance
     }
+  } by {
+    faults.is_all_noise(survey.tally.readbacks, element, tolerance)
   }
 
   // Otherwise it passes just when every bit of every commanded element has read both ways, and no

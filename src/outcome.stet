@@ -68,7 +68,17 @@ proof fn bit_ignores_warm_up(readbacks: [Readback], element: Int, bit: Bit, tole
 
   compared_frames_are_later(readbacks, element)
   later = later_frames(readbacks)
-  prove faults.wrong_count(later, element, bit) == faults.wrong_count(readbacks, element, bit)
+  prove every other: Bit {
+    faults.wrong_count(later, element, other) == faults.wrong_count(readbacks, element, other)
+  }
+
+  prove every other: Bit {
+    faults.noise_in(later, element, other, tolerance)
+      == faults.noise_in(readbacks, element, other, tolerance)
+  }
+
+  prove faults.noise_total(later, element, tolerance)
+    == faults.noise_total(readbacks, element, tolerance)
   faults.is_one_of_three(readbacks, element, bit, tolerance)
   faults.is_one_of_three(later, element, bit, tolerance)
 }

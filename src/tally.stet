@@ -403,6 +403,10 @@ fn Tally.noise_total(self, element: Size, tolerance: u16) -> Int {
 
   var total = 0
   for bit in 0..code_bits {
+    invariant total
+      == range_list(0, bit).sum(done => faults.noise_in(@readbacks, element, done, tolerance))
+    invariant 0 <= total <= bit * 65_535
+
     if @could_be_noise(element, bit, tolerance) { total += @wrong[element][bit] }
   }
 
