@@ -95,6 +95,13 @@ these 22 steps, a bit that has one of the wiring faults fits no other.
 | 11 to 16 | 62, 61, 59, 55, 47, 31 | 31 |
 | 17 to 21 | 63 | 30, 29, 27, 23, 15 |
 
+**Stagger the steps:** at step S, give element E the codes of step (S + E) modulo 22. Each element
+still gets all 22. Neighbors that are commanded alike send equal records, which cancel in the `bytes`
+format's XOR, so a burst that wipes out two of them gets past the check byte. With eight elements
+commanded alike, four zeroed bytes failed a healthy array, with exit 1, at 296 of 525 positions.
+Staggered, that fell to 1. At 45 others the burst cost two frames that could hide a short, which
+exits with 3, and another capture makes up for that.
+
 **A swap or a short can't show between bits that are always commanded alike.** A log of just all
 zeros and all ones, like the example's, passes an array that has one, and exits with 0.
 

@@ -1413,3 +1413,28 @@ test "an element's noisy bits share the tolerance, and its stuck and other fault
     expect check(log, capture, "--tolerate 2") == CommandResult { exit_code: 1, stdout }
   })
 }
+
+// Zeroes four bytes at each position of a healthy sweep of eight elements, and returns how many
+// runs exit with each code. Each element is `stagger` steps ahead of the one before it.
+fn exit_codes_after_burst(stagger: Size) -> [Int; 4] {
+  log = List.filled_by(8, element => walk_log(element, ahead: stagger * element)).join("")
+  var capture = List<u8>(), counts = [0; 4]
+  for step in 0..22 {
+    read = List.filled_by(8, element => Code(walk[(step + stagger * element) % 22]))
+    capture += frame_from(:bytes, u16(step), 0, read)
+  }
+
+  for at in 0..=capture.size - 4 {
+    counts[check(log, concat([capture[..at], [0, 0, 0, 0], capture[at + 4..]])).exit_code] += 1
+  }
+
+  counts
+}
+
+test "a burst seldom fails a healthy array if the 22 steps are staggered" with scenarios {
+  set_time_limit(120s)
+  with_tool(() => {
+    expect exit_codes_after_burst(stagger: 0) == [226, 296, 0, 3]
+    expect exit_codes_after_burst(stagger: 1) == [479, 1, 0, 45]
+  })
+}
