@@ -1,12 +1,7 @@
 # Notes
 
 ## Open questions about the spec
-Should a warm-up reading keep a bit from being named stuck? Today it does. SPEC.md names a bit stuck
-at one only if it reads one in *every* frame (rule 1), and the ticket for `--warm-up` doesn't lift
-that. So if a controller reads back zeros in the warm-up, a bit that reads 1 in all the later frames,
-even when commanded 0, is listed as faulty (`sometimes sticks at 1`) and as untested, and not as
-stuck. The run exits with 1 either way. To have it named stuck, rule 1 would have to say "every frame
-after the warm-up".
+None.
 
 ## Rules that must always hold
 1. A bit is named stuck at one only if it reads one in every frame, and I asked for zero at least

@@ -1438,3 +1438,21 @@ test "a burst seldom fails a healthy array if the 22 steps are staggered" with s
     expect exit_codes_after_burst(stagger: 1) == [479, 1, 0, 45]
   })
 }
+
+test "a warm-up frame is one of the frames that a stuck bit has to read the same in"
+    with scenarios {
+  capture = wide_frame(0) + wide_reading(1, [(5, 4, 0)]) + wide_reading(2, [(5, 63, 31)])
+  stdout = """
+    frames in cap: 3 decoded, {nothing_dropped}
+    readings: 1 as commanded, 1 different, 122 with no command, 62 in the warm-up
+    phase bit 2 is untested in elements: 5
+    stuck bits: 0
+    faulty bits: 1
+    element 5: phase bit 2 sometimes sticks at 1 (wrong in 1 of 2 compared frames)
+
+    """
+  with_tool(() => {
+    expect check("1 5 0 0\n2 5 63 31\n", capture, "--warm-up 1")
+      == CommandResult { exit_code: 1, stdout }
+  })
+}
