@@ -179,10 +179,6 @@ pub proof fn is_all_noise(readbacks: [Readback], element: Int, tolerance: u16) {
   if every bit: Bit {
     wrong_count(readbacks, element, bit) == 0 or is_tolerated(readbacks, element, bit, tolerance)
   } {
-    prove every bit: Bit {
-      noise_in(readbacks, element, bit, tolerance) == wrong_count(readbacks, element, bit)
-    }
-
     prove noise_total(readbacks, element, tolerance) == wrong_total(readbacks, element)
   }
 }

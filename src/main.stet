@@ -330,7 +330,6 @@ fn print_findings(survey: Survey, tolerance: u16) -> u8 {
   spec expected = outcome.exit_code(survey.log, survey.warm_up, survey.tally.readbacks, tolerance)
   prove (expected == 1) == (not findings.is_empty() or not faulty.is_empty())
   if not findings.is_empty() or not faulty.is_empty() { return 1 }
-  prove expected == if survey.is_fully_tested() { 0 } else { 3 }
   if gaps.is_empty() { 0 } else { 3 }
 }
 

@@ -87,6 +87,7 @@ proof fn compared_frames_are_later(readbacks: [Readback], element: Int) {
   claim faults.compared_frames(later_frames(readbacks), element)
     == faults.compared_frames(readbacks, element)
 
+  // A warm-up frame has no commands, so leaving it out loses no compared frame.
   filter_flat_map(
     readbacks,
     frame => not frame.is_warm_up,

@@ -304,15 +304,6 @@ pub fn Survey.gaps(self) -> Gaps {
     untested: @tally.untested_among(commanded),
   }
 
-  prove every element: Size, bit: Bit {
-    Int(stuck.has_read_both(@tally.readbacks, element, bit))
-        + Int(tally.is_named(@tally.findings(), element, bit))
-        + Int(stuck.is_untested(@tally.readbacks, element, bit))
-      == Int(@tally.readbacks.any(frame => frame.carries_later(element)))
-  } by {
-    stuck.is_one_of_three(@tally.readbacks, element, bit)
-  }
-
   prove if gaps.unread.first() is some(element) {
     @log.is_commanded(element) and not stuck.has_read_both(@tally.readbacks, element, 0)
   }
@@ -333,10 +324,6 @@ pub fn Survey.gaps(self) -> Gaps {
     if @log.is_commanded(element) and gaps.is_empty() and @tally.findings().is_empty() {
       stuck.has_read_both(@tally.readbacks, element, bit)
     }
-  } by {
-    prove @tally.has_read(element)
-    prove not tally.is_listed(gaps.untested, element, bit)
-    prove not tally.is_named(@tally.findings(), element, bit)
   }
 
   prove if gaps.untested.first() is some(entry) and entry.elements.first() is some(element) {

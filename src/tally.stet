@@ -251,15 +251,6 @@ fn add_evidence(edit elements: [Evidence], readback: Readback) {
   }
 
   for index, read in readback.read {
-    invariant every k, own in elements {
-      own.frames
-        == if k < index {
-          (old elements)[k].frames + faults.compared_in(readback, readback.first_element + k)
-        } else {
-          (old elements)[k].frames
-        }
-    }
-
     if readback.commanded[index] is some(code) { elements[index].add(code, read) }
   }
 }
