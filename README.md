@@ -60,7 +60,7 @@ So a lost frame that others make up for still passes.
 
 A tolerated bit doesn't affect the exit code.
 
-Captures are read a piece at a time, so their size doesn't affect its memory. It takes about half a
+Captures are read a piece at a time, so their size doesn't affect its memory. It takes about a
 second for 78 MB of frames from 65,536 elements.
 
 ## Faulty bits
@@ -233,6 +233,7 @@ frames" above.
 - An element that always read what it was commanded is never named stuck.
 - The elements listed as never read back are just those that the log commands and no decoded frame
   carries after the warm-up.
+- The elements in which lost frames could hide a short are just those that the rule above lists.
 - The bits listed as untested are just those of commanded elements that the rules above call
   untested. Each bit of a commanded element that was read back after the warm-up is just one of
   these: seen both ways in compared frames, named stuck, or listed as untested.
@@ -247,14 +248,21 @@ frames" above.
 
 A check *finishes* if it exits with 0, 1 or 3.
 - A check only finishes after it has written a line for each stuck, faulty or untested bit, any count
-  of tolerated bits, and any list of elements never read back.
+  of tolerated bits, and any list of elements that were never read back or could hide a short.
 - A check that finishes exits with 1 just when a bit is stuck or faulty. Otherwise it exits with 0 if
-  every bit of every commanded element has read both 0 and 1 in compared frames, and with 3 if not.
-- A check never exits with 0 if a bit was wrong in more compared frames than `--tolerate` allows.
+  every bit of every commanded element has read both 0 and 1 in compared frames and no lost frames
+  could hide a short, and with 3 if not.
+- If the frames that were decoded arrived unaltered, then a stuck bit or a wiring fault that the log's
+  steps after the warm-up would show never exits with 0, whichever frames were lost and whatever
+  `--tolerate` says.
+- A check that finishes exits with 1 if a bit is really stuck and some compared frames would show it,
+  so long as damage altered at most one of that bit's readings for every two such frames.
+- A check never exits with 0 if an element's bits, added together, were wrong more often than
+  `--tolerate` allows.
 - If no reading after the warm-up had a command, the check exits with 2, and says nothing about any
   bit, not even "stuck bits: 0".
 - The codes in the decoded warm-up frames never change the exit code of a check that finishes. It
-  follows from the log, `--tolerate` and the later frames alone.
+  follows from the log, the options and the later frames alone.
 
 **Damaged input**
 - No input makes the tool's own code index out of range or overflow, apart from the counts below.
@@ -271,11 +279,12 @@ A check *finishes* if it exits with 0, 1 or 3.
 - That the verdict rests on all the captures' frames is proved for runs whose captures are all files.
   When one is `-`, that's only tested.
 - They rely on the claims of Stet's own libraries, such as the one that searches for the sync words.
-- Exit 0 doesn't mean that every command was checked. A step that was never read back isn't reported.
+- Exit 0 doesn't mean that every command was checked. A step that was never read back isn't reported
+  if other frames make up for it. Nor is an element that the log doesn't command at all.
 
 ## What's checked as it runs
 
-- That the 64-bit counts of frames, readings, wrong bits and log lines don't overflow.
+- That the 64-bit counts of frames, readings, bits and log lines don't overflow.
 
 ## What's only tested
 
@@ -287,6 +296,7 @@ A check *finishes* if it exits with 0, 1 or 3.
   numbers, that the counts of frames, readings and faulty bits are printed, and that no line is extra
   or repeated. A plain model checks the whole report on generated logs and captures.
 - That the 22 steps tell all the wiring faults apart, by trying each fault on each bit.
+- The figures for a burst on the 22 steps, staggered and not.
 - That no single flipped bit on the link passes an array with a stuck bit, in a short capture of
   each format.
 - The command line, including which values `--tolerate` and `--warm-up` take, and that an input which

@@ -1,4 +1,5 @@
-// Works out why a bit reads wrong, from masks that sum up its element's compared frames.
+// Works out why a bit reads wrong, and what was left untried, from masks that sum up its element's
+// compared frames.
 import ./codes { Bit, Code, code_bits }
 import ./faults { Cause, Compared, WiringFault }
 

@@ -1,5 +1,5 @@
 // The ways in which a bit that isn't stuck can read wrong, and the rules for them in their plain
-// form, which look at one bit of each frame.
+// form, which look at one bit of each frame. So does the rule for a short that could be hidden.
 import ./codes { Bit, Code, code_bits }
 import ./command_log { CommandLog }
 import ./stuck { Readback }

@@ -16,7 +16,7 @@ pub type Tally {
   wrong: List<[Int; code_bits]> = [],  // How often each bit has differed from its command.
   asked_one: List<[Int; code_bits]> = [],  // How often each bit has been commanded 1.
   wrong_at_one: List<[Int; code_bits]> = [],  // How often it has read 0 when commanded 1.
-  evidence: List<Evidence> = [],  // What its compared frames say about causes.
+  evidence: List<Evidence> = [],  // What its compared frames have shown.
   pub readonly readbacks: ProofOnly<List<Readback>> = proof_only([]),  // All that were added.
 }
   where seen_one.size == frames.size,
