@@ -119,6 +119,13 @@ pub fn Evidence.cause(self, bit: Bit) -> Cause {
   claim result.is_true_of(@frames, bit)
 
   fitting = faults.wiring_faults.filter(fault => @fits(bit, fault))
+
+  // These steps keep the proof quick.
+  prove fitting == faults.wiring_faults.filter(fault => faults.fits(@frames, bit, fault))
+  prove every fault: WiringFault { fitting.has(fault) == faults.fits(@frames, bit, fault) }
+  prove @was_wrong(bit, false) == not faults.wrong_readings_are(@frames, bit, false)
+  prove @was_wrong(bit, true) == not faults.wrong_readings_are(@frames, bit, true)
+
   if fitting.size > faults.max_named_faults { return :many_wiring_faults(fitting.size) }
   if not fitting.is_empty() { return :wiring(fitting) }
   if @was_wrong(bit, false) and @was_wrong(bit, true) { return :erratic }
