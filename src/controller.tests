@@ -1,9 +1,19 @@
 // A plain element controller for the tests. It writes frames a bit at a time, as README.md
 // describes them, and shares no table or arithmetic with the decoder.
-import ./codes { Attenuator, Phase }
+import ./codes { Attenuator, Code, Phase }
 import ./formats { Format }
 
 pub data Setting { phase: Phase, attenuator: Attenuator }
+
+pub fn code_of(phase: Phase, attenuator: Attenuator) -> Code { phase + 64 * attenuator }
+pub fn setting_of(code: Code) -> Setting { Setting { phase: code % 64, attenuator: code / 64 } }
+
+pub const zeros: Code = 0
+pub const ones: Code = 0x7ff
+
+// README.md's 22 steps, which walk a single one across the bits, and then a single zero.
+pub const walk: List<Code> = List.filled_by(11, bit => Code(u16(1) << bit))
+  + List.filled_by(11, bit => Code((u16(1) << bit) ^ ones))
 
 pub fn sync_word(format: Format) -> List<u8> {
   match format {
@@ -60,4 +70,14 @@ pub fn body(format: Format, contents: [u8]) -> List<u8> {
 
 pub fn frame(format: Format, contents: [u8]) -> List<u8> {
   sync_word(format) + body(format, contents)
+}
+
+// The frame in which the elements from `first` on read these codes.
+pub fn frame_of(step: Int, first: Int, read: [Code], format: Format = :bytes) -> List<u8> {
+  frame(format, payload(format, u16(step), u16(first), read.map(setting_of)))
+}
+
+pub fn with_bad_check(take sent: List<u8>) -> List<u8> {
+  sent[sent.size - 1] ^= 1
+  sent
 }

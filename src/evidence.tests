@@ -1,3 +1,5 @@
+import ./controller { walk }
+
 // Each frame is what was commanded, and then what was read.
 fn evidence_of(frames: [(Code, Code)]) -> Evidence {
   var evidence = Evidence.new()
@@ -5,19 +7,11 @@ fn evidence_of(frames: [(Code, Code)]) -> Evidence {
   evidence
 }
 
-// A single one is walked across the bits, and then a single zero. `reads` says what this bit reads
-// for each command, and the other bits are healthy.
+// `reads` says what this bit reads for each of the 22 steps' commands. The other bits are healthy.
 fn cause_after_walk(bit: Bit, reads: fn(Code) -> Bool) -> Cause {
-  var evidence = Evidence.new()
-  for background in [u16(0), 0x7ff] {
-    for walked in 0..code_bits {
-      code = background ^ (u16(1) << walked)
-      mask = u16(1) << bit
-      evidence.add(code, if reads(code) { code | mask } else { code & ~mask })
-    }
-  }
-
-  evidence.cause(bit)
+  mask = u16(1) << bit
+  evidence_of(walk.map(code => (code, Code(if reads(code) { code | mask } else { code & ~mask }))))
+    .cause(bit)
 }
 
 test "a walking one and a walking zero tell all the wiring faults apart" {
@@ -68,8 +62,6 @@ test "a bit that a wiring fault fits can't be put down to noise" {
 }
 
 test "of the 22 steps, only one bit's one and another's zero can't both be lost" {
-  ones = List.filled_by(code_bits, bit => u16(1) << bit)
-  walk = ones + ones.map(code => code ^ 0x7ff)
   for second in 0..22 {
     for first in 0..second {
       kept = walk.filter(code => code != walk[first] and code != walk[second])

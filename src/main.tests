@@ -1,37 +1,13 @@
 // These tests run the real main on a simulated machine.
 import server/scenarios { CommandResult, run_command, write_file }
 import ./codes { Code }
-import ./controller { Setting }
+import ./controller { code_of, frame_of, ones, walk, with_bad_check, zeros }
 import ./formats { Format }
 
 // Elements 4 and 5 are commanded to all zeros at step 0, and to all ones at step 1.
 fn with_tool(scene: fn()) {
   log = "0 4 0 0\r\n0 5 0 0\n1 4 63 31\n1 5 63 31"
   scenarios.run(main, autostart: false, files: [("log", log)], scene)
-}
-
-// Element 4 reads what it's commanded, and element 5 reads these codes.
-fn frame_of(
-  format: Format,
-  step: u16,
-  phase: codes.Phase,
-  attenuator: codes.Attenuator,
-) -> List<u8> {
-  healthy = if step == 0 {
-    Setting { phase: 0, attenuator: 0 }
-  } else {
-    Setting { phase: 63, attenuator: 31 }
-  }
-
-  controller.frame(format, controller.payload(format, step, 4, [
-    healthy,
-    Setting { phase, attenuator },
-  ]))
-}
-
-fn frame_from(format: Format, step: u16, first: u16, read: [Code]) -> List<u8> {
-  settings = read.map(code => Setting { phase: code % 64, attenuator: code / 64 })
-  controller.frame(format, controller.payload(format, step, first, settings))
 }
 
 const nothing_dropped = "0 with a bad check byte, 0 malformed, 0 cut short"
@@ -53,7 +29,7 @@ test "a healthy array exits with 0" with scenarios {
       stuck bits: 0
 
       """
-    capture = frame_of(:bytes, 0, 0, 0) + frame_of(:packed, 1, 63, 31)
+    capture = frame_of(0, 4, [zeros, zeros]) + frame_of(1, 4, [ones, ones], :packed)
     expect run_command("log -", input: capture) == CommandResult { stdout }
   })
 }
@@ -61,8 +37,12 @@ test "a healthy array exits with 0" with scenarios {
 test "stuck bits are judged over all the captures, and exit with 1" with scenarios {
   with_tool(() => {
     // Phase bit 0 looks stuck in a, but it moves in b, so it's only faulty.
-    write_file("a", frame_of(:words, 0, 5, 0) + frame_of(:packed, 1, 63, 15))
-    write_file("b", frame_of(:bytes, 0, 4, 0))
+    write_file(
+      "a",
+      frame_of(0, 4, [zeros, code_of(5, 0)], :words)
+        + frame_of(1, 4, [ones, code_of(63, 15)], :packed),
+    )
+    write_file("b", frame_of(0, 4, [zeros, code_of(4, 0)]))
     stdout = """
       frames in a: 2 decoded, {nothing_dropped}
       frames in b: 1 decoded, {nothing_dropped}
@@ -81,9 +61,9 @@ test "stuck bits are judged over all the captures, and exit with 1" with scenari
 test "a frame doesn't run on into the next capture, and nothing compared is an error"
     with scenarios {
   with_tool(() => {
-    frame = frame_of(:bytes, 0, 1, 0)
+    frame = frame_of(0, 4, [zeros, code_of(1, 0)])
     write_file("a", frame[..5])
-    write_file("b", frame[5..] + frame_of(:bytes, 2, 0, 0))
+    write_file("b", frame[5..] + frame_of(2, 4, [ones, zeros]))
     stdout = """
       frames in a: 0 decoded, 0 with a bad check byte, 0 malformed, 1 cut short
       frames in b: 1 decoded, {nothing_dropped}
@@ -106,7 +86,7 @@ test "elements that no frame carries are listed" with scenarios {
       stuck bits: 0
 
       """
-    expect run_command("wide -", input: frame_of(:words, 0, 0, 0))
+    expect run_command("wide -", input: frame_of(0, 4, [zeros, zeros], :words))
       == CommandResult { exit_code: 3, stdout }
   })
 }
@@ -115,7 +95,9 @@ test "no flipped bit on the link passes an array that has a stuck bit" with scen
   format = each(Format.all)
   with_tool(() => {
     // Phase bit 2 of element 5 is stuck at 1, and only the first frame shows it.
-    capture = frame_of(format, 0, 4, 0) + frame_of(format, 1, 63, 31) + frame_of(format, 2, 4, 0)
+    capture = frame_of(0, 4, [zeros, code_of(4, 0)], format)
+      + frame_of(1, 4, [ones, ones], format)
+      + frame_of(2, 4, [ones, code_of(4, 0)], format)
     expect run_command("log -", input: capture).exit_code == 1
     for at in 0..8 * capture.size {
       var damaged = copy capture
@@ -171,7 +153,7 @@ test "the longest warm-up leaves just the last step" with scenarios {
       stuck bits: 0
 
       """
-    capture = frame_from(:bytes, 65_535, 4, [0]) + frame_from(:bytes, 65_534, 4, [0x7ff])
+    capture = frame_of(65_535, 4, [0]) + frame_of(65_534, 4, [0x7ff])
     expect run_command("--warm-up 65535 log -", input: capture)
       == CommandResult { exit_code: 3, stdout }
   })
@@ -186,7 +168,7 @@ test "nothing is compared if every step is in the warm-up" with scenarios {
       """
     reason = "no decoded reading has a command in the log, apart from any in the warm-up"
     stderr = "stuckbits: nothing was compared, since {reason}\n"
-    capture = frame_of(:bytes, 0, 0, 0) + frame_of(:packed, 1, 63, 31)
+    capture = frame_of(0, 4, [zeros, zeros]) + frame_of(1, 4, [ones, ones], :packed)
     expect run_command("--warm-up 2 log -", input: capture)
       == CommandResult { exit_code: 2, stdout, stderr }
   })
@@ -204,9 +186,7 @@ test "a bit that only moved in the warm-up isn't named stuck, but is faulty" wit
       element 5: phase bit 2 sometimes sticks at 1 (wrong in 1 of 2 compared frames)
 
       """
-    capture = frame_from(:bytes, 0, 5, [0])
-      + frame_from(:bytes, 1, 5, [4])
-      + frame_from(:bytes, 2, 5, [0x7ff])
+    capture = frame_of(0, 5, [0]) + frame_of(1, 5, [4]) + frame_of(2, 5, [0x7ff])
     expect run_command("--warm-up 1 --tolerate 65535 log -", input: capture)
       == CommandResult { exit_code: 1, stdout }
   })
@@ -230,7 +210,7 @@ test "the log's warm-up steps are still checked, and their elements have to be t
       stuck bits: 0
 
       """
-    capture = frame_from(:bytes, 1, 4, [0, 0]) + frame_from(:bytes, 2, 4, [0x7ff])
+    capture = frame_of(1, 4, [0, 0]) + frame_of(2, 4, [0x7ff])
     expect run_command("--warm-up 1 log -", input: capture)
       == CommandResult { exit_code: 3, stdout }
   })
@@ -238,7 +218,7 @@ test "the log's warm-up steps are still checked, and their elements have to be t
 
 test "a tolerance that isn't a number from 0 to 65535 is a wrong command line" with scenarios {
   with_tool(() => {
-    capture = frame_of(:bytes, 0, 0, 0) + frame_of(:bytes, 1, 63, 31)
+    capture = frame_of(0, 4, [zeros, zeros]) + frame_of(1, 4, [ones, ones])
     for good in ["0", "65535"] {
       expect run_command("--tolerate {good} log -", input: capture).exit_code == 0
     }
@@ -260,14 +240,14 @@ test "a comment ends with its line, in a log whose lines end with CR" with scena
       element 5: phase bit 2 is stuck at 1 (frames that show it: 1 of 2)
 
       """
-    capture = frame_of(:bytes, 0, 4, 0) + frame_of(:bytes, 1, 63, 31)
+    capture = frame_of(0, 4, [zeros, code_of(4, 0)]) + frame_of(1, 4, [ones, ones])
     expect run_command("log -", input: capture) == CommandResult { exit_code: 1, stdout }
   })
 }
 
 test "a frame is found wherever a piece of the capture ends in it" with scenarios {
   with_tool(() => {
-    frame = frame_of(:packed, 0, 0, 0)
+    frame = frame_of(0, 4, [zeros, zeros], :packed)
     for before_end in 0..=frame.size {
       write_file("a", List.filled(piece_size - before_end, u8(0)) + frame)
       expect run_command("log a").stdout.starts_with("frames in a: 1 decoded, {nothing_dropped}\n")
@@ -296,26 +276,19 @@ type Fate = good | bad_check | malformed | inside_another
 type Sent { format: Format, step: Few, first: Few, read: Codes, fate: Fate }
 type Sending { frames: List<Sent>, is_cut_short: Bool } where frames.size <= 8
 
-fn bytes_of(sent: Sent) -> List<u8> {
-  settings = sent.read.map(code => Setting { phase: code % 64, attenuator: code / 64 })
-  payload = controller.payload(sent.format, sent.step, sent.first, settings)
-  frame = controller.frame(sent.format, payload)
-  match sent.fate {
+fn Sent.as_received(self) -> List<u8> {
+  frame = frame_of(@step, @first, @read, @format)
+  match @fate {
     :good => frame
     :bad_check => with_bad_check(frame)
-    :malformed => controller.frame(sent.format, payload[..3])
+    :malformed => controller.frame(@format, controller.payload(@format, @step, @first, [])[..3])
     :inside_another => with_bad_check(controller.frame(:words, frame))
   }
 }
 
-fn with_bad_check(take frame: List<u8>) -> List<u8> {
-  frame[frame.size - 1] ^= 0x10
-  frame
-}
-
 // Half a sync word comes before each frame, as noise.
 fn capture_of(sending: Sending) -> List<u8> {
-  whole = sending.frames.flat_map(sent => concat([[0x1a, 0xcf], bytes_of(sent)]))
+  whole = sending.frames.flat_map(sent => concat([[0x1a, 0xcf], sent.as_received()]))
   if sending.is_cut_short { whole + [0xeb, 0x90, 4, 0] } else { whole }
 }
 
@@ -598,15 +571,14 @@ test "the codes that are read in the warm-up never change the exit code" (
     rest: Code = if at == 0 { 0x7ff ^ (u16(1) << bit) } else { 0 }
     code = rest | (u16(Int(is_asked)) << bit)
     log.add("{at + 2} 4 {code % 64} {code / 64}\n")
-    later_frames += frame_from(:words, u16(at + 2), 4, [rest | (u16(Int(is_read)) << bit)])
+    later_frames += frame_of(at + 2, 4, [rest | (u16(Int(is_read)) << bit)], :words)
   }
 
   with_tool(() => {
     options = "--warm-up 2 --tolerate {tolerance}"
     exit_code = check(log, later_frames, options).exit_code
     for read in [stale, other_stale] {
-      capture =
-        frame_from(:bytes, 0, 4, [read[0]]) + later_frames + frame_from(:packed, 1, 4, [read[1]])
+      capture = frame_of(0, 4, [read[0]]) + later_frames + frame_of(1, 4, [read[1]], :packed)
       expect check(log, capture, options).exit_code == exit_code
     }
   })
@@ -658,8 +630,7 @@ test "every command in the log's file counts, however its lines are written" (
 
     """
 
-  capture =
-    frame_from(:bytes, 0, 0, read) + frame_from(:bytes, 1, 0, read.map(code => code ^ 0x7ff))
+  capture = frame_of(0, 0, read) + frame_of(1, 0, read.map(code => code ^ 0x7ff))
   with_tool(() => {
     write_file("log", concat([log_bytes(log), inverse, last_line]))
     expect run_command("log -", input: capture) == CommandResult { stdout }
@@ -859,10 +830,6 @@ fn wide_reading(step: Int, read: [(Size, u16, u16)]) -> List<u8> {
     }),
   )
 }
-
-// README.md's 22 steps.
-const walk: List<u16> =
-  List.filled_by(11, bit => u16(1) << bit) + List.filled_by(11, bit => (u16(1) << bit) ^ 0x7ff)
 
 // Commands the element to the 22 steps, beginning with the codes of step `ahead`.
 fn walk_log(element: Size, ahead: Size = 0) -> Text {
@@ -1421,7 +1388,7 @@ fn exit_codes_after_burst(stagger: Size) -> [Int; 4] {
   var capture = List<u8>(), counts = [0; 4]
   for step in 0..22 {
     read = List.filled_by(8, element => Code(walk[(step + stagger * element) % 22]))
-    capture += frame_from(:bytes, u16(step), 0, read)
+    capture += frame_of(step, 0, read)
   }
 
   for at in 0..=capture.size - 4 {
