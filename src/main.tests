@@ -124,98 +124,22 @@ test "--help explains --warm-up" with scenarios {
   })
 }
 
-test "a warm-up that isn't a number from 0 to 65535 is a wrong command line" with scenarios {
+test "--tolerate and --warm-up only take a number from 0 to 65535" with scenarios {
+  option = each("--tolerate", "--warm-up")
+  capture = frame_of(0, 4, [zeros, zeros]) + frame_of(1, 4, [ones, ones])
   with_tool(() => {
-    for bad in ["-1", "65536", "18446744073709551616", "1.5", "two", ""] {
-      ran = run_command("log - --warm-up {bad}")
-      expect ran.exit_code == 2 and ran.stdout == "" and ran.stderr.contains("warm-up")
-    }
-  })
-}
+    stderr = "stuckbits: {option} must be from 0 to 65535 (see --help)\n"
+    expect run_command("{option} 65536 log -", input: capture)
+      == CommandResult { exit_code: 2, stderr }
 
-test "the longest warm-up leaves just the last step" with scenarios {
-  with_tool(() => {
-    write_file("log", "65534 4 0 0\n65535 4 0 0\n")
-    stdout = """
-      frames in -: 2 decoded, {nothing_dropped}
-      readings: 1 as commanded, 0 different, 0 with no command, 1 in the warm-up
-      {all_untested("4")}
-      stuck bits: 0
-
-      """
-    capture = frame_of(65_535, 4, [0]) + frame_of(65_534, 4, [0x7ff])
-    expect run_command("--warm-up 65535 log -", input: capture)
-      == CommandResult { exit_code: 3, stdout }
-  })
-}
-
-test "nothing is compared if every step is in the warm-up" with scenarios {
-  with_tool(() => {
-    stdout = """
-      frames in -: 2 decoded, {nothing_dropped}
-      readings: 0 as commanded, 0 different, 0 with no command, 4 in the warm-up
-
-      """
-    reason = "no decoded reading has a command in the log, apart from any in the warm-up"
-    stderr = "stuckbits: nothing was compared, since {reason}\n"
-    capture = frame_of(0, 4, [zeros, zeros]) + frame_of(1, 4, [ones, ones], :packed)
-    expect run_command("--warm-up 2 log -", input: capture)
-      == CommandResult { exit_code: 2, stdout, stderr }
-  })
-}
-
-test "a bit that only moved in the warm-up isn't named stuck, but is faulty" with scenarios {
-  with_tool(() => {
-    write_file("log", "0 5 0 0\n1 5 0 0\n2 5 63 31\n")
-    stdout = """
-      frames in -: 3 decoded, {nothing_dropped}
-      readings: 1 as commanded, 1 different, 0 with no command, 1 in the warm-up
-      phase bit 2 is untested in elements: 5
-      stuck bits: 0
-      faulty bits: 1
-      element 5: phase bit 2 sometimes sticks at 1 (wrong in 1 of 2 compared frames)
-
-      """
-    capture = frame_of(0, 5, [0]) + frame_of(1, 5, [4]) + frame_of(2, 5, [0x7ff])
-    expect run_command("--warm-up 1 --tolerate 65535 log -", input: capture)
-      == CommandResult { exit_code: 1, stdout }
-  })
-}
-
-test "the log's warm-up steps are still checked, and their elements have to be tested"
-    with scenarios {
-  with_tool(() => {
-    write_file("log", "0 4 0 0\n0 4 1 0\n")
-    expect run_command("--warm-up 1 log -") == CommandResult {
-      exit_code: 2,
-      stderr: "stuckbits: log:2: an earlier line gives this element other codes at the same step\n",
+    for bad in ["-1", "18446744073709551616", "1.5", "two", ""] {
+      ran = run_command("log - {option} {bad}", input: capture)
+      expect ran.exit_code == 2 and ran.stdout == "" and ran.stderr.contains(option)
     }
 
-    write_file("log", "0 5 0 0\n0 6 0 0\n1 4 0 0\n2 4 63 31\n")
-    stdout = """
-      frames in -: 2 decoded, {nothing_dropped}
-      readings: 2 as commanded, 0 different, 1 with no command, 0 in the warm-up
-      elements commanded but never read back: 6
-      {all_untested("5")}
-      stuck bits: 0
-
-      """
-    capture = frame_of(1, 4, [0, 0]) + frame_of(2, 4, [0x7ff])
-    expect run_command("--warm-up 1 log -", input: capture)
-      == CommandResult { exit_code: 3, stdout }
-  })
-}
-
-test "a tolerance that isn't a number from 0 to 65535 is a wrong command line" with scenarios {
-  with_tool(() => {
-    capture = frame_of(0, 4, [zeros, zeros]) + frame_of(1, 4, [ones, ones])
-    for good in ["0", "65535"] {
-      expect run_command("--tolerate {good} log -", input: capture).exit_code == 0
-    }
-
-    for bad in ["-1", "65536", "18446744073709551616", "1.5", "two", ""] {
-      ran = run_command("log - --tolerate {bad}", input: capture)
-      expect ran.exit_code == 2 and ran.stdout == "" and ran.stderr.contains("tolerate")
+    // warm_up.tests has the longest warm-up.
+    for good in ["{option} 0", "--tolerate 65535"] {
+      expect run_command("{good} log -", input: capture).exit_code == 0
     }
   })
 }
@@ -256,34 +180,6 @@ test "bad input exits with 2" with scenarios {
     expect run_command(each("x -", "log x"))
       == CommandResult { exit_code: 2, stderr: "stuckbits: \"x\": no such file or folder\n" }
     expect run_command("log").exit_code == 2
-  })
-}
-
-type Tolerance = u16 where it < 3
-
-// After the warm-up, each code is healthy but for one bit, which can read and be commanded anyhow.
-test "the codes that are read in the warm-up never change the exit code" (
-  stale: [Code; 2],
-  other_stale: [Code; 2],
-  later: [(Bool, Bool); 3],
-  bit: codes.Bit,
-  tolerance: Tolerance,
-) with scenarios {
-  var log = "0 4 0 0\n", later_frames = List<u8>()
-  for at, (is_asked, is_read) in later {
-    rest: Code = if at == 0 { 0x7ff ^ (u16(1) << bit) } else { 0 }
-    code = rest | (u16(Int(is_asked)) << bit)
-    log.add("{log_line(at + 2, 4, code)}\n")
-    later_frames += frame_of(at + 2, 4, [rest | (u16(Int(is_read)) << bit)], :words)
-  }
-
-  with_tool(() => {
-    options = "--warm-up 2 --tolerate {tolerance}"
-    exit_code = check(log, later_frames, options).exit_code
-    for read in [stale, other_stale] {
-      capture = frame_of(0, 4, [read[0]]) + later_frames + frame_of(1, 4, [read[1]], :packed)
-      expect check(log, capture, options).exit_code == exit_code
-    }
   })
 }
 
@@ -723,15 +619,6 @@ test "no tolerance covers a stuck bit, or one that only moved with no command" w
   })
 }
 
-test "a tolerance of 65536 is refused before anything is printed" with scenarios {
-  log = log_of([4, 5, 6, 9], [(0, 0), (63, 31)])
-  capture = wide_frame(0) + wide_reading(1, [(4, 63, 31), (5, 63, 31), (6, 63, 31), (9, 63, 31)])
-  stderr = "stuckbits: --tolerate must be from 0 to 65535 (see --help)\n"
-  with_tool(() => {
-    expect check(log, capture, "--tolerate 65536") == CommandResult { exit_code: 2, stderr }
-  })
-}
-
 test "a tolerated bit doesn't change exit code 3" with scenarios {
   capture =
     wide_frame(0) + wide_reading(1, [(4, 63, 15)]) + wide_reading(0, [(4, 1, 0)]) + wide_frame(0)
@@ -749,170 +636,6 @@ test "a tolerated bit doesn't change exit code 3" with scenarios {
   })
 }
 
-// Element 5 is commanded to phase 1 at step 0, and reads zeros.
-fn check_slow_start(options: Str) -> CommandResult {
-  capture = wide_frame(0) + wide_frame(1) + wide_reading(2, [(5, 63, 31)])
-  check(log_of([5], [(1, 0), (0, 0), (63, 31)]), capture, options)
-}
-
-test "a warm-up reading is never wrong" with scenarios {
-  stdout = """
-    frames in cap: 3 decoded, {nothing_dropped}
-    readings: 2 as commanded, 0 different, 122 with no command, 62 in the warm-up
-    stuck bits: 0
-
-    """
-  with_tool(() => {
-    expect check_slow_start("--warm-up 1") == CommandResult { stdout }
-  })
-}
-
-test "there's no warm-up at 0, or by default" with scenarios {
-  stdout = """
-    frames in cap: 3 decoded, {nothing_dropped}
-    readings: 2 as commanded, 1 different, 183 with no command
-    stuck bits: 0
-    faulty bits: 1
-    element 5: phase bit 0 fits 20 wiring faults (wrong in 1 of 3 compared frames)
-
-    """
-  with_tool(() => {
-    expect check_slow_start(each("--warm-up 0", "")) == CommandResult { exit_code: 1, stdout }
-  })
-}
-
-test "a stuck bit's numbers leave out warm-up frames, wherever they come" with scenarios {
-  stdout = """
-    frames in a: 2 decoded, {nothing_dropped}
-    frames in -: 2 decoded, {nothing_dropped}
-    readings: 1 as commanded, 1 different, 122 with no command, 124 in the warm-up
-    stuck bits: 1
-    element 5: phase bit 2 is stuck at 1 (frames that show it: 1 of 2)
-
-    """
-  with_tool(() => {
-    write_file("log", "0 5 0 0\n2 5 0 0\n3 5 63 31\n")
-    write_file("a", wide_reading(2, [(5, 4, 0)]) + wide_reading(0, [(5, 12, 3)]))
-    input = wide_reading(3, [(5, 63, 31)]) + wide_reading(1, [(5, 4, 9)])
-    expect run_command("--warm-up 2 log a -", input: input)
-      == CommandResult { exit_code: 1, stdout }
-  })
-}
-
-test "a warm-up reading doesn't use up the tolerance" with scenarios {
-  log = log_of([8], [(63, 31), (0, 0), (63, 31)])
-  all_ones = wide_reading(2, [(8, 63, 31)])
-  capture =
-    concat([wide_frame(0), wide_frame(1), all_ones, wide_reading(2, [(8, 62, 31)]), all_ones])
-  stdout = """
-    frames in cap: 5 decoded, {nothing_dropped}
-    readings: 3 as commanded, 1 different, 244 with no command, 62 in the warm-up
-    stuck bits: 0
-    tolerated bits: 1, in elements: 8
-
-    """
-  with_tool(() => {
-    expect check(log, capture, "--tolerate 1 --warm-up 1") == CommandResult { stdout }
-  })
-}
-
-test "a warm-up reading doesn't rule out a wiring fault" with scenarios {
-  log = log_of([7], [(63, 31), (2, 0), (4, 0), (57, 31)])
-    + log_of([8], [(63, 31), (0, 0), (63, 31), (63, 31)])
-  capture = wide_frame(0)
-    + wide_reading(1, [(7, 4, 0)])
-    + wide_reading(2, [(7, 2, 0), (8, 63, 31)])
-    + wide_reading(3, [(7, 57, 31), (8, 62, 31)])
-  stdout = """
-    frames in cap: 4 decoded, {nothing_dropped}
-    readings: 3 as commanded, 3 different, 180 with no command, 62 in the warm-up
-    stuck bits: 0
-    faulty bits: 3
-    element 7: phase bit 1 follows phase bit 2 (wrong in 2 of 3 compared frames)
-    element 7: phase bit 2 follows phase bit 1 (wrong in 2 of 3 compared frames)
-    element 8: phase bit 0 sometimes sticks at 0 (wrong in 1 of 3 compared frames)
-
-    """
-  with_tool(() => {
-    expect check(log, capture, "--tolerate 1 --warm-up 1") == CommandResult { exit_code: 1, stdout }
-  })
-}
-
-test "a warm-up reading doesn't help a bit to be seen both ways" with scenarios {
-  log = "0 5 63 31\n0 6 63 31\n1 5 0 0\n2 5 63 15\n"
-  capture = wide_reading(0, [(5, 63, 31), (6, 63, 31)])
-    + wide_frame(1)
-    + wide_reading(2, [(5, 63, 15), (6, 62, 31)])
-  stdout = """
-    frames in cap: 3 decoded, {nothing_dropped}
-    readings: 2 as commanded, 0 different, 122 with no command, 62 in the warm-up
-    phase bit 0 is untested in elements: 6
-    phase bit 1 is untested in elements: 6
-    phase bit 2 is untested in elements: 6
-    phase bit 3 is untested in elements: 6
-    phase bit 4 is untested in elements: 6
-    phase bit 5 is untested in elements: 6
-    attenuator bit 0 is untested in elements: 6
-    attenuator bit 1 is untested in elements: 6
-    attenuator bit 2 is untested in elements: 6
-    attenuator bit 3 is untested in elements: 6
-    attenuator bit 4 is untested in elements: 5-6
-    stuck bits: 0
-
-    """
-  with_tool(() => {
-    expect check(log, capture, "--warm-up 1") == CommandResult { exit_code: 3, stdout }
-  })
-}
-
-test "an element that only warm-up frames carry was never read back" with scenarios {
-  log = log_of([5, 70], [(0, 0), (63, 31), (0, 0), (63, 31)])
-  var dropped = wide_frame(0)
-  dropped[7] ^= 1
-  capture = concat([
-    dropped,
-    wide_frame(0, first: 64),
-    wide_frame(1, [(70, 0x3f, 0x5f)], first: 64),
-    wide_frame(2),
-    wide_reading(3, [(5, 63, 31)]),
-  ])
-
-  stdout = """
-    frames in cap: 4 decoded, 1 with a bad check byte, 0 malformed, 0 cut short
-    readings: 2 as commanded, 0 different, 122 with no command, 124 in the warm-up
-    elements commanded but never read back: 70
-    stuck bits: 0
-
-    """
-  with_tool(() => {
-    expect check(log, capture, "--warm-up 2") == CommandResult { exit_code: 3, stdout }
-  })
-}
-
-// The capture begins at step 3.
-fn check_late_start(options: Str) -> CommandResult {
-  check("0 5 63 31\n3 5 0 0\n4 5 63 31\n", wide_frame(3) + wide_reading(4, [(5, 63, 31)]), options)
-}
-
-test "the warm-up's count is printed even if it's 0" with scenarios {
-  stdout = """
-    frames in cap: 2 decoded, {nothing_dropped}
-    readings: 2 as commanded, 0 different, 122 with no command, 0 in the warm-up
-    stuck bits: 0
-
-    """
-  with_tool(() => {
-    expect check_late_start("--warm-up 3") == CommandResult { stdout }
-  })
-}
-
-test "a warm-up of 65536 is refused before anything is printed" with scenarios {
-  stderr = "stuckbits: --warm-up must be from 0 to 65535 (see --help)\n"
-  with_tool(() => {
-    expect check_late_start("--warm-up 65536") == CommandResult { exit_code: 2, stderr }
-  })
-}
-
 test "an element doesn't pass on readings that had no command" with scenarios {
   capture = wide_frame(0) + wide_reading(1, [(5, 63, 31)]) + wide_reading(2, [(5, 9, 9)])
   stdout = """
@@ -924,21 +647,6 @@ test "an element doesn't pass on readings that had no command" with scenarios {
     """
   with_tool(() => {
     expect check("0 5 0 0\n", capture) == CommandResult { exit_code: 3, stdout }
-  })
-}
-
-test "an element that's only commanded in the warm-up doesn't pass" with scenarios {
-  log = "0 4 0 0\n0 5 0 0\n1 4 0 0\n2 4 63 31\n"
-  capture = wide_frame(0) + wide_frame(1) + wide_reading(2, [(4, 63, 31), (5, 63, 31)])
-  stdout = """
-    frames in cap: 3 decoded, {nothing_dropped}
-    readings: 2 as commanded, 0 different, 122 with no command, 62 in the warm-up
-    {all_untested("5")}
-    stuck bits: 0
-
-    """
-  with_tool(() => {
-    expect check(log, capture, "--warm-up 1") == CommandResult { exit_code: 3, stdout }
   })
 }
 
@@ -1100,23 +808,5 @@ test "a burst seldom fails a healthy array if the 22 steps are staggered" with s
   with_tool(() => {
     expect exit_codes_after_burst(stagger: 0) == [226, 296, 0, 3]
     expect exit_codes_after_burst(stagger: 1) == [479, 1, 0, 45]
-  })
-}
-
-test "a warm-up frame is one of the frames that a stuck bit has to read the same in"
-    with scenarios {
-  capture = wide_frame(0) + wide_reading(1, [(5, 4, 0)]) + wide_reading(2, [(5, 63, 31)])
-  stdout = """
-    frames in cap: 3 decoded, {nothing_dropped}
-    readings: 1 as commanded, 1 different, 122 with no command, 62 in the warm-up
-    phase bit 2 is untested in elements: 5
-    stuck bits: 0
-    faulty bits: 1
-    element 5: phase bit 2 sometimes sticks at 1 (wrong in 1 of 2 compared frames)
-
-    """
-  with_tool(() => {
-    expect check("1 5 0 0\n2 5 63 31\n", capture, "--warm-up 1")
-      == CommandResult { exit_code: 1, stdout }
   })
 }

@@ -26,3 +26,13 @@ pub fn log_line(step: Int, element: Int, code: Code) -> Text {
   setting = controller.setting_of(code)
   "{step} {element} {setting.phase} {setting.attenuator}"
 }
+
+// Commands each of the elements to the same codes, which are given by step.
+pub fn log_of(elements: [Int], steps: [Code]) -> Text {
+  var log = ""
+  for step, code in steps {
+    for element in elements { log.add("{log_line(step, element, code)}\n") }
+  }
+
+  log
+}
