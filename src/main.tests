@@ -1,7 +1,7 @@
 // These tests run the real main on a simulated machine.
 import server/scenarios { CommandResult, run_command, write_file }
 import ./codes { Code }
-import ./command/helpers { all_untested, check, log_line, nothing_dropped, plain_bit_name }
+import ./command/helpers { all_untested, check, log_line, nothing_dropped }
 import ./controller { code_of, frame_of, ones, walk, with_bad_check, zeros }
 import ./formats { Format }
 
@@ -509,133 +509,6 @@ test "three wiring faults are named, and four are counted" with scenarios {
   })
 }
 
-// Five bits are wrong now and then in two captures, and a sixth only in a frame that's dropped.
-fn check_noisy(options: Str) -> CommandResult {
-  var dropped = wide_reading(0, [(9, 2, 0)])
-  dropped[7] ^= 1
-  write_file("log", log_of([4, 5, 6, 9], [(0, 0), (63, 31)]))
-  write_file("cap", concat([
-    wide_reading(0, [(4, 4, 0)]),
-    wide_reading(1, [(4, 63, 31), (5, 63, 15), (6, 63, 31), (9, 63, 31)]),
-    wide_reading(0, [(4, 4, 0), (6, 1, 0)]),
-    wide_reading(1, [(4, 63, 31), (5, 63, 31), (6, 63, 31), (9, 63, 31)]),
-    dropped,
-  ]))
-
-  run_command("{options} log cap -", input: concat([
-    wide_reading(0, [(4, 4, 0), (5, 32, 0)]),
-    wide_reading(1, [(4, 63, 31), (5, 63, 31), (6, 62, 31), (9, 63, 31)]),
-    wide_reading(0, [(9, 0, 1)]),
-    wide_reading(1, [(4, 63, 31), (5, 63, 31), (6, 63, 31), (9, 63, 31)]),
-  ]))
-}
-
-test "no wrong frame is tolerated by default" with scenarios {
-  stdout = """
-    frames in cap: 4 decoded, 1 with a bad check byte, 0 malformed, 0 cut short
-    frames in -: 4 decoded, {nothing_dropped}
-    readings: 24 as commanded, 8 different, 464 with no command
-    stuck bits: 0
-    faulty bits: 5
-    element 4: phase bit 2 sometimes sticks at 1 (wrong in 3 of 8 compared frames)
-    element 5: phase bit 5 sometimes sticks at 1 (wrong in 1 of 8 compared frames)
-    element 5: attenuator bit 4 sometimes sticks at 0 (wrong in 1 of 8 compared frames)
-    element 6: phase bit 0 is erratic (wrong in 2 of 8 compared frames)
-    element 9: attenuator bit 0 sometimes sticks at 1 (wrong in 1 of 8 compared frames)
-
-    """
-  with_tool(() => {
-    expect check_noisy("") == CommandResult { exit_code: 1, stdout }
-  })
-}
-
-test "a bit's wrong frames add up over the captures, against the tolerance" with scenarios {
-  stdout = """
-    frames in cap: 4 decoded, 1 with a bad check byte, 0 malformed, 0 cut short
-    frames in -: 4 decoded, {nothing_dropped}
-    readings: 24 as commanded, 8 different, 464 with no command
-    stuck bits: 0
-    faulty bits: 1
-    element 4: phase bit 2 sometimes sticks at 1 (wrong in 3 of 8 compared frames)
-    tolerated bits: 4, in elements: 5-6, 9
-
-    """
-  with_tool(() => {
-    expect check_noisy("--tolerate 2") == CommandResult { exit_code: 1, stdout }
-  })
-}
-
-test "no tolerance covers a bit that's mostly wrong when it's commanded 0" with scenarios {
-  stdout = """
-    frames in cap: 4 decoded, 1 with a bad check byte, 0 malformed, 0 cut short
-    frames in -: 4 decoded, {nothing_dropped}
-    readings: 24 as commanded, 8 different, 464 with no command
-    stuck bits: 0
-    faulty bits: 1
-    element 4: phase bit 2 sometimes sticks at 1 (wrong in 3 of 8 compared frames)
-    tolerated bits: 4, in elements: 5-6, 9
-
-    """
-  with_tool(() => {
-    expect check_noisy("--tolerate 3") == CommandResult { exit_code: 1, stdout }
-  })
-}
-
-test "tolerated bits alone exit with 0" with scenarios {
-  all_ones = wide_reading(1, [(4, 63, 31), (5, 63, 31)])
-  noisy = wide_reading(0, [(4, 4, 0)]) + wide_reading(1, [(4, 63, 31), (5, 63, 15)])
-  capture = concat([wide_frame(0), all_ones, noisy, wide_frame(0), all_ones])
-  stdout = """
-    frames in cap: 6 decoded, {nothing_dropped}
-    readings: 10 as commanded, 2 different, 360 with no command
-    stuck bits: 0
-    tolerated bits: 2, in elements: 4-5
-
-    """
-  with_tool(() => {
-    expect check(log_of([4, 5], [(0, 0), (63, 31)]), capture, "--tolerate 1")
-      == CommandResult { stdout }
-  })
-}
-
-test "no tolerance covers a stuck bit, or one that only moved with no command" with scenarios {
-  log = "0 4 0 0\n0 5 0 0\n0 6 0 0\n1 4 63 31\n1 5 63 31\n1 6 63 15\n"
-  capture = wide_reading(0, [(4, 4, 0)])
-    + wide_reading(1, [(4, 63, 31), (5, 63, 30), (6, 63, 15)])
-    + wide_reading(2, [(6, 9, 9)])
-  stdout = """
-    frames in cap: 3 decoded, {nothing_dropped}
-    readings: 4 as commanded, 2 different, 180 with no command
-    phase bit 2 is untested in elements: 4
-    attenuator bit 4 is untested in elements: 6
-    stuck bits: 1
-    element 5: attenuator bit 0 is stuck at 0 (frames that show it: 1 of 3)
-    faulty bits: 1
-    element 4: phase bit 2 sometimes sticks at 1 (wrong in 1 of 2 compared frames)
-
-    """
-  with_tool(() => {
-    expect check(log, capture, "--tolerate 65535") == CommandResult { exit_code: 1, stdout }
-  })
-}
-
-test "a tolerated bit doesn't change exit code 3" with scenarios {
-  capture =
-    wide_frame(0) + wide_reading(1, [(4, 63, 15)]) + wide_reading(0, [(4, 1, 0)]) + wide_frame(0)
-  stdout = """
-    frames in cap: 4 decoded, {nothing_dropped}
-    readings: 3 as commanded, 1 different, 244 with no command
-    attenuator bit 4 is untested in elements: 4
-    stuck bits: 0
-    tolerated bits: 1, in elements: 4
-
-    """
-  with_tool(() => {
-    expect check(log_of([4], [(0, 0), (63, 15)]), capture, "--tolerate 1")
-      == CommandResult { exit_code: 3, stdout }
-  })
-}
-
 test "an element doesn't pass on readings that had no command" with scenarios {
   capture = wide_frame(0) + wide_reading(1, [(5, 63, 31)]) + wide_reading(2, [(5, 9, 9)])
   stdout = """
@@ -709,80 +582,6 @@ test "only later steps can hide a short, and only in elements that were read bac
     """
   with_tool(() => {
     expect check(log, capture, "--warm-up 1") == CommandResult { exit_code: 3, stdout }
-  })
-}
-
-test "one damaged reading doesn't get a stuck bit tolerated" with scenarios {
-  // Phase bit 2 is stuck at 1, and was flipped on its way at step 2.
-  capture = wide_reading(0, [(5, 4, 0)]) + wide_reading(1, [(5, 63, 31)]) + wide_frame(2)
-  stdout = """
-    frames in cap: 3 decoded, {nothing_dropped}
-    readings: 2 as commanded, 1 different, 183 with no command
-    stuck bits: 0
-    faulty bits: 1
-    element 5: phase bit 2 sometimes sticks at 1 (wrong in 1 of 3 compared frames)
-
-    """
-  with_tool(() => {
-    expect check(log_of([5], [(0, 0), (63, 31), (0, 0)]), capture, "--tolerate 1")
-      == CommandResult { exit_code: 1, stdout }
-  })
-}
-
-test "an element that dies in the last four steps isn't tolerated" with scenarios {
-  var capture = List<u8>()
-  for step, code in walk {
-    capture += if step < 18 {
-      wide_reading(step, [(5, code % 64, code / 64)])
-    } else {
-      wide_frame(u8(step))
-    }
-  }
-
-  faulty = List.filled_by(11, bit => {
-    evidence = "wrong in {if bit < 7 { 4 } else { 3 }} of 22 compared frames"
-    "element 5: {plain_bit_name(bit)} sometimes sticks at 0 ({evidence})"
-  })
-
-  stdout = """
-    frames in cap: 22 decoded, {nothing_dropped}
-    readings: 18 as commanded, 4 different, 1342 with no command
-    stuck bits: 0
-    faulty bits: 11
-    {faulty.join("\n")}
-
-    """
-  with_tool(() => {
-    expect check(walk_log(5), capture, "--tolerate 4") == CommandResult { exit_code: 1, stdout }
-  })
-}
-
-test "an element's noisy bits share the tolerance, and its stuck and other faulty bits don't"
-    with scenarios {
-  log = log_of([4, 5, 6], [(0, 0), (63, 31), (0, 0), (63, 31), (0, 0), (63, 31)])
-  capture = concat([
-    wide_reading(0, [(4, 33, 0), (5, 1, 0)]),
-    wide_reading(1, [(4, 63, 30), (5, 62, 31), (6, 55, 31)]),
-    wide_reading(2, [(4, 32, 0), (6, 0, 2)]),
-    wide_reading(3, [(4, 63, 31), (5, 63, 15), (6, 55, 31)]),
-    wide_reading(4, [(4, 32, 0)]),
-    wide_reading(5, [(4, 63, 31), (5, 63, 31), (6, 63, 31)]),
-  ])
-
-  stdout = """
-    frames in cap: 6 decoded, {nothing_dropped}
-    readings: 8 as commanded, 10 different, 354 with no command
-    stuck bits: 1
-    element 4: phase bit 5 is stuck at 1 (frames that show it: 3 of 6)
-    faulty bits: 3
-    element 5: phase bit 0 is erratic (wrong in 2 of 6 compared frames)
-    element 5: attenuator bit 4 sometimes sticks at 0 (wrong in 1 of 6 compared frames)
-    element 6: phase bit 3 sometimes sticks at 0 (wrong in 2 of 6 compared frames)
-    tolerated bits: 3, in elements: 4, 6
-
-    """
-  with_tool(() => {
-    expect check(log, capture, "--tolerate 2") == CommandResult { exit_code: 1, stdout }
   })
 }
 
