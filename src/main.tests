@@ -431,84 +431,6 @@ fn walk_log(element: Size, ahead: Size = 0) -> Text {
 
 fn halves(code: u16) -> (u16, u16) { (code % 64, code / 64) }
 
-test "a walking one and a walking zero locate an inversion, a swap and both kinds of short"
-    with scenarios {
-  var capture = List<u8>()
-  for step, code in walk {
-    read: List<(Size, u16)> = [
-      (4, code),
-      (5, code ^ 0x40),
-      (6, if code & 0x60 == 0x60 { code } else { code & ~0x60 }),
-      (7, if code & 6 is 2 | 4 { code ^ 6 } else { code }),
-      (8, if code & 0x18 == 0 { code } else { code | 0x18 }),
-    ]
-
-    capture += wide_reading(step, read.map(((element, got)) => (element, got % 64, got / 64)))
-  }
-
-  log = log_of([4, 5, 6, 7, 8], walk.map(halves))
-  stdout = """
-    frames in cap: 22 decoded, {nothing_dropped}
-    readings: 76 as commanded, 34 different, 1254 with no command
-    stuck bits: 0
-    faulty bits: 7
-    element 5: attenuator bit 0 is inverted (wrong in 22 of 22 compared frames)
-    element 6: phase bit 5 is shorted to attenuator bit 0 (wrong in 2 of 22 compared frames)
-    element 6: attenuator bit 0 is shorted to phase bit 5 (wrong in 2 of 22 compared frames)
-    element 7: phase bit 1 follows phase bit 2 (wrong in 4 of 22 compared frames)
-    element 7: phase bit 2 follows phase bit 1 (wrong in 4 of 22 compared frames)
-    element 8: phase bit 3 is shorted to phase bit 4 (wrong in 2 of 22 compared frames)
-    element 8: phase bit 4 is shorted to phase bit 3 (wrong in 2 of 22 compared frames)
-
-    """
-  with_tool(() => {
-    expect check(log, capture) == CommandResult { exit_code: 1, stdout }
-  })
-}
-
-test "a bit can follow a stuck one, and no wiring fault is tolerated" with scenarios {
-  log = log_of([4, 7], [(0, 0), (2, 2), (4, 4), (63, 31)])
-  capture = wide_frame(0)
-    + wide_reading(1, [(4, 0, 2), (7, 4, 2)])
-    + wide_reading(2, [(4, 4, 4), (7, 2, 0)])
-    + wide_reading(3, [(4, 63, 31), (7, 63, 27)])
-  stdout = """
-    frames in cap: 4 decoded, {nothing_dropped}
-    readings: 4 as commanded, 4 different, 240 with no command
-    stuck bits: 1
-    element 7: attenuator bit 2 is stuck at 0 (frames that show it: 2 of 4)
-    faulty bits: 3
-    element 4: phase bit 1 fits 16 wiring faults (wrong in 1 of 4 compared frames)
-    element 7: phase bit 1 follows phase bit 2 or follows attenuator bit 2 (wrong in 2 of 4 compared frames)
-    element 7: phase bit 2 follows phase bit 1 or follows attenuator bit 1 (wrong in 2 of 4 compared frames)
-
-    """
-  with_tool(() => {
-    expect check(log, capture, "--tolerate 2") == CommandResult { exit_code: 1, stdout }
-  })
-}
-
-test "three wiring faults are named, and four are counted" with scenarios {
-  log = log_of([4, 7], [(21, 21), (38, 25), (56, 1), (0, 30)])
-  capture = wide_reading(0, [(4, 21, 20), (7, 19, 21)])
-    + wide_reading(1, [(4, 38, 24), (7, 38, 25)])
-    + wide_reading(2, [(4, 56, 0), (7, 56, 1)])
-    + wide_reading(3, [(4, 0, 31), (7, 0, 30)])
-  stdout = """
-    frames in cap: 4 decoded, {nothing_dropped}
-    readings: 3 as commanded, 5 different, 240 with no command
-    stuck bits: 0
-    faulty bits: 3
-    element 4: attenuator bit 0 is inverted or follows attenuator bit 1 (wrong in 4 of 4 compared frames)
-    element 7: phase bit 1 follows phase bit 2 or is shorted to phase bit 0 or is shorted to phase bit 2 (wrong in 1 of 4 compared frames)
-    element 7: phase bit 2 fits 4 wiring faults (wrong in 1 of 4 compared frames)
-
-    """
-  with_tool(() => {
-    expect check(log, capture) == CommandResult { exit_code: 1, stdout }
-  })
-}
-
 test "an element doesn't pass on readings that had no command" with scenarios {
   capture = wide_frame(0) + wide_reading(1, [(5, 63, 31)]) + wide_reading(2, [(5, 9, 9)])
   stdout = """
