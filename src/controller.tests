@@ -15,6 +15,11 @@ pub const ones: Code = 0x7ff
 pub const walk: List<Code> = List.filled_by(11, bit => Code(u16(1) << bit))
   + List.filled_by(11, bit => Code((u16(1) << bit) ^ ones))
 
+// The same steps, beginning with the codes of step `ahead`.
+pub fn walk_from(ahead: Size) -> List<Code> {
+  List.filled_by(walk.size, step => walk[(step + ahead) % walk.size])
+}
+
 pub fn sync_word(format: Format) -> List<u8> {
   match format {
     :bytes => [0xeb, 0x90]
@@ -79,5 +84,10 @@ pub fn frame_of(step: Int, first: Int, read: [Code], format: Format = :bytes) ->
 
 pub fn with_bad_check(take sent: List<u8>) -> List<u8> {
   sent[sent.size - 1] ^= 1
+  sent
+}
+
+pub fn with_bad_sync_word(take sent: List<u8>) -> List<u8> {
+  sent[0] ^= 1
   sent
 }

@@ -1,7 +1,7 @@
 // These tests run the real main on a simulated machine.
 import server/scenarios { CommandResult, run_command, write_file }
 import ./codes { Code }
-import ./command/helpers { all_untested, check, log_line, nothing_dropped }
+import ./command/helpers { check, nothing_dropped }
 import ./controller { code_of, frame_of, ones, walk, with_bad_check, zeros }
 import ./formats { Format }
 
@@ -62,22 +62,6 @@ test "a frame doesn't run on into the next capture, and nothing compared is an e
       """
     stderr = "stuckbits: nothing was compared, since no decoded reading has a command in the log\n"
     expect run_command("log a b") == CommandResult { exit_code: 2, stdout, stderr }
-  })
-}
-
-test "elements that no frame carries are listed" with scenarios {
-  with_tool(() => {
-    write_file("wide", "7 65535 0 0\n0 4 0 0\n0 64 0 0\n0 3 0 0\n1 63 0 0\n1 3 0 0\n")
-    stdout = """
-      frames in -: 1 decoded, {nothing_dropped}
-      readings: 1 as commanded, 0 different, 1 with no command
-      elements commanded but never read back: 3, 63-64, 65535
-      {all_untested("4")}
-      stuck bits: 0
-
-      """
-    expect run_command("wide -", input: frame_of(0, 4, [zeros, zeros], :words))
-      == CommandResult { exit_code: 3, stdout }
   })
 }
 
@@ -260,121 +244,6 @@ fn wide_frame(step: u8, records: [(Size, u8, u8)] = [], first: u8 = 0) -> List<u
   controller.frame(:bytes, payload)
 }
 
-// Only step 3 asks for phase bit 2, and its frame shows that element 5's is stuck at 0.
-const late_log = "0 4 0 0\n0 5 0 0\n1 4 59 31\n1 5 59 31\n2 4 0 0\n2 5 0 0\n3 4 4 0\n3 5 4 0\n"
-
-fn late_frames() -> List<List<u8>> {
-  [
-    wide_frame(0),
-    wide_frame(1, [(4, 0x3b, 0x5f), (5, 0x3b, 0x5f)]),
-    wide_frame(2),
-    wide_frame(3, [(4, 0x44, 0x40)]),
-  ]
-}
-
-test "a damaged length that hides a stuck bit leaves it untested" with scenarios {
-  var frames = late_frames()
-  frames[2][2] ^= 0x20
-  stdout = """
-    frames in cap: 2 decoded, 1 with a bad check byte, 0 malformed, 0 cut short
-    readings: 4 as commanded, 0 different, 120 with no command
-    lost frames could hide a short in elements: 4-5
-    phase bit 2 is untested in elements: 4-5
-    stuck bits: 0
-
-    """
-  with_tool(() => {
-    expect check(late_log, frames.join([])) == CommandResult { exit_code: 3, stdout }
-  })
-}
-
-test "a damaged sync word that hides a stuck bit leaves it untested" with scenarios {
-  var frames = late_frames()
-  frames[3][0] ^= 1
-  stdout = """
-    frames in cap: 3 decoded, {nothing_dropped}
-    readings: 6 as commanded, 0 different, 180 with no command
-    lost frames could hide a short in elements: 4-5
-    phase bit 2 is untested in elements: 4-5
-    stuck bits: 0
-
-    """
-  with_tool(() => {
-    expect check(late_log, frames.join([])) == CommandResult { exit_code: 3, stdout }
-  })
-}
-
-test "an element that's only read with no command is untested in every bit" with scenarios {
-  log = "0 4 0 0\n1 4 63 31\n9 6 63 31\n9 7 63 31\n"
-  capture = wide_frame(0) + wide_frame(1, [(4, 0x3f, 0x5f), (6, 0x3f, 0x4f), (7, 0x3f, 0x5f)])
-  stdout = """
-    frames in cap: 2 decoded, {nothing_dropped}
-    readings: 2 as commanded, 0 different, 122 with no command
-    {all_untested("6-7")}
-    stuck bits: 0
-
-    """
-  with_tool(() => {
-    expect check(log, capture) == CommandResult { exit_code: 3, stdout }
-  })
-}
-
-test "a phase sweep leaves the attenuator untested" with scenarios {
-  elements: List<Size> = [4, 5, 6, 7, 12]
-  log = elements.map(element => "0 {element} 21 0\n").join("")
-    + elements.map(element => "1 {element} 42 0\n").join("")
-  capture = wide_frame(0, elements.map(element => (element, 0x55, 0x40)))
-    + wide_frame(1, elements.map(element => (element, 0x2a, 0x40)))
-  stdout = """
-    frames in cap: 2 decoded, {nothing_dropped}
-    readings: 10 as commanded, 0 different, 114 with no command
-    attenuator bit 0 is untested in elements: 4-7, 12
-    attenuator bit 1 is untested in elements: 4-7, 12
-    attenuator bit 2 is untested in elements: 4-7, 12
-    attenuator bit 3 is untested in elements: 4-7, 12
-    attenuator bit 4 is untested in elements: 4-7, 12
-    stuck bits: 0
-
-    """
-  with_tool(() => {
-    expect check(log, capture) == CommandResult { exit_code: 3, stdout }
-  })
-}
-
-test "a stuck bit exits with 1, and what's unchecked is still listed" with scenarios {
-  log = "0 4 32 0\n0 5 32 0\n0 70 0 0\n0 71 0 0\n1 4 63 30\n1 5 63 31\n"
-  capture = wide_frame(0, [(4, 0x20, 0x40), (5, 0x20, 0x40)])
-    + wide_frame(1, [(4, 0x3f, 0x5e), (5, 0x3f, 0x5e)])
-  stdout = """
-    frames in cap: 2 decoded, {nothing_dropped}
-    readings: 3 as commanded, 1 different, 120 with no command
-    elements commanded but never read back: 70-71
-    phase bit 5 is untested in elements: 4-5
-    attenuator bit 0 is untested in elements: 4
-    stuck bits: 1
-    element 5: attenuator bit 0 is stuck at 0 (frames that show it: 1 of 2)
-
-    """
-  with_tool(() => {
-    expect check(log, capture) == CommandResult { exit_code: 1, stdout }
-  })
-}
-
-test "an element that was never read back is enough to exit with 3" with scenarios {
-  log = "0 4 0 0\n0 70 0 0\n1 4 63 31\n"
-  capture = wide_frame(0) + wide_frame(1, [(4, 0x3f, 0x5f)])
-  stdout = """
-    frames in cap: 2 decoded, {nothing_dropped}
-    readings: 2 as commanded, 0 different, 122 with no command
-    elements commanded but never read back: 70
-    stuck bits: 0
-
-    """
-  with_tool(() => {
-    expect check(log, capture) == CommandResult { exit_code: 3, stdout }
-  })
-}
-
 test "a dropped frame that another capture makes up for exits with 0" with scenarios {
   all_ones = wide_frame(1, [(4, 0x3f, 0x5f), (5, 0x3f, 0x5f)])
   var damaged = all_ones
@@ -392,18 +261,6 @@ test "a dropped frame that another capture makes up for exits with 0" with scena
   })
 }
 
-test "no bit is listed as untested when nothing was compared" with scenarios {
-  stdout = """
-    frames in cap: 1 decoded, {nothing_dropped}
-    readings: 0 as commanded, 0 different, 62 with no command
-
-    """
-  stderr = "stuckbits: nothing was compared, since no decoded reading has a command in the log\n"
-  with_tool(() => {
-    expect check("9 4 0 0\n", wide_frame(0)) == CommandResult { exit_code: 2, stdout, stderr }
-  })
-}
-
 // Commands each of the elements to the same phase and attenuator codes, which are given by step.
 fn log_of(elements: [Size], steps: [(u16, u16)]) -> Text {
   var log = ""
@@ -414,98 +271,12 @@ fn log_of(elements: [Size], steps: [(u16, u16)]) -> Text {
   log
 }
 
-// A wide frame in which each of these elements reads this phase and attenuator code.
-fn wide_reading(step: Int, read: [(Size, u16, u16)]) -> List<u8> {
-  wide_frame(
-    u8(step),
-    read.map(((element, phase, attenuator)) => {
-      (element, u8(if phase < 32 { phase | 0x40 } else { phase }), u8(attenuator | 0x40))
-    }),
-  )
-}
-
 // Commands the element to the 22 steps, beginning with the codes of step `ahead`.
 fn walk_log(element: Size, ahead: Size = 0) -> Text {
   log_of([element], List.filled_by(22, step => halves(walk[(step + ahead) % 22])))
 }
 
 fn halves(code: u16) -> (u16, u16) { (code % 64, code / 64) }
-
-test "an element doesn't pass on readings that had no command" with scenarios {
-  capture = wide_frame(0) + wide_reading(1, [(5, 63, 31)]) + wide_reading(2, [(5, 9, 9)])
-  stdout = """
-    frames in cap: 3 decoded, {nothing_dropped}
-    readings: 1 as commanded, 0 different, 185 with no command
-    {all_untested("5")}
-    stuck bits: 0
-
-    """
-  with_tool(() => {
-    expect check("0 5 0 0\n", capture) == CommandResult { exit_code: 3, stdout }
-  })
-}
-
-test "an element is listed if the frames that would show a short were lost" with scenarios {
-  var capture = List<u8>()
-  for step, code in walk {
-    // Element 5's phase bit 1 is the AND of itself and bit 2. Elements 6 and 7 are healthy.
-    read: List<(Size, u16)> = [
-      (5, if code & 4 == 0 { code & ~2 } else { code }),
-      (6, walk[(step + 11) % 22]),
-      (7, walk[(step + 9) % 22]),
-    ]
-
-    var frame = wide_reading(step, read.map(((element, got)) => (element, got % 64, got / 64)))
-    if step is 1 | 13 { frame[0] ^= 1 }
-    capture += frame
-  }
-
-  log = walk_log(5) + walk_log(6, ahead: 11) + walk_log(7, ahead: 9)
-  stdout = """
-    frames in cap: 20 decoded, {nothing_dropped}
-    readings: 60 as commanded, 0 different, 1180 with no command
-    lost frames could hide a short in elements: 5-6
-    stuck bits: 0
-
-    """
-  with_tool(() => {
-    expect check(log, capture) == CommandResult { exit_code: 3, stdout }
-  })
-}
-
-test "lost frames that others make up for still pass" with scenarios {
-  var frames =
-    List.filled_by(22, step => wide_reading(step, [(5, walk[step] % 64, walk[step] / 64)]))
-  frames[1][0] ^= 1
-  frames[12][7] ^= 1
-  stdout = """
-    frames in cap: 20 decoded, 1 with a bad check byte, 0 malformed, 0 cut short
-    readings: 20 as commanded, 0 different, 1220 with no command
-    stuck bits: 0
-
-    """
-  with_tool(() => {
-    expect check(walk_log(5), frames.join([])) == CommandResult { stdout }
-  })
-}
-
-test "only later steps can hide a short, and only in elements that were read back" with scenarios {
-  log = "0 4 1 0\n1 4 0 0\n1 5 0 0\n1 6 0 0\n2 4 63 31\n2 5 63 31\n2 6 63 15\n"
-    + "3 4 63 31\n3 5 1 0\n3 70 1 0\n"
-  capture = wide_frame(0) + wide_frame(1) + wide_reading(2, [(4, 63, 31), (5, 63, 31), (6, 63, 15)])
-  stdout = """
-    frames in cap: 3 decoded, {nothing_dropped}
-    readings: 6 as commanded, 0 different, 118 with no command, 62 in the warm-up
-    elements commanded but never read back: 70
-    lost frames could hide a short in elements: 5
-    attenuator bit 4 is untested in elements: 6
-    stuck bits: 0
-
-    """
-  with_tool(() => {
-    expect check(log, capture, "--warm-up 1") == CommandResult { exit_code: 3, stdout }
-  })
-}
 
 // Zeroes four bytes at each position of a healthy sweep of eight elements, and returns how many
 // runs exit with each code. Each element is `stagger` steps ahead of the one before it.
