@@ -26,11 +26,8 @@ test "a healthy array exits with 0" with scenarios {
 test "stuck bits are judged over all the captures, and exit with 1" with scenarios {
   with_tool(() => {
     // Phase bit 0 looks stuck in a, but it moves in b, so it's only faulty.
-    write_file(
-      "a",
-      frame_of(0, 4, [zeros, code_of(5, 0)], :words)
-        + frame_of(1, 4, [ones, code_of(63, 15)], :packed),
-    )
+    first = frame_of(0, 4, [zeros, code_of(5, 0)], :words)
+    write_file("a", first + frame_of(1, 4, [ones, code_of(63, 15)], :packed))
     write_file("b", frame_of(0, 4, [zeros, code_of(4, 0)]))
     stdout = """
       frames in a: 2 decoded, {nothing_dropped}
@@ -115,5 +112,16 @@ test "bad input exits with 2" with scenarios {
     expect run_command(each("x -", "log x"))
       == CommandResult { exit_code: 2, stderr: "stuckbits: \"x\": no such file or folder\n" }
     expect run_command("log").exit_code == 2
+  })
+}
+
+test "there's no verdict if a later capture can't be read" with scenarios {
+  with_tool(() => {
+    write_file("cap", frame_of(0, 4, [zeros, zeros]) + frame_of(1, 4, [ones, ones]))
+    expect run_command("log cap gone") == CommandResult {
+      exit_code: 2,
+      stdout: "frames in cap: 2 decoded, {nothing_dropped}\n",
+      stderr: "stuckbits: \"gone\": no such file or folder\n",
+    }
   })
 }

@@ -3,7 +3,7 @@ import server/scenarios { CommandResult, run_command, write_file }
 import ../controller { code_of, frame_of, ones, walk_from, with_bad_check, zeros }
 import ../formats { Format }
 import ../main { with_tool }
-import ./helpers { check, log_of, nothing_dropped }
+import ./helpers { all_untested, check, log_of, nothing_dropped }
 
 test "a long frame's spare bits and its uncommanded elements change no verdict" with scenarios {
   format = each(Format.all)
@@ -12,10 +12,8 @@ test "a long frame's spare bits and its uncommanded elements change no verdict" 
     var settings = List.filled(125, controller.setting_of(code_of(33, 0)))
     settings[4] = controller.setting_of(code)
     settings[5] = controller.setting_of(code | 4)
-    capture += controller.frame(
-      format,
-      controller.payload(format, u16(step), 0, settings, spare: true),
-    )
+    payload = controller.payload(format, u16(step), 0, settings, spare: true)
+    capture += controller.frame(format, payload)
   }
 
   stdout = """
@@ -59,6 +57,53 @@ test "a frame doesn't run on into the next capture, and nothing compared is an e
       """
     stderr = "stuckbits: nothing was compared, since no decoded reading has a command in the log\n"
     expect run_command("log a b") == CommandResult { exit_code: 2, stdout, stderr }
+  })
+}
+
+test "a malformed frame and one that's cut short don't fail an array" with scenarios {
+  all_ones = frame_of(1, 4, [ones, ones])
+  half_a_record = controller.frame(:bytes, [0, 1, 0, 4, 0, 0, 0])
+  stdout = """
+    frames in a: 1 decoded, 0 with a bad check byte, 1 malformed, 1 cut short
+    frames in b: 1 decoded, {nothing_dropped}
+    readings: 4 as commanded, 0 different, 0 with no command
+    stuck bits: 0
+
+    """
+  with_tool(() => {
+    write_file("a", concat([frame_of(0, 4, [zeros, zeros]), half_a_record, all_ones[..9]]))
+    write_file("b", concat([all_ones[9..], all_ones]))
+    expect run_command("log a b") == CommandResult { stdout }
+  })
+}
+
+test "a record that looks like a sync word doesn't begin a frame" with scenarios {
+  // That's element 6's record, with its spare bits.
+  capture = controller.frame(:bytes, [0, 0, 0, 5, 0, 0, 0xeb, 0x90])
+    + controller.frame(:bytes, [0, 1, 0, 5, 63, 31, 0xeb, 0x90])
+  stdout = """
+    frames in cap: 2 decoded, {nothing_dropped}
+    readings: 2 as commanded, 0 different, 2 with no command
+    stuck bits: 0
+
+    """
+  with_tool(() => {
+    expect check(log_of([5], [zeros, ones]), capture) == CommandResult { stdout }
+  })
+}
+
+test "a sync word in the bytes between frames can hide a good frame" with scenarios {
+  sync_and_length = controller.sync_word(:bytes) + [6]
+  capture = sync_and_length + frame_of(0, 5, [zeros]) + frame_of(1, 5, [ones])
+  stdout = """
+    frames in cap: 1 decoded, 1 with a bad check byte, 0 malformed, 0 cut short
+    readings: 1 as commanded, 0 different, 0 with no command
+    {all_untested("5")}
+    stuck bits: 0
+
+    """
+  with_tool(() => {
+    expect check(log_of([5], [zeros, ones]), capture) == CommandResult { exit_code: 3, stdout }
   })
 }
 

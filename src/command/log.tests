@@ -3,7 +3,7 @@ import server/scenarios { CommandResult, run_command, write_file }
 import ../codes { Code }
 import ../controller { code_of, frame_of, ones, zeros }
 import ../main { with_tool }
-import ./helpers { log_line, nothing_dropped }
+import ./helpers { check, log_line, nothing_dropped }
 
 test "a comment ends with its line, in a log whose lines end with CR" with scenarios {
   with_tool(() => {
@@ -17,6 +17,22 @@ test "a comment ends with its line, in a log whose lines end with CR" with scena
       """
     capture = frame_of(0, 4, [zeros, code_of(4, 0)]) + frame_of(1, 4, [ones, ones])
     expect run_command("log -", input: capture) == CommandResult { exit_code: 1, stdout }
+  })
+}
+
+test "a log may mix its line endings and spacing, and repeat a line" with scenarios {
+  log = "# step element phase attenuator\r\n1 128 63 31 # all on\r\r\n0 127 0 0\n"
+    + "\t0  128 0 0\r1 127 63 31\n0 127 0 0"
+  capture = frame_of(0, 127, [zeros, code_of(0, 16)]) + frame_of(1, 127, [ones, ones])
+  stdout = """
+    frames in cap: 2 decoded, {nothing_dropped}
+    readings: 3 as commanded, 1 different, 0 with no command
+    stuck bits: 1
+    element 128: attenuator bit 4 is stuck at 1 (frames that show it: 1 of 2)
+
+    """
+  with_tool(() => {
+    expect check(log, capture) == CommandResult { exit_code: 1, stdout }
   })
 }
 
@@ -82,5 +98,13 @@ test "a bad line is refused by its own number, however the lines end" with scena
       exit_code: 2,
       stderr: "stuckbits: log:4: the phase code has to be a number from 0 to 63\n",
     }
+  })
+}
+
+test "a line that contradicts an earlier one is refused by its own number" with scenarios {
+  stderr = "stuckbits: log:4: an earlier line gives this element other codes at the same step\n"
+  with_tool(() => {
+    expect check("# sweep\r0 5 0 0\r\r0 5 1 0\r", frame_of(0, 5, [zeros]))
+      == CommandResult { exit_code: 2, stderr }
   })
 }

@@ -78,6 +78,22 @@ test "tolerated bits alone exit with 0" with scenarios {
   })
 }
 
+test "an element's noisy bits pass if they add up to just the tolerance" with scenarios {
+  healthy = frame_of(0, 5, [zeros]) + frame_of(1, 5, [ones])
+  noisy = frame_of(0, 5, [code_of(4, 0)]) + frame_of(1, 5, [code_of(63, 15)])
+  stdout = """
+    frames in cap: 6 decoded, {nothing_dropped}
+    readings: 4 as commanded, 2 different, 0 with no command
+    stuck bits: 0
+    tolerated bits: 2, in elements: 5
+
+    """
+  with_tool(() => {
+    expect check(log_of([5], [zeros, ones]), healthy + noisy + healthy, "--tolerate 2")
+      == CommandResult { stdout }
+  })
+}
+
 test "a tolerated bit doesn't change exit code 3" with scenarios {
   capture = frame_of(0, 4, [zeros])
     + frame_of(1, 4, [code_of(63, 15)])
