@@ -6,15 +6,19 @@ import itertools
 import os
 import random
 import subprocess
+from collections import namedtuple
 
 ELEMENTS = 65536
 STEPS = [0, 1, 2, 255, 256, 65535]
-LOST_STEP = 300
+LOST_STEP = 300  # The log has this step, but no frame does.
 REPEATS = 100
 TOLERANCE = 2
 NAMES = [f"phase bit {bit}" for bit in range(6)] + [f"attenuator bit {bit}" for bit in range(5)]
-rng = random.Random(1)
+BITS = range(len(NAMES))
+CODES = 1 << len(NAMES)
 
+
+# Frames
 
 def crc8(data):
     check = 0
@@ -32,30 +36,38 @@ def xor(data):
     return check
 
 
-# Each format's sync word, check, record and most records in a frame.
+Format = namedtuple("Format", "sync check record most_records")
 FORMATS = [
-    ("eb90", xor, "00{0:06b}000{1:05b}", 125),
-    ("faf320", lambda data: sum(data) % 256, "00000{1:05b}{0:06b}", 125),
-    ("1acffc1d", crc8, "{0:06b}{1:05b}", 182),
+    Format("eb90", xor, "00{0:06b}000{1:05b}", 125),
+    Format("faf320", lambda data: sum(data) % 256, "00000{1:05b}{0:06b}", 125),
+    Format("1acffc1d", crc8, "{0:06b}{1:05b}", 182),
 ]
 
 
-def frame(sync, check, record, step, first, codes):
-    bits = f"{step:016b}{first:016b}" + "".join(record.format(c % 64, c // 64) for c in codes)
+def phase_and_attenuator(code):
+    return code % 64, code // 64
+
+
+def frame(form, step, first, codes):
+    records = "".join(form.record.format(*phase_and_attenuator(code)) for code in codes)
+    bits = f"{step:016b}{first:016b}{records}"
     bits += "0" * (-len(bits) % 8)
     checked = bytes([len(bits) // 8]) + int(bits, 2).to_bytes(len(bits) // 8, "big")
-    return bytes.fromhex(sync) + checked + bytes([check(checked)])
+    return bytes.fromhex(form.sync) + checked + bytes([form.check(checked)])
 
 
-def element_list(elements):
-    neighbors = itertools.groupby(enumerate(elements), lambda pair: pair[1] - pair[0])
-    runs = [[element for _, element in run] for _, run in neighbors]
-    return ", ".join(f"{run[0]}-{run[-1]}" if len(run) > 1 else f"{run[0]}" for run in runs)
+# The sweep
+
+# An element's codes in a frame, which comes this many times in the capture.
+Reading = namedtuple("Reading", "step command read times")
+
+# `readings` has a list for each element, and `lost_commands` has each one's command at LOST_STEP.
+Sweep = namedtuple("Sweep", "readings lost_commands decoded_frames damaged_frames")
 
 
 # Each cause's words, with the ways in which it turns a command into what this bit reads.
 def wiring_faults(bit):
-    others = [other for other in range(11) if other != bit]
+    others = [other for other in BITS if other != bit]
     yield "is inverted", [lambda code: ~code >> bit & 1]
     for other in others:
         yield f"follows {NAMES[other]}", [lambda code, other=other: code >> other & 1]
@@ -66,146 +78,237 @@ def wiring_faults(bit):
         ]
 
 
-commanded = {step: [rng.randrange(2048) for _ in range(ELEMENTS)] for step in STEPS}
+# Returns each defect's element and bit, and a function from a command to what that bit reads.
+def choose_defects(rng):
+    def some_elements():
+        return [0, ELEMENTS - 1] + rng.sample(range(1, ELEMENTS - 1), 500)
 
-# No frame has this step. It repeats one of each element's other commands, or else has a new one.
-lost = [rng.choice([*own, rng.randrange(2048)]) for own in zip(*commanded.values())]
-with open("log", "w") as log:
-    for step, codes in [*commanded.items(), (LOST_STEP, lost)]:
-        log.writelines(f"{step} {e} {c % 64} {c // 64}\n" for e, c in enumerate(codes))
-
-faulty = [0, ELEMENTS - 1] + rng.sample(range(1, ELEMENTS - 1), 500)
-faults = [(e, rng.randrange(11), lambda _, value=rng.randrange(2): value) for e in faulty]
-for element in [0, ELEMENTS - 1] + rng.sample(range(1, ELEMENTS - 1), 500):
-    bit = rng.randrange(11)
-    _, ways = rng.choice(list(wiring_faults(bit)))
-    faults.append((element, bit, rng.choice(ways)))
-
-sweep, decoded, damaged = bytearray(), 0, 0
-reads = []
-for step in STEPS:
-    read = list(commanded[step])
-    for element, bit, way in faults:
-        read[element] = read[element] & ~(1 << bit) | way(commanded[step][element]) << bit
-    reads.append(read)
-    first = 0
-    while first < ELEMENTS:
-        sync, check, record, most = rng.choice(FORMATS)
-        codes = read[first:first + rng.choice([1, most, rng.randint(1, most)])]
-        sweep += frame(sync, check, record, step, first, codes) + b"\xeb\x00" * rng.randrange(3)
-        decoded += 1
-        if rng.randrange(20) == 0:
-            # Were this copy decoded, it would clear every stuck bit in it.
-            inverse = frame(sync, check, record, step, first, [code ^ 2047 for code in codes])
-            sweep += inverse[:-1] + bytes([inverse[-1] ^ 1])
-            damaged += 1
-        first += len(codes)
-
-# Each element's step, command and reading in each of its frames, with how often that frame comes.
-stepped = [
-    [(step, commanded[step][e], read[e], REPEATS) for step, read in zip(STEPS, reads)]
-    for e in range(ELEMENTS)
-]
-
-# These frames come once, and each has a flipped bit under a good check byte. Some elements get two
-# such bits.
-flipped = []
-noisy = rng.sample(range(ELEMENTS), 300)
-for element in noisy + noisy[:100]:
-    bit = rng.randrange(11)
-    for at in rng.sample(range(len(STEPS)), rng.randint(1, TOLERANCE + 1)):
-        code = reads[at][element] ^ 1 << bit
-        flipped.append(frame(*rng.choice(FORMATS)[:3], STEPS[at], element, [code]))
-        stepped[element].append((STEPS[at], commanded[STEPS[at]][element], code, 1))
-
-with open("capture", "wb") as capture:
-    capture.writelines([sweep] * REPEATS + flipped)
+    defects = []
+    for element in some_elements():
+        bit, stuck_at = rng.choice(BITS), rng.randrange(2)
+        defects.append((element, bit, lambda _, value=stuck_at: value))
+    for element in some_elements():
+        bit = rng.choice(BITS)
+        _, ways = rng.choice(list(wiring_faults(bit)))
+        defects.append((element, bit, rng.choice(ways)))
+    return defects
 
 
-def check(warm_up):
-    samples = [[sample[1:] for sample in own if sample[0] >= warm_up] for own in stepped]
-    in_warm_up = sum(times for own in stepped for step, _, _, times in own if step < warm_up)
+def read_back(commands, defects):
+    reads = list(commands)
+    for element, bit, way in defects:
+        reads[element] = reads[element] & ~(1 << bit) | way(commands[element]) << bit
+    return reads
 
-    findings, named, faulty_lines, tolerated = [], set(), [], []
-    for element, own in enumerate(samples):
-        if all(code == read for code, read, _ in own):
-            continue
-        frames = sum(times for _, _, times in own)
-        unstuck = []
-        for bit, name in enumerate(NAMES):
-            wrong = sum(times for code, read, times in own if (code ^ read) >> bit & 1)
-            if wrong == 0:
-                continue
-            misread = {read >> bit & 1 for code, read, _ in own if (code ^ read) >> bit & 1}
-            right = {read >> bit & 1 for code, read, _ in own if not (code ^ read) >> bit & 1}
-            if len({read >> bit & 1 for _, _, read, _ in stepped[element]}) == 1:
-                evidence = f"frames that show it: {wrong} of {frames}"
-                value = min(misread)
-                findings.append(f"element {element}: {name} is stuck at {value} ({evidence})")
-                named.add((element, bit))
-                continue
-            fitting = [
-                words for words, ways in wiring_faults(bit)
-                if len(misread | right) == 2
-                and any(all(way(code) == read >> bit & 1 for code, read, _ in own) for way in ways)
-            ]
-            leads = [0, 0]
-            for code, read, times in own:
-                leads[code >> bit & 1] += -times if (code ^ read) >> bit & 1 else times
-            noise = wrong if wrong <= TOLERANCE and not fitting and min(leads) > 0 else 0
-            if len(fitting) > 3:
-                cause = f"fits {len(fitting)} wiring faults"
-            elif fitting:
-                cause = " or ".join(fitting)
-            else:
-                cause = f"sometimes sticks at {min(misread)}" if len(misread) == 1 else "is erratic"
-            evidence = f"wrong in {wrong} of {frames} compared frames"
-            unstuck.append((noise, f"element {element}: {name} {cause} ({evidence})"))
-        for noise, line in unstuck:
-            if noise > 0 and sum(count for count, _ in unstuck) <= TOLERANCE:
-                tolerated.append(element)
-            else:
-                faulty_lines.append(line)
 
-    hidden = [
-        element for element, own in enumerate(samples)
-        if any(
-            not any(code >> one & 1 > code >> zero & 1 for code, _, _ in own)
-            for one, zero in itertools.permutations(range(11), 2)
-            if lost[element] >> one & 1 > lost[element] >> zero & 1
-        )
+# Returns the bytes of one pass over the steps, and its numbers of good and damaged frames.
+def one_pass(rng, reads):
+    stream, good, damaged = bytearray(), 0, 0
+    for step in STEPS:
+        first = 0
+        while first < ELEMENTS:
+            form = rng.choice(FORMATS)
+            size = rng.choice([1, form.most_records, rng.randint(1, form.most_records)])
+            codes = reads[step][first:first + size]
+            stream += frame(form, step, first, codes) + b"\xeb\x00" * rng.randrange(3)
+            good += 1
+            if rng.randrange(20) == 0:
+                # Were this copy decoded, it would clear every stuck bit in it.
+                inverse = frame(form, step, first, [code ^ (CODES - 1) for code in codes])
+                stream += inverse[:-1] + bytes([inverse[-1] ^ 1])
+                damaged += 1
+            first += len(codes)
+    return stream, good, damaged
+
+
+# Yields the step, element and code of readings that have a flipped bit under a good check byte.
+# Some elements get two such bits.
+def flipped_readings(rng, reads):
+    noisy = rng.sample(range(ELEMENTS), 300)
+    for element in noisy + noisy[:100]:
+        bit = rng.choice(BITS)
+        for step in rng.sample(STEPS, rng.randint(1, TOLERANCE + 1)):
+            yield step, element, reads[step][element] ^ 1 << bit
+
+
+def write_log(commands):
+    with open("log", "w") as log:
+        for step, codes in commands.items():
+            for element, code in enumerate(codes):
+                phase, attenuator = phase_and_attenuator(code)
+                log.write(f"{step} {element} {phase} {attenuator}\n")
+
+
+# Writes the files "log" and "capture", and returns what's in them.
+def write_sweep(rng):
+    commands = {step: [rng.randrange(CODES) for _ in range(ELEMENTS)] for step in STEPS}
+
+    # The lost step repeats one of each element's other commands, or else has a new one.
+    lost_commands = [rng.choice([*own, rng.randrange(CODES)]) for own in zip(*commands.values())]
+    write_log({**commands, LOST_STEP: lost_commands})
+
+    defects = choose_defects(rng)
+    reads = {step: read_back(commands[step], defects) for step in STEPS}
+    stream, good, damaged = one_pass(rng, reads)
+    readings = [
+        [Reading(step, commands[step][element], reads[step][element], REPEATS) for step in STEPS]
+        for element in range(ELEMENTS)
     ]
 
-    # In so few random steps, each bit stays put in thousands of elements.
-    untested = []
-    for bit, name in enumerate(NAMES):
-        values = [{read >> bit & 1 for _, read, _ in own} for own in samples]
-        unmoved = [element for element, seen in enumerate(values) if len(seen) == 1]
-        listed = element_list(e for e in unmoved if (e, bit) not in named)
-        untested.append(f"{name} is untested in elements: {listed}")
+    flipped_frames = []
+    for step, element, read in flipped_readings(rng, reads):
+        flipped_frames.append(frame(rng.choice(FORMATS), step, element, [read]))
+        readings[element].append(Reading(step, commands[step][element], read, times=1))
 
-    matching = sum(times for own in samples for code, read, times in own if code == read)
-    different = sum(times for own in samples for code, read, times in own if code != read)
-    expected = [
-        f"frames in capture: {decoded * REPEATS + len(flipped)} decoded, "
-        f"{damaged * REPEATS} with a bad check byte, 0 malformed, 0 cut short",
-        f"readings: {matching} as commanded, {different} different, 0 with no command"
-        + (f", {in_warm_up} in the warm-up" if warm_up > 0 else ""),
-        f"lost frames could hide a short in elements: {element_list(hidden)}",
-        *untested,
-        f"stuck bits: {len(findings)}",
-        *findings,
+    with open("capture", "wb") as capture:
+        capture.writelines([stream] * REPEATS + flipped_frames)
+    return Sweep(readings, lost_commands, good * REPEATS + len(flipped_frames), damaged * REPEATS)
+
+
+# The expected report. In these functions, `compared` is one element's readings after the warm-up.
+
+def frame_count(readings):
+    return sum(reading.times for reading in readings)
+
+
+def values_read(readings, bit):
+    return {reading.read >> bit & 1 for reading in readings}
+
+
+def wrong_readings(compared, bit):
+    return [reading for reading in compared if (reading.command ^ reading.read) >> bit & 1]
+
+
+def fitting_faults(compared, bit):
+    def fits(way):
+        return all(way(reading.command) == reading.read >> bit & 1 for reading in compared)
+
+    if len(values_read(compared, bit)) < 2:
+        return []
+    return [words for words, ways in wiring_faults(bit) if any(map(fits, ways))]
+
+
+def is_mostly_right(compared, bit, value):
+    asked = [reading for reading in compared if reading.command >> bit & 1 == value]
+    wrong = frame_count(wrong_readings(asked, bit))
+    return frame_count(asked) - wrong > wrong
+
+
+def could_be_noise(compared, bit):
+    return (
+        frame_count(wrong_readings(compared, bit)) <= TOLERANCE
+        and not fitting_faults(compared, bit)
+        and is_mostly_right(compared, bit, 0)
+        and is_mostly_right(compared, bit, 1)
+    )
+
+
+# Sorts the bits that were ever wrong into the stuck, the faulty and the tolerated.
+def judge_bits(with_warm_up, compared):
+    wrong_bits = [bit for bit in BITS if wrong_readings(compared, bit)]
+    stuck = [bit for bit in wrong_bits if len(values_read(with_warm_up, bit)) == 1]
+    not_stuck = [bit for bit in wrong_bits if bit not in stuck]
+    noisy = [bit for bit in not_stuck if could_be_noise(compared, bit)]
+    noise = sum(frame_count(wrong_readings(compared, bit)) for bit in noisy)
+    tolerated = noisy if noise <= TOLERANCE else []
+    return stuck, [bit for bit in not_stuck if bit not in tolerated], tolerated
+
+
+def could_hide_short(compared, lost_command):
+    return any(
+        not any(reading.command >> one & 1 > reading.command >> zero & 1 for reading in compared)
+        for one, zero in itertools.permutations(BITS, 2)
+        if lost_command >> one & 1 > lost_command >> zero & 1
+    )
+
+
+def cause(compared, bit):
+    fitting = fitting_faults(compared, bit)
+    if len(fitting) > 3:
+        return f"fits {len(fitting)} wiring faults"
+    if fitting:
+        return " or ".join(fitting)
+    wrong_values = values_read(wrong_readings(compared, bit), bit)
+    return f"sometimes sticks at {min(wrong_values)}" if len(wrong_values) == 1 else "is erratic"
+
+
+def stuck_line(element, compared, bit):
+    [value] = values_read(compared, bit)
+    showing = frame_count(wrong_readings(compared, bit))
+    evidence = f"frames that show it: {showing} of {frame_count(compared)}"
+    return f"element {element}: {NAMES[bit]} is stuck at {value} ({evidence})"
+
+
+def faulty_line(element, compared, bit):
+    wrong = frame_count(wrong_readings(compared, bit))
+    evidence = f"wrong in {wrong} of {frame_count(compared)} compared frames"
+    return f"element {element}: {NAMES[bit]} {cause(compared, bit)} ({evidence})"
+
+
+def readings_line(sweep, warm_up):
+    readings = [reading for own in sweep.readings for reading in own]
+    compared = [reading for reading in readings if reading.step >= warm_up]
+    matching = frame_count(reading for reading in compared if reading.read == reading.command)
+    different = frame_count(compared) - matching
+    in_warm_up = frame_count(readings) - frame_count(compared)
+    line = f"readings: {matching} as commanded, {different} different, 0 with no command"
+    return f"{line}, {in_warm_up} in the warm-up" if warm_up > 0 else line
+
+
+def element_list(elements):
+    neighbors = itertools.groupby(enumerate(elements), lambda pair: pair[1] - pair[0])
+    runs = [[element for _, element in run] for _, run in neighbors]
+    return ", ".join(f"{run[0]}-{run[-1]}" if len(run) > 1 else f"{run[0]}" for run in runs)
+
+
+def expected_report(sweep, warm_up):
+    stuck_lines, faulty_lines, tolerated_elements, hiding_elements = [], [], [], []
+    untested_elements = {bit: [] for bit in BITS}
+    for element, with_warm_up in enumerate(sweep.readings):
+        compared = [reading for reading in with_warm_up if reading.step >= warm_up]
+        stuck, faulty, tolerated = judge_bits(with_warm_up, compared)
+        stuck_lines += [stuck_line(element, compared, bit) for bit in stuck]
+        faulty_lines += [faulty_line(element, compared, bit) for bit in faulty]
+        tolerated_elements += [element] * len(tolerated)
+        if could_hide_short(compared, sweep.lost_commands[element]):
+            hiding_elements.append(element)
+        for bit in BITS:
+            if len(values_read(compared, bit)) == 1 and bit not in stuck:
+                untested_elements[bit].append(element)
+
+    return [
+        f"frames in capture: {sweep.decoded_frames} decoded, "
+        f"{sweep.damaged_frames} with a bad check byte, 0 malformed, 0 cut short",
+        readings_line(sweep, warm_up),
+        f"lost frames could hide a short in elements: {element_list(hiding_elements)}",
+        # In so few random steps, each bit stays put in thousands of elements.
+        *(
+            f"{NAMES[bit]} is untested in elements: {element_list(elements)}"
+            for bit, elements in untested_elements.items()
+        ),
+        f"stuck bits: {len(stuck_lines)}",
+        *stuck_lines,
         f"faulty bits: {len(faulty_lines)}",
         *faulty_lines,
-        f"tolerated bits: {len(tolerated)}, in elements: {element_list(sorted(set(tolerated)))}",
+        f"tolerated bits: {len(tolerated_elements)}, "
+        f"in elements: {element_list(sorted(set(tolerated_elements)))}",
     ]
 
+
+# The test
+
+def run_program(warm_up):
     options = ["--tolerate", str(TOLERANCE), "--warm-up", str(warm_up)]
     command = [os.environ["PROGRAM"], *options, "log", "capture"]
-    run = subprocess.run(command, capture_output=True, text=True)
-    assert (run.returncode, run.stderr) == (1, ""), (run.returncode, run.stderr)
-    assert run.stdout.splitlines() == expected, run.stdout[:2000]
+    return subprocess.run(command, capture_output=True, text=True)
 
 
-check(warm_up=0)
-check(warm_up=2)
+def main():
+    sweep = write_sweep(random.Random(1))
+    for warm_up in [0, 2]:
+        run = run_program(warm_up)
+        assert (run.returncode, run.stderr) == (1, ""), (run.returncode, run.stderr)
+        assert run.stdout.splitlines() == expected_report(sweep, warm_up), run.stdout[:2000]
+
+
+main()
