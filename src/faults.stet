@@ -155,7 +155,12 @@ pub spec fn is_faulty(readbacks: [Readback], element: Int, bit: Bit, tolerance: 
 }
 
 // A bit that was ever wrong is stuck, faulty or tolerated, and never two of those.
-pub proof fn is_one_of_three(readbacks: [Readback], element: Int, bit: Bit, tolerance: Int) {
+pub proof fn is_stuck_faulty_or_tolerated(
+  readbacks: [Readback],
+  element: Int,
+  bit: Bit,
+  tolerance: Int,
+) {
   claim Int(
     stuck.is_stuck_at(readbacks, element, bit, false)
       or stuck.is_stuck_at(readbacks, element, bit, true)

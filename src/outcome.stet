@@ -79,8 +79,8 @@ proof fn bit_ignores_warm_up(readbacks: [Readback], element: Int, bit: Bit, tole
 
   prove faults.noise_total(later, element, tolerance)
     == faults.noise_total(readbacks, element, tolerance)
-  faults.is_one_of_three(readbacks, element, bit, tolerance)
-  faults.is_one_of_three(later, element, bit, tolerance)
+  faults.is_stuck_faulty_or_tolerated(readbacks, element, bit, tolerance)
+  faults.is_stuck_faulty_or_tolerated(later, element, bit, tolerance)
 }
 
 proof fn compared_frames_are_later(readbacks: [Readback], element: Int) {

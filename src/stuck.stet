@@ -68,7 +68,7 @@ pub spec fn is_untested(readbacks: [Readback], element: Int, bit: Bit) -> Bool {
 
 // A bit that a later frame carries has read both ways, is stuck or is untested, and never two of
 // those.
-pub proof fn is_one_of_three(readbacks: [Readback], element: Int, bit: Bit) {
+pub proof fn is_tested_stuck_or_untested(readbacks: [Readback], element: Int, bit: Bit) {
   claim Int(has_read_both(readbacks, element, bit))
       + Int(
         is_stuck_at(readbacks, element, bit, false) or is_stuck_at(readbacks, element, bit, true)

@@ -476,7 +476,7 @@ pub fn Tally.diagnose(self, tolerance: u16) -> Diagnosis {
         + Int(result.tolerates(element, bit))
       == Int(@readbacks.any(frame => frame.is_wrong(element, bit)))
   } by {
-    faults.is_one_of_three(@readbacks, element, bit, tolerance)
+    faults.is_stuck_faulty_or_tolerated(@readbacks, element, bit, tolerance)
   }
 
   // Both lists are in order, so no bit is listed or counted twice.
