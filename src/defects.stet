@@ -2,8 +2,9 @@
 // are worded in these terms, and not in those of the rules that find it.
 import ./codes { Bit, Code }
 import ./command_log { CommandLog }
-import ./faults { Compared }
-import ./stuck { Readback }
+import ./faults
+import ./readback { Compared, Readback, compared_frames, compared_frames_were_wrong, wrong_count }
+import ./stuck
 
 pub spec type Defect = stuck_at(Bool) | inverted | follows(Bit) | and_with(Bit) | or_with(Bit)
 
@@ -49,7 +50,7 @@ pub proof fn is_never_missed(
   bit: Bit,
   tolerance: Int,
 ) {
-  claim if defect.gives(faults.compared_frames(readbacks, element), bit)
+  claim if defect.gives(compared_frames(readbacks, element), bit)
       and defect.would_show(log, warm_up, element, bit) {
     log.is_commanded(element)
       and (faults.is_faulty(readbacks, element, bit, tolerance)
@@ -57,9 +58,9 @@ pub proof fn is_never_missed(
         or faults.could_hide_short(log, warm_up, readbacks, element))
   }
 
-  frames = faults.compared_frames(readbacks, element)
+  frames = compared_frames(readbacks, element)
   faults.compared_frames_read_both(readbacks, element, bit)
-  faults.compared_frames_were_wrong(readbacks, element, bit)
+  compared_frames_were_wrong(readbacks, element, bit)
   if defect.gives(frames, bit) and stuck.has_read_both(readbacks, element, bit) {
     fits_a_wiring_fault(defect, frames, bit)
     prove every command: Code {
@@ -110,13 +111,13 @@ pub proof fn noise_hides_no_stuck_bit(
   value: Bool,
   tolerance: Int,
 ) {
-  claim if is_stuck_behind_noise(faults.compared_frames(readbacks, element), bit, value) {
-    faults.wrong_count(readbacks, element, bit) > 0
+  claim if is_stuck_behind_noise(compared_frames(readbacks, element), bit, value) {
+    wrong_count(readbacks, element, bit) > 0
       and not faults.is_tolerated(readbacks, element, bit, tolerance)
   }
 
-  frames = faults.compared_frames(readbacks, element)
-  faults.compared_frames_were_wrong(readbacks, element, bit)
+  frames = compared_frames(readbacks, element)
+  compared_frames_were_wrong(readbacks, element, bit)
   right = frames.count(frame => frame.asked(bit) != value and not frame.is_wrong(bit))
   wrong = frames.count(frame => frame.asked(bit) != value and frame.is_wrong(bit))
   prove right + wrong == frames.count(frame => frame.asked(bit) != value)

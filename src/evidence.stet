@@ -1,7 +1,8 @@
 // Works out why a bit reads wrong, and what was left untried, from masks that sum up its element's
 // compared frames.
 import ./codes { Bit, Code, code_bits }
-import ./faults { Cause, Compared, WiringFault }
+import ./faults { Cause, WiringFault }
+import ./readback { Compared }
 
 // A row has a mask for each bit. It's padded to the size of a vector, so that it's updated at once.
 const lanes = 16

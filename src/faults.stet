@@ -2,7 +2,8 @@
 // form, which look at one bit of each frame. So does the rule for a short that could be hidden.
 import ./codes { Bit, Code, code_bits }
 import ./command_log { CommandLog }
-import ./stuck { Readback }
+import ./readback { Compared, Readback, compared_frames, wrong_count, wrong_total }
+import ./stuck
 
 pub type WiringFault = inverted | follows(Bit) | shorted_to(Bit)
 
@@ -23,43 +24,10 @@ pub type Cause =
   | sometimes_sticks(at_one: Bool)
   | erratic
 
-// One element's codes in a frame that has a command for it.
-pub data Compared { commanded: Code, read: Code }
-
-pub spec fn Compared.asked(self, bit: Bit) -> Bool { codes.is_set(@commanded, bit) }
-pub spec fn Compared.got(self, bit: Bit) -> Bool { codes.is_set(@read, bit) }
-pub spec fn Compared.is_wrong(self, bit: Bit) -> Bool { @got(bit) != @asked(bit) }
-
-pub spec fn compared_in(frame: Readback, element: Int) -> [Compared] {
-  index = element - frame.first_element
-  if frame.carries(element) and frame.commanded[index] is some(commanded) {
-    [Compared { commanded, read: frame.read[index] }]
-  } else {
-    []
-  }
-}
-
-pub spec fn compared_frames(readbacks: [Readback], element: Int) -> [Compared] {
-  readbacks.flat_map(frame => compared_in(frame, element))
-}
-
 pub proof fn compared_frames_read_both(readbacks: [Readback], element: Int, bit: Bit) {
   claim stuck.has_read_both(readbacks, element, bit)
     == (compared_frames(readbacks, element).any(frame => frame.got(bit))
       and compared_frames(readbacks, element).any(frame => not frame.got(bit)))
-}
-
-pub proof fn compared_frames_were_wrong(readbacks: [Readback], element: Int, bit: Bit) {
-  claim compared_frames(readbacks, element).any(frame => frame.is_wrong(bit))
-    == readbacks.any(frame => frame.is_wrong(element, bit))
-}
-
-pub spec fn wrong_count(readbacks: [Readback], element: Int, bit: Bit) -> Int {
-  readbacks.count(frame => frame.is_wrong(element, bit))
-}
-
-pub spec fn wrong_total(readbacks: [Readback], element: Int) -> Int {
-  range_list(0, code_bits).sum(bit => wrong_count(readbacks, element, bit))
 }
 
 pub spec fn fits(frames: [Compared], bit: Bit, fault: WiringFault) -> Bool {

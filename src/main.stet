@@ -9,6 +9,7 @@ import ./command_log { CommandLog }
 import ./defects { Defect }
 import ./faults
 import ./outcome
+import ./readback { Readback, compared_frames, wrong_total }
 import ./report
 import ./stuck
 import ./survey { FrameCounts, Survey, counts_add_up, readbacks_of }
@@ -142,7 +143,7 @@ spec fn hold(captures: [cli.FileOrDash], contents: [List<u8>]) -> Bool {
   }
 }
 
-spec fn readbacks_in(log: CommandLog, warm_up: u16, contents: [List<u8>]) -> [stuck.Readback] {
+spec fn readbacks_in(log: CommandLog, warm_up: u16, contents: [List<u8>]) -> [Readback] {
   contents.flat_map(capture => readbacks_of(log, warm_up, wire.split(capture).frames))
 }
 
@@ -215,7 +216,7 @@ fn print_findings(survey: Survey, tolerance: u16) -> u8 {
   // No array passes unless each commanded element's bits have read both ways in compared frames.
   claim every element: Size, bit: codes.Bit, value: Bool {
     if succeeds and result == 0 and survey.log.is_commanded(element) {
-      faults.compared_frames(survey.tally.readbacks, element).any(frame => frame.got(bit) == value)
+      compared_frames(survey.tally.readbacks, element).any(frame => frame.got(bit) == value)
     }
   } by {
     faults.compared_frames_read_both(survey.tally.readbacks, element, bit)
@@ -224,7 +225,7 @@ fn print_findings(survey: Survey, tolerance: u16) -> u8 {
   // Whichever frames are lost, no array passes with a defect that the log's steps would show.
   claim every element: u16, bit: codes.Bit, defect: Defect {
     if succeeds
-        and defect.gives(faults.compared_frames(survey.tally.readbacks, element), bit)
+        and defect.gives(compared_frames(survey.tally.readbacks, element), bit)
         and defect.would_show(survey.log, survey.warm_up, element, bit) {
       result != 0
     }
@@ -238,7 +239,7 @@ fn print_findings(survey: Survey, tolerance: u16) -> u8 {
   claim every element: Size, bit: codes.Bit, value: Bool {
     if succeeds
         and defects.is_stuck_behind_noise(
-          faults.compared_frames(survey.tally.readbacks, element),
+          compared_frames(survey.tally.readbacks, element),
           bit,
           value,
         ) {
@@ -257,9 +258,7 @@ fn print_findings(survey: Survey, tolerance: u16) -> u8 {
 
   // Nor with an element whose bits, added together, were.
   claim every element: Size {
-    if succeeds and result == 0 {
-      faults.wrong_total(survey.tally.readbacks, element) <= tolerance
-    }
+    if succeeds and result == 0 { wrong_total(survey.tally.readbacks, element) <= tolerance }
   } by {
     faults.is_all_noise(survey.tally.readbacks, element, tolerance)
   }

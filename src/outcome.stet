@@ -3,7 +3,8 @@
 import ./codes { Bit }
 import ./command_log { CommandLog }
 import ./faults
-import ./stuck { Readback }
+import ./readback { Readback, compared_frames, compared_in, wrong_count }
+import ./stuck
 
 pub spec fn later_frames(readbacks: [Readback]) -> [Readback] {
   readbacks.filter(frame => not frame.is_warm_up)
@@ -69,7 +70,7 @@ proof fn bit_ignores_warm_up(readbacks: [Readback], element: Int, bit: Bit, tole
   compared_frames_are_later(readbacks, element)
   later = later_frames(readbacks)
   prove every other: Bit {
-    faults.wrong_count(later, element, other) == faults.wrong_count(readbacks, element, other)
+    wrong_count(later, element, other) == wrong_count(readbacks, element, other)
   }
 
   prove every other: Bit {
@@ -84,13 +85,8 @@ proof fn bit_ignores_warm_up(readbacks: [Readback], element: Int, bit: Bit, tole
 }
 
 proof fn compared_frames_are_later(readbacks: [Readback], element: Int) {
-  claim faults.compared_frames(later_frames(readbacks), element)
-    == faults.compared_frames(readbacks, element)
+  claim compared_frames(later_frames(readbacks), element) == compared_frames(readbacks, element)
 
   // A warm-up frame has no commands, so leaving it out loses no compared frame.
-  filter_flat_map(
-    readbacks,
-    frame => not frame.is_warm_up,
-    frame => faults.compared_in(frame, element),
-  )
+  filter_flat_map(readbacks, frame => not frame.is_warm_up, frame => compared_in(frame, element))
 }

@@ -1,50 +1,10 @@
 // The rule for naming a stuck bit, in its plain form, which checks one bit of each frame.
-import ./codes { Bit, Code }
-
-// What one frame read back from a run of elements, beside what each was commanded. A command is
-// none if the log doesn't have it, and nothing counts as asked for in the warm-up.
-pub data Readback {
-  first_element: u16,
-  read: List<Code>,
-  commanded: List<Code?>,
-  is_warm_up: Bool = false,
-} where read.size == commanded.size, not is_warm_up or commanded.all(command => command is none)
+import ./codes { Bit }
+import ./readback { Readback }
 
 // `showing` counts the frames whose command asked for the other value, and `frames` counts all that
 // carry the element after the warm-up.
 pub data Stuck { at_one: Bool, showing: Int, frames: Int }
-
-pub fn Readback.carries(self, element: Int) -> Bool {
-  @first_element <= element < @first_element + @read.size
-}
-
-pub spec fn Readback.reads(self, element: Int, bit: Bit, value: Bool) -> Bool {
-  @carries(element) and codes.is_set(@read[element - @first_element], bit) == value
-}
-
-// A later frame is one whose step is after the warm-up.
-pub spec fn Readback.carries_later(self, element: Int) -> Bool {
-  not @is_warm_up and @carries(element)
-}
-
-// A frame is compared for an element if it has a command for it.
-pub spec fn Readback.reads_compared(self, element: Int, bit: Bit, value: Bool) -> Bool {
-  @reads(element, bit, value) and @commanded[element - @first_element] is not none
-}
-
-pub spec fn Readback.asked_for(self, element: Int, bit: Bit, value: Bool) -> Bool {
-  @carries(element)
-    and @commanded[element - @first_element] is some(code)
-    and codes.is_set(code, bit) == value
-}
-
-pub spec fn Readback.is_wrong(self, element: Int, bit: Bit) -> Bool {
-  @asked_for(element, bit, @reads(element, bit, false))
-}
-
-pub spec fn Readback.is_wrong_at(self, element: Int, bit: Bit, asked: Bool) -> Bool {
-  @asked_for(element, bit, asked) and @is_wrong(element, bit)
-}
 
 // The rule, in the words of SPEC.md. It says "every frame", so warm-up frames count here.
 pub spec fn is_stuck_at(readbacks: [Readback], element: Int, bit: Bit, value: Bool) -> Bool {

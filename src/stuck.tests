@@ -1,3 +1,5 @@
+import ./codes { Code }
+
 // Checks bit 0 of element 7, given what each frame read and what it was commanded.
 fn verdict(frames: [(Code, Code?)]) -> Stuck? {
   readbacks = frames.map(((read, commanded)) => {

@@ -4,7 +4,8 @@ import ./command_log { CommandLog }
 import ./faults
 import ./formats { Frame }
 import ./framing
-import ./stuck { Readback }
+import ./readback { Readback }
+import ./stuck
 import ./tally { Tally, Untested }
 import ./wire { RawFrame }
 

@@ -2,8 +2,9 @@
 // frame.
 import ./codes { Bit, Code, code_bits }
 import ./evidence { Evidence }
-import ./faults { Cause, Compared }
-import ./stuck { Readback, Stuck }
+import ./faults { Cause }
+import ./readback { Compared, Readback, compared_frames, compared_in, wrong_count }
+import ./stuck { Stuck }
 
 // What the frames so far have said about an element, which is the index of each list. The lists are
 // separate so that a frame's run of elements is updated by vectors, and the counts of wrong bits
@@ -44,7 +45,7 @@ pub type Tally {
       == @readbacks.count(frame => frame.is_wrong_at(element, bit, true))
   }
   claim every element: Size {
-    @evidence_of(element) == faults.compared_frames(@readbacks, element)
+    @evidence_of(element) == compared_frames(@readbacks, element)
   }
   claim every element: Size { @compared_of(element) == @evidence_of(element).size }
 
@@ -115,12 +116,11 @@ pub fn Tally.add(edit self, readback: Readback) {
   }
 
   claim every element: Size {
-    @evidence_of(element) == (old self).evidence_of(element) + faults.compared_in(readback, element)
+    @evidence_of(element) == (old self).evidence_of(element) + compared_in(readback, element)
   }
 
   claim every element: Size {
-    @compared_of(element)
-      == (old self).compared_of(element) + faults.compared_in(readback, element).size
+    @compared_of(element) == (old self).compared_of(element) + compared_in(readback, element).size
   }
 
   first = Int(readback.first_element)
@@ -247,7 +247,7 @@ fn add_evidence(edit elements: [Evidence], readback: Readback) {
   require elements.size == readback.read.size
   claim every index, own in elements {
     own.frames
-      == (old elements)[index].frames + faults.compared_in(readback, readback.first_element + index)
+      == (old elements)[index].frames + compared_in(readback, readback.first_element + index)
   }
 
   for index, read in readback.read {
@@ -265,7 +265,7 @@ pub fn Tally.has_read(self, element: Size) -> Bool {
 pub fn Tally.lacks(self, element: Size, command: Code) -> Bool {
   claim result
     == (@has_read(element)
-      and not faults.make_up_for(faults.compared_frames(@readbacks, element), command))
+      and not faults.make_up_for(compared_frames(@readbacks, element), command))
 
   @has_read(element) and not @evidence[element].makes_up_for(command)
 }
@@ -360,14 +360,14 @@ pub spec fn Diagnosis.tolerates(self, element: Size, bit: Bit) -> Bool {
 }
 
 pub spec fn Faulty.is_true_of(self, readbacks: [Readback]) -> Bool {
-  @cause.is_true_of(faults.compared_frames(readbacks, @element), @bit)
-    and @wrong == faults.wrong_count(readbacks, @element, @bit)
-    and @compared == faults.compared_frames(readbacks, @element).size
+  @cause.is_true_of(compared_frames(readbacks, @element), @bit)
+    and @wrong == wrong_count(readbacks, @element, @bit)
+    and @compared == compared_frames(readbacks, @element).size
 }
 
 fn Tally.is_mostly_right(self, element: Size, bit: Bit) -> Bool {
   require element < @frames.size
-  spec frames = faults.compared_frames(@readbacks, element)
+  spec frames = compared_frames(@readbacks, element)
   claim result
     == (faults.is_mostly_right(frames, bit, false) and faults.is_mostly_right(frames, bit, true))
 
