@@ -1,7 +1,8 @@
 // Works out why a bit reads wrong, and what was left untried, from masks that sum up its element's
 // compared frames.
+import ./causes { Cause, WiringFault }
 import ./codes { Bit, Code, code_bits }
-import ./faults { Cause, WiringFault }
+import ./coverage
 import ./readback { Compared }
 
 // A row has a mask for each bit. It's padded to the size of a vector, so that it's updated at once.
@@ -26,14 +27,15 @@ pub type Evidence {
   pub readonly frames: ProofOnly<List<Compared>> = proof_only([]),  // All that were added.
 }
   claim every bit: Bit, asked: Bool {
-    @was_right(bit, asked) == faults.has_read_as_commanded(@frames, bit, asked)
+    @was_right(bit, asked)
+      == @frames.any(frame => frame.asked(bit) == asked and frame.got(bit) == asked)
   }
   claim every bit: Bit, asked: Bool, other: Bit {
     @followed(bit, asked, other)
       == @frames.all(frame => frame.asked(bit) != asked or frame.got(bit) == frame.asked(other))
   }
   claim every one: Bit, zero: Bit {
-    codes.is_set(@set_apart[one], zero) == faults.has_set_apart(@frames, one, zero)
+    codes.is_set(@set_apart[one], zero) == coverage.has_set_apart(@frames, one, zero)
   }
 
 pub fn Evidence.new() -> Evidence {
@@ -83,7 +85,7 @@ pub fn Evidence.has_read_both(self, bit: Bit) -> Bool {
 }
 
 fn Evidence.fits(self, bit: Bit, fault: WiringFault) -> Bool {
-  claim result == faults.fits(@frames, bit, fault)
+  claim result == causes.fits(@frames, bit, fault)
 
   @has_read_both(bit) and match fault {
     :inverted => not @was_right(bit, false) and not @was_right(bit, true)
@@ -99,7 +101,7 @@ fn Evidence.fits(self, bit: Bit, fault: WiringFault) -> Bool {
 
 // Whether the frames would show every short that a frame with this command would.
 pub fn Evidence.makes_up_for(self, command: Code) -> Bool {
-  claim result == faults.make_up_for(@frames, command)
+  claim result == coverage.make_up_for(@frames, command)
 
   zeros = command ^ codes.all_ones
   for bit in 0..code_bits {
@@ -110,24 +112,24 @@ pub fn Evidence.makes_up_for(self, command: Code) -> Bool {
 }
 
 pub fn Evidence.fits_none(self, bit: Bit) -> Bool {
-  claim result == faults.fits_none(@frames, bit)
+  claim result == causes.fits_none(@frames, bit)
 
-  not faults.wiring_faults.any(fault => @fits(bit, fault))
+  not causes.wiring_faults.any(fault => @fits(bit, fault))
 }
 
 // This is for a bit that has been wrong.
 pub fn Evidence.cause(self, bit: Bit) -> Cause {
   claim result.is_true_of(@frames, bit)
 
-  fitting = faults.wiring_faults.filter(fault => @fits(bit, fault))
+  fitting = causes.wiring_faults.filter(fault => @fits(bit, fault))
 
   // These steps keep the proof quick.
-  prove fitting == faults.wiring_faults.filter(fault => faults.fits(@frames, bit, fault))
-  prove every fault: WiringFault { fitting.has(fault) == faults.fits(@frames, bit, fault) }
-  prove @was_wrong(bit, false) == not faults.wrong_readings_are(@frames, bit, false)
-  prove @was_wrong(bit, true) == not faults.wrong_readings_are(@frames, bit, true)
+  prove fitting == causes.wiring_faults.filter(fault => causes.fits(@frames, bit, fault))
+  prove every fault: WiringFault { fitting.has(fault) == causes.fits(@frames, bit, fault) }
+  prove @was_wrong(bit, false) == not causes.wrong_readings_are(@frames, bit, false)
+  prove @was_wrong(bit, true) == not causes.wrong_readings_are(@frames, bit, true)
 
-  if fitting.size > faults.max_named_faults { return :many_wiring_faults(fitting.size) }
+  if fitting.size > causes.max_named_faults { return :many_wiring_faults(fitting.size) }
   if not fitting.is_empty() { return :wiring(fitting) }
   if @was_wrong(bit, false) and @was_wrong(bit, true) { return :erratic }
   :sometimes_sticks(at_one: @was_wrong(bit, false))

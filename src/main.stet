@@ -6,6 +6,7 @@ import io
 import system
 import ./codes
 import ./command_log { CommandLog }
+import ./coverage
 import ./defects { Defect }
 import ./faults
 import ./outcome
@@ -219,7 +220,7 @@ fn print_findings(survey: Survey, tolerance: u16) -> u8 {
       compared_frames(survey.tally.readbacks, element).any(frame => frame.got(bit) == value)
     }
   } by {
-    faults.compared_frames_read_both(survey.tally.readbacks, element, bit)
+    coverage.compared_frames_read_both(survey.tally.readbacks, element, bit)
   }
 
   // Whichever frames are lost, no array passes with a defect that the log's steps would show.

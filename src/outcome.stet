@@ -2,6 +2,7 @@
 // They can turn a stuck bit into a faulty one, but either of those exits with 1.
 import ./codes { Bit }
 import ./command_log { CommandLog }
+import ./coverage
 import ./faults
 import ./readback { Readback, compared_frames, compared_in, wrong_count }
 import ./stuck
@@ -31,8 +32,8 @@ pub spec fn exit_code(log: CommandLog, warm_up: u16, readbacks: [Readback], tole
 
   is_fully_tested = every element: Size, bit: Bit {
     if log.is_commanded(element) {
-      stuck.has_read_both(readbacks, element, bit)
-        and not faults.could_hide_short(log, warm_up, readbacks, element)
+      coverage.has_read_both(readbacks, element, bit)
+        and not coverage.could_hide_short(log, warm_up, readbacks, element)
     }
   }
 
@@ -46,8 +47,8 @@ pub proof fn ignores_warm_up(log: CommandLog, warm_up: u16, readbacks: [Readback
   later = later_frames(readbacks)
   prove has_command(later) == has_command(readbacks)
   prove every element: Size {
-    faults.could_hide_short(log, warm_up, later, element)
-      == faults.could_hide_short(log, warm_up, readbacks, element)
+    coverage.could_hide_short(log, warm_up, later, element)
+      == coverage.could_hide_short(log, warm_up, readbacks, element)
   } by {
     compared_frames_are_later(readbacks, element)
   }
@@ -55,7 +56,8 @@ pub proof fn ignores_warm_up(log: CommandLog, warm_up: u16, readbacks: [Readback
   prove every element: Size, bit: Bit {
     is_stuck_or_faulty(later, element, bit, tolerance)
         == is_stuck_or_faulty(readbacks, element, bit, tolerance)
-      and stuck.has_read_both(later, element, bit) == stuck.has_read_both(readbacks, element, bit)
+      and coverage.has_read_both(later, element, bit)
+        == coverage.has_read_both(readbacks, element, bit)
   } by {
     bit_ignores_warm_up(readbacks, element, bit, tolerance)
   }
@@ -64,8 +66,8 @@ pub proof fn ignores_warm_up(log: CommandLog, warm_up: u16, readbacks: [Readback
 proof fn bit_ignores_warm_up(readbacks: [Readback], element: Int, bit: Bit, tolerance: Int) {
   claim is_stuck_or_faulty(later_frames(readbacks), element, bit, tolerance)
     == is_stuck_or_faulty(readbacks, element, bit, tolerance)
-  claim stuck.has_read_both(later_frames(readbacks), element, bit)
-    == stuck.has_read_both(readbacks, element, bit)
+  claim coverage.has_read_both(later_frames(readbacks), element, bit)
+    == coverage.has_read_both(readbacks, element, bit)
 
   compared_frames_are_later(readbacks, element)
   later = later_frames(readbacks)

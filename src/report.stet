@@ -1,7 +1,7 @@
 // The lines that the command prints.
 import printf
+import ./causes { Cause, WiringFault }
 import ./codes
-import ./faults { Cause, WiringFault }
 import ./survey { FrameCounts, ReadingCounts }
 import ./tally { Faulty, Finding, Tolerated, Untested }
 

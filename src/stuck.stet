@@ -2,6 +2,8 @@
 import ./codes { Bit }
 import ./readback { Readback }
 
+part proofs/stuck
+
 // `showing` counts the frames whose command asked for the other value, and `frames` counts all that
 // carry the element after the warm-up.
 pub data Stuck { at_one: Bool, showing: Int, frames: Int }
@@ -12,45 +14,11 @@ pub spec fn is_stuck_at(readbacks: [Readback], element: Int, bit: Bit, value: Bo
     and readbacks.any(frame => frame.asked_for(element, bit, not value))
 }
 
-pub spec fn has_read_both(readbacks: [Readback], element: Int, bit: Bit) -> Bool {
-  readbacks.any(frame => frame.reads_compared(element, bit, false))
-    and readbacks.any(frame => frame.reads_compared(element, bit, true))
-}
-
-// A later frame carries the element, but the bit hasn't read both ways in its compared frames, and
-// isn't named stuck.
-pub spec fn is_untested(readbacks: [Readback], element: Int, bit: Bit) -> Bool {
-  readbacks.any(frame => frame.carries_later(element))
-    and not has_read_both(readbacks, element, bit)
-    and not is_stuck_at(readbacks, element, bit, false)
-    and not is_stuck_at(readbacks, element, bit, true)
-}
-
-// A bit that a later frame carries has read both ways, is stuck or is untested, and never two of
-// those.
-pub proof fn is_tested_stuck_or_untested(readbacks: [Readback], element: Int, bit: Bit) {
-  claim Int(has_read_both(readbacks, element, bit))
-      + Int(
-        is_stuck_at(readbacks, element, bit, false) or is_stuck_at(readbacks, element, bit, true)
-      )
-      + Int(is_untested(readbacks, element, bit))
-    == Int(readbacks.any(frame => frame.carries_later(element)))
-}
-
 // Whether the bit is stuck that way, in just those numbers of frames.
 pub spec fn Stuck.is_true_of(self, readbacks: [Readback], element: Int, bit: Bit) -> Bool {
   is_stuck_at(readbacks, element, bit, @at_one)
     and @frames == readbacks.count(frame => frame.carries_later(element))
     and @showing == readbacks.count(frame => frame.asked_for(element, bit, not @at_one))
-}
-
-// A bit that has been wrong, and never read the other value, is stuck. Its wrong frames show it.
-pub proof fn is_stuck_if_unmoved(readbacks: [Readback], element: Int, bit: Bit, value: Bool) {
-  require not readbacks.any(frame => frame.reads(element, bit, not value))
-  require readbacks.any(frame => frame.is_wrong(element, bit))
-  claim is_stuck_at(readbacks, element, bit, value)
-  claim readbacks.count(frame => frame.is_wrong(element, bit))
-    == readbacks.count(frame => frame.asked_for(element, bit, not value))
 }
 
 pub fn check_bit(readbacks: [Readback], element: Size, bit: Bit) -> Stuck? {

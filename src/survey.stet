@@ -1,11 +1,10 @@
 // Compares the frames of the captures with the command log, and keeps the counts for the report.
 import ./codes { Bit, Code }
 import ./command_log { CommandLog }
-import ./faults
+import ./coverage
 import ./formats { Frame }
 import ./framing
 import ./readback { Readback }
-import ./stuck
 import ./tally { Tally, Untested }
 import ./wire { RawFrame }
 
@@ -235,8 +234,8 @@ pub fn Survey.has_compared(self) -> Bool {
 pub spec fn Survey.is_fully_tested(self) -> Bool {
   every element: Size, bit: Bit {
     if @log.is_commanded(element) {
-      stuck.has_read_both(@tally.readbacks, element, bit)
-        and not faults.could_hide_short(@log, @warm_up, @tally.readbacks, element)
+      coverage.has_read_both(@tally.readbacks, element, bit)
+        and not coverage.could_hide_short(@log, @warm_up, @tally.readbacks, element)
     }
   }
 }
@@ -260,7 +259,7 @@ pub fn Survey.gaps(self) -> Gaps {
 
   claim every element: Size {
     result.could_hide_short.has(element)
-      == (faults.could_hide_short(@log, @warm_up, @tally.readbacks, element)
+      == (coverage.could_hide_short(@log, @warm_up, @tally.readbacks, element)
         and not result.unread.has(element))
   }
 
@@ -270,7 +269,7 @@ pub fn Survey.gaps(self) -> Gaps {
 
   claim every element: Size, bit: Bit {
     tally.is_listed(result.untested, element, bit)
-      == (@log.is_commanded(element) and stuck.is_untested(@tally.readbacks, element, bit))
+      == (@log.is_commanded(element) and coverage.is_untested(@tally.readbacks, element, bit))
   }
 
   // Each bit is listed at most once, in order, and never with no elements.
@@ -283,7 +282,7 @@ pub fn Survey.gaps(self) -> Gaps {
   // No bit of a commanded element that was read back goes unaccounted for, or is put down twice.
   claim every element: Size, bit: Bit {
     if @log.is_commanded(element) and @tally.readbacks.any(frame => frame.carries_later(element)) {
-      Int(stuck.has_read_both(@tally.readbacks, element, bit))
+      Int(coverage.has_read_both(@tally.readbacks, element, bit))
           + Int(tally.is_named(@tally.findings(), element, bit))
           + Int(tally.is_listed(result.untested, element, bit))
         == 1
@@ -306,31 +305,31 @@ pub fn Survey.gaps(self) -> Gaps {
   }
 
   prove if gaps.unread.first() is some(element) {
-    @log.is_commanded(element) and not stuck.has_read_both(@tally.readbacks, element, 0)
+    @log.is_commanded(element) and not coverage.has_read_both(@tally.readbacks, element, 0)
   }
 
   prove if gaps.could_hide_short.first() is some(element) {
     @log.is_commanded(element)
-      and faults.could_hide_short(@log, @warm_up, @tally.readbacks, element)
+      and coverage.could_hide_short(@log, @warm_up, @tally.readbacks, element)
   }
 
   prove every element: Size {
     if @log.is_commanded(element) and gaps.is_empty() {
       @tally.has_read(element)
-        and not faults.could_hide_short(@log, @warm_up, @tally.readbacks, element)
+        and not coverage.could_hide_short(@log, @warm_up, @tally.readbacks, element)
     }
   }
 
   prove every element: Size, bit: Bit {
     if @log.is_commanded(element) and gaps.is_empty() and @tally.findings().is_empty() {
-      stuck.has_read_both(@tally.readbacks, element, bit)
+      coverage.has_read_both(@tally.readbacks, element, bit)
     }
   }
 
   prove if gaps.untested.first() is some(entry) and entry.elements.first() is some(element) {
     tally.is_listed(gaps.untested, element, entry.bit)
       and @log.is_commanded(element)
-      and not stuck.has_read_both(@tally.readbacks, element, entry.bit)
+      and not coverage.has_read_both(@tally.readbacks, element, entry.bit)
   }
 
   gaps

@@ -1,4 +1,5 @@
 import ./controller { code_of, frame_of, with_bad_check, zeros }
+import ./stuck
 
 // Element 9 is commanded to phase 0 at step 0, and to phase 1 at step 1.
 fn survey_of(capture: [u8], warm_up: u16 = 0) -> (Survey, FrameCounts) {

@@ -1,8 +1,10 @@
 // Finds stuck and faulty bits as the frames go by, with one mask for all of an element's bits in a
 // frame.
+import ./causes { Cause }
 import ./codes { Bit, Code, code_bits }
+import ./coverage
 import ./evidence { Evidence }
-import ./faults { Cause }
+import ./faults
 import ./readback { Compared, Readback, compared_frames, compared_in, wrong_count }
 import ./stuck { Stuck }
 
@@ -265,7 +267,7 @@ pub fn Tally.has_read(self, element: Size) -> Bool {
 pub fn Tally.lacks(self, element: Size, command: Code) -> Bool {
   claim result
     == (@has_read(element)
-      and not faults.make_up_for(compared_frames(@readbacks, element), command))
+      and not coverage.make_up_for(compared_frames(@readbacks, element), command))
 
   @has_read(element) and not @evidence[element].makes_up_for(command)
 }
@@ -506,9 +508,9 @@ pub fn Tally.diagnose(self, tolerance: u16) -> Diagnosis {
 }
 
 fn Tally.is_untested(self, element: Size, bit: Bit) -> Bool {
-  claim result == stuck.is_untested(@readbacks, element, bit)
+  claim result == coverage.is_untested(@readbacks, element, bit)
 
-  proof faults.compared_frames_read_both(@readbacks, element, bit)
+  proof coverage.compared_frames_read_both(@readbacks, element, bit)
   @has_read(element)
     and not @evidence[element].has_read_both(bit)
     and @verdict(element, bit) is none
@@ -522,7 +524,7 @@ pub spec fn is_listed(untested: [Untested], element: Size, bit: Bit) -> Bool {
 pub fn Tally.untested_among(self, candidates: [Size]) -> List<Untested> {
   claim every element: Size, bit: Bit {
     is_listed(result, element, bit)
-      == (candidates.has(element) and stuck.is_untested(@readbacks, element, bit))
+      == (candidates.has(element) and coverage.is_untested(@readbacks, element, bit))
   }
 
   claim every entry in result { not entry.elements.is_empty() }
