@@ -17,8 +17,7 @@ pub spec fn has_read_both(readbacks: [Readback], element: Int, bit: Bit) -> Bool
 pub spec fn is_untested(readbacks: [Readback], element: Int, bit: Bit) -> Bool {
   readbacks.any(frame => frame.carries_later(element))
     and not has_read_both(readbacks, element, bit)
-    and not stuck.is_stuck_at(readbacks, element, bit, false)
-    and not stuck.is_stuck_at(readbacks, element, bit, true)
+    and not stuck.is_stuck(readbacks, element, bit)
 }
 
 pub spec fn has_set_apart(frames: [Compared], one: Bit, zero: Bit) -> Bool {

@@ -41,7 +41,6 @@ pub spec fn is_tolerated(readbacks: [Readback], element: Int, bit: Bit, toleranc
 
 pub spec fn is_faulty(readbacks: [Readback], element: Int, bit: Bit, tolerance: Int) -> Bool {
   wrong_count(readbacks, element, bit) > 0
-    and not stuck.is_stuck_at(readbacks, element, bit, false)
-    and not stuck.is_stuck_at(readbacks, element, bit, true)
+    and not stuck.is_stuck(readbacks, element, bit)
     and not is_tolerated(readbacks, element, bit, tolerance)
 }

@@ -18,9 +18,7 @@ spec fn has_command(readbacks: [Readback]) -> Bool {
 }
 
 spec fn is_stuck_or_faulty(readbacks: [Readback], element: Int, bit: Bit, tolerance: Int) -> Bool {
-  stuck.is_stuck_at(readbacks, element, bit, false)
-    or stuck.is_stuck_at(readbacks, element, bit, true)
-    or faults.is_faulty(readbacks, element, bit, tolerance)
+  stuck.is_stuck(readbacks, element, bit) or faults.is_faulty(readbacks, element, bit, tolerance)
 }
 
 // What a check of these frames exits with, if its inputs can be read and its report written.

@@ -14,6 +14,10 @@ pub spec fn is_stuck_at(readbacks: [Readback], element: Int, bit: Bit, value: Bo
     and readbacks.any(frame => frame.asked_for(element, bit, not value))
 }
 
+pub spec fn is_stuck(readbacks: [Readback], element: Int, bit: Bit) -> Bool {
+  is_stuck_at(readbacks, element, bit, false) or is_stuck_at(readbacks, element, bit, true)
+}
+
 // Whether the bit is stuck that way, in just those numbers of frames.
 pub spec fn Stuck.is_true_of(self, readbacks: [Readback], element: Int, bit: Bit) -> Bool {
   is_stuck_at(readbacks, element, bit, @at_one)

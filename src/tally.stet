@@ -325,9 +325,7 @@ pub fn Tally.findings(self) -> List<Finding> {
   claim every element: Size, bit: Bit { not @is_missing(result, element, bit) }
   claim are_stuck_bits(result, @readbacks)
   claim every element: Size, bit: Bit {
-    is_named(result, element, bit)
-      == (stuck.is_stuck_at(@readbacks, element, bit, false)
-        or stuck.is_stuck_at(@readbacks, element, bit, true))
+    is_named(result, element, bit) == stuck.is_stuck(@readbacks, element, bit)
   }
 
   // They're in order of element, and then of bit, so no bit is listed twice.

@@ -4,10 +4,7 @@ part of coverage
 // those.
 pub proof fn is_tested_stuck_or_untested(readbacks: [Readback], element: Int, bit: Bit) {
   claim Int(has_read_both(readbacks, element, bit))
-      + Int(
-        stuck.is_stuck_at(readbacks, element, bit, false)
-          or stuck.is_stuck_at(readbacks, element, bit, true)
-      )
+      + Int(stuck.is_stuck(readbacks, element, bit))
       + Int(is_untested(readbacks, element, bit))
     == Int(readbacks.any(frame => frame.carries_later(element)))
 }

@@ -7,10 +7,7 @@ pub proof fn is_stuck_faulty_or_tolerated(
   bit: Bit,
   tolerance: Int,
 ) {
-  claim Int(
-    stuck.is_stuck_at(readbacks, element, bit, false)
-      or stuck.is_stuck_at(readbacks, element, bit, true)
-  )
+  claim Int(stuck.is_stuck(readbacks, element, bit))
       + Int(is_faulty(readbacks, element, bit, tolerance))
       + Int(is_tolerated(readbacks, element, bit, tolerance))
     == Int(readbacks.any(frame => frame.is_wrong(element, bit)))
@@ -22,9 +19,7 @@ pub proof fn is_stuck_faulty_or_tolerated(
 // If none of an element's bits is stuck or faulty, all that it got wrong is within the tolerance.
 pub proof fn is_all_noise(readbacks: [Readback], element: Int, tolerance: u16) {
   claim wrong_total(readbacks, element) <= tolerance or any bit: Bit {
-    stuck.is_stuck_at(readbacks, element, bit, false)
-      or stuck.is_stuck_at(readbacks, element, bit, true)
-      or is_faulty(readbacks, element, bit, tolerance)
+    stuck.is_stuck(readbacks, element, bit) or is_faulty(readbacks, element, bit, tolerance)
   }
 
   if every bit: Bit {
