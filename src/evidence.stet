@@ -13,6 +13,8 @@ type Row = [u16; lanes]
 // A bit's wiring fault has to fit the frames before its first wrong one too, so every compared
 // frame is added, even for a healthy element.
 pub type Evidence {
+  // The tally's counts say this too. It's kept here as well so that a cause follows from these
+  // masks alone, and can be proved and tested without a tally.
   right_zeros: u16 = 0,  // The bits that have read 0 when commanded 0.
   right_ones: u16 = 0,   // The bits that have read 1 when commanded 1.
 

@@ -8,6 +8,8 @@ import ./faults
 import ./readback { Compared, Readback, compared_frames, compared_in, wrong_count }
 import ./stuck { Stuck }
 
+type BitCounts = [Int; code_bits]
+
 // What the frames so far have said about an element, which is the index of each list. The lists are
 // separate so that a frame's run of elements is updated by vectors, and the counts of wrong bits
 // stay out of the cache. A warm-up frame only changes `seen_one` and `seen_zero`.
@@ -16,9 +18,9 @@ pub type Tally {
   compared: List<Int> = [],  // How many of those frames had a command for it.
   seen_one: List<u16> = [],  // The bits that have read one in some frame.
   seen_zero: List<u16> = [],  // The bits that have read zero in some frame.
-  wrong: List<[Int; code_bits]> = [],  // How often each bit has differed from its command.
-  asked_one: List<[Int; code_bits]> = [],  // How often each bit has been commanded 1.
-  wrong_at_one: List<[Int; code_bits]> = [],  // How often it has read 0 when commanded 1.
+  wrong: List<BitCounts> = [],  // How often each bit has differed from its command.
+  asked_one: List<BitCounts> = [],  // How often each bit has been commanded 1.
+  wrong_at_one: List<BitCounts> = [],  // How often it has read 0 when commanded 1.
   evidence: List<Evidence> = [],  // What its compared frames have shown.
   pub readonly readbacks: ProofOnly<List<Readback>> = proof_only([]),  // All that were added.
 }
@@ -39,11 +41,10 @@ pub type Tally {
     @wrong_of(element, bit) == @readbacks.count(frame => frame.is_wrong(element, bit))
   }
   claim every element: Size, bit: Bit {
-    count_in(@asked_one, element, bit)
-      == @readbacks.count(frame => frame.asked_for(element, bit, true))
+    @asked_one_of(element, bit) == @readbacks.count(frame => frame.asked_for(element, bit, true))
   }
   claim every element: Size, bit: Bit {
-    count_in(@wrong_at_one, element, bit)
+    @wrong_at_one_of(element, bit)
       == @readbacks.count(frame => frame.is_wrong_at(element, bit, true))
   }
   claim every element: Size {
@@ -75,11 +76,19 @@ spec fn Tally.has_seen(self, element: Int, bit: Bit, value: Bool) -> Bool {
     and codes.is_set(if value { @seen_one[element] } else { @seen_zero[element] }, bit)
 }
 
-spec fn count_in(counts: [[Int; code_bits]], element: Int, bit: Bit) -> Int {
+spec fn count_in(counts: [BitCounts], element: Int, bit: Bit) -> Int {
   if 0 <= element < counts.size { counts[element][bit] } else { 0 }
 }
 
 spec fn Tally.wrong_of(self, element: Int, bit: Bit) -> Int { count_in(@wrong, element, bit) }
+
+spec fn Tally.asked_one_of(self, element: Int, bit: Bit) -> Int {
+  count_in(@asked_one, element, bit)
+}
+
+spec fn Tally.wrong_at_one_of(self, element: Int, bit: Bit) -> Int {
+  count_in(@wrong_at_one, element, bit)
+}
 
 spec fn Tally.evidence_of(self, element: Int) -> [Compared] {
   if 0 <= element < @evidence.size { @evidence[element].frames } else { [] }
@@ -108,13 +117,13 @@ pub fn Tally.add(edit self, readback: Readback) {
   }
 
   claim every element: Size, bit: Bit {
-    count_in(@asked_one, element, bit)
-      == count_in(old @asked_one, element, bit) + Int(readback.asked_for(element, bit, true))
+    @asked_one_of(element, bit)
+      == (old self).asked_one_of(element, bit) + Int(readback.asked_for(element, bit, true))
   }
 
   claim every element: Size, bit: Bit {
-    count_in(@wrong_at_one, element, bit)
-      == count_in(old @wrong_at_one, element, bit) + Int(readback.is_wrong_at(element, bit, true))
+    @wrong_at_one_of(element, bit)
+      == (old self).wrong_at_one_of(element, bit) + Int(readback.is_wrong_at(element, bit, true))
   }
 
   claim every element: Size {
@@ -140,8 +149,12 @@ pub fn Tally.add(edit self, readback: Readback) {
   if not readback.is_warm_up {
     count_frame(edit @frames[first..end])
     count_compared(edit @compared[first..end], readback.commanded)
-    count_wrong_bits(edit @wrong[first..end], readback)
-    count_ones(edit @asked_one[first..end], edit @wrong_at_one[first..end], readback)
+    count_each_bit(
+      edit @wrong[first..end],
+      edit @asked_one[first..end],
+      edit @wrong_at_one[first..end],
+      readback,
+    )
     add_evidence(edit @evidence[first..end], readback)
   }
 
@@ -178,61 +191,65 @@ fn add_masks(edit seen_one: [u16], edit seen_zero: [u16], read: [Code]) {
   }
 }
 
-fn count_wrong_bits(edit wrong: [[Int; code_bits]], readback: Readback) {
-  require wrong.size == readback.read.size
-  claim every index in 0..wrong.size, bit: Bit {
-    wrong[index][bit]
-      == (old wrong)[index][bit] + Int(readback.is_wrong(readback.first_element + index, bit))
+// Whether `counts` is `before`, with one added for each bit that `is_counted(index, bit)`.
+spec fn has_counted(
+  counts: [BitCounts],
+  before: [BitCounts],
+  is_counted: fn(Int, Bit) -> Bool,
+) -> Bool {
+  counts.size == before.size and every index in 0..counts.size, bit: Bit {
+    counts[index][bit] == before[index][bit] + Int(is_counted(index, bit))
   }
+}
+
+// One pass fills all three lists, since a pass for each is slower.
+fn count_each_bit(
+  edit wrong: [BitCounts],
+  edit asked_one: [BitCounts],
+  edit wrong_at_one: [BitCounts],
+  readback: Readback,
+) {
+  require wrong.size == readback.read.size,
+    asked_one.size == wrong.size,
+    wrong_at_one.size == wrong.size
+  spec first = Int(readback.first_element)
+  claim has_counted(wrong, old wrong, (k, bit) => readback.is_wrong(first + k, bit))
+  claim has_counted(asked_one, old asked_one, (k, bit) => readback.asked_for(first + k, bit, true))
+  claim has_counted(
+    wrong_at_one,
+    old wrong_at_one,
+    (k, bit) => readback.is_wrong_at(first + k, bit, true),
+  )
 
   for index, read in readback.read {
-    invariant every k in 0..wrong.size, bit: Bit {
-      wrong[k][bit]
-        == (old wrong)[k][bit]
-          + Int(k < index and readback.is_wrong(readback.first_element + k, bit))
-    }
+    invariant has_counted(
+      wrong,
+      old wrong,
+      (k, bit) => k < index and readback.is_wrong(first + k, bit),
+    )
+    invariant has_counted(
+      asked_one,
+      old asked_one,
+      (k, bit) => k < index and readback.asked_for(first + k, bit, true),
+    )
+    invariant has_counted(
+      wrong_at_one,
+      old wrong_at_one,
+      (k, bit) => k < index and readback.is_wrong_at(first + k, bit, true),
+    )
 
-    // A healthy element reads what it was commanded, so its bits are never counted one by one.
-    if readback.commanded[index] is some(code) and code != read {
-      count_bits(edit wrong[index], code ^ read)
+    command = readback.commanded[index] else continue
+    count_bits(edit asked_one[index], command)
+
+    // A healthy element reads what it was commanded, so its other counts stay out of the cache.
+    if command != read {
+      count_bits(edit wrong[index], command ^ read)
+      count_bits(edit wrong_at_one[index], command & ~read)
     }
   }
 }
 
-fn count_ones(edit asked: [[Int; code_bits]], edit wrong: [[Int; code_bits]], readback: Readback) {
-  require asked.size == readback.read.size, wrong.size == readback.read.size
-  claim every index in 0..asked.size, bit: Bit {
-    asked[index][bit]
-      == (old asked)[index][bit]
-        + Int(readback.asked_for(readback.first_element + index, bit, true))
-  }
-
-  claim every index in 0..wrong.size, bit: Bit {
-    wrong[index][bit]
-      == (old wrong)[index][bit]
-        + Int(readback.is_wrong_at(readback.first_element + index, bit, true))
-  }
-
-  for index, read in readback.read {
-    invariant every k in 0..asked.size, bit: Bit {
-      asked[k][bit]
-        == (old asked)[k][bit]
-          + Int(k < index and readback.asked_for(readback.first_element + k, bit, true))
-    }
-
-    invariant every k in 0..wrong.size, bit: Bit {
-      wrong[k][bit]
-        == (old wrong)[k][bit]
-          + Int(k < index and readback.is_wrong_at(readback.first_element + k, bit, true))
-    }
-
-    code = readback.commanded[index] else continue
-    count_bits(edit asked[index], code)
-    if code != read { count_bits(edit wrong[index], code & ~read) }
-  }
-}
-
-fn count_bits(edit counts: [Int; code_bits], mask: u16) {
+fn count_bits(edit counts: BitCounts, mask: u16) {
   claim every bit in 0..code_bits {
     counts[bit] == (old counts)[bit] + Int(codes.is_set(mask, bit))
   }
@@ -562,8 +579,8 @@ pub fn tally_bit(readbacks: [Readback], element: Size, bit: Bit) -> Stuck? {
     invariant every other: Size { tally.frames_of(other) <= at }
     invariant every other: Size, other_bit: Bit { tally.wrong_of(other, other_bit) <= at }
     invariant every other: Size { tally.compared_of(other) <= at }
-    invariant every other: Size, b: Bit { count_in(tally.asked_one, other, b) <= at }
-    invariant every other: Size, b: Bit { count_in(tally.wrong_at_one, other, b) <= at }
+    invariant every other: Size, b: Bit { tally.asked_one_of(other, b) <= at }
+    invariant every other: Size, b: Bit { tally.wrong_at_one_of(other, b) <= at }
 
     prove every other, count in tally.frames { count == tally.frames_of(other) and count <= at }
     prove every other, count in tally.compared { count == tally.compared_of(other) and count <= at }
@@ -573,13 +590,13 @@ pub fn tally_bit(readbacks: [Readback], element: Size, bit: Bit) -> Stuck? {
 
     prove every other, counts in tally.asked_one {
       every b: Bit {
-        counts[b] == count_in(tally.asked_one, other, b) and counts[b] <= at
+        counts[b] == tally.asked_one_of(other, b) and counts[b] <= at
       }
     }
 
     prove every other, counts in tally.wrong_at_one {
       every b: Bit {
-        counts[b] == count_in(tally.wrong_at_one, other, b) and counts[b] <= at
+        counts[b] == tally.wrong_at_one_of(other, b) and counts[b] <= at
       }
     }
 
