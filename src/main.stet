@@ -13,6 +13,7 @@ import ./outcome
 import ./readback { Readback, compared_frames, wrong_total }
 import ./report
 import ./stuck
+import ./stuck_bits
 import ./survey { FrameCounts, Survey, counts_add_up, readbacks_of }
 import ./tally { Diagnosis, Faulty }
 import ./wire { RawFrame }
@@ -292,7 +293,7 @@ fn print_findings(survey: Survey, tolerance: u16) -> u8 {
   }
 
   claim if succeeds {
-    any print_lines(lines) returned _ { lines == report.finding_lines(survey.tally.findings()) }
+    any print_lines(lines) returned _ { lines == report.stuck_lines(stuck_bits.find(survey.tally)) }
   }
 
   claim if succeeds and not survey.tally.diagnose(tolerance).faulty.is_empty() {
@@ -314,12 +315,12 @@ fn print_findings(survey: Survey, tolerance: u16) -> u8 {
   }
 
   if not gaps.untested.is_empty() { print_lines(report.untested_lines(gaps.untested)) }
-  findings = survey.tally.findings()
-  prove if findings.first() is some(first) {
+  named = stuck_bits.find(survey.tally)
+  prove if named.first() is some(first) {
     stuck.is_stuck_at(survey.tally.readbacks, first.element, first.bit, first.stuck.at_one)
   }
 
-  print_lines(report.finding_lines(findings))
+  print_lines(report.stuck_lines(named))
   Diagnosis { faulty, tolerated } = survey.tally.diagnose(tolerance)
   prove if faulty.first() is some(first) {
     faults.is_faulty(survey.tally.readbacks, first.element, first.bit, tolerance)
@@ -328,8 +329,8 @@ fn print_findings(survey: Survey, tolerance: u16) -> u8 {
   if not faulty.is_empty() { print_faulty(faulty) }
   if not tolerated.is_empty() { print_lines([report.tolerated_line(tolerated)]) }
   spec expected = outcome.exit_code(survey.log, survey.warm_up, survey.tally.readbacks, tolerance)
-  prove (expected == 1) == (not findings.is_empty() or not faulty.is_empty())
-  if not findings.is_empty() or not faulty.is_empty() { return 1 }
+  prove (expected == 1) == (not named.is_empty() or not faulty.is_empty())
+  if not named.is_empty() or not faulty.is_empty() { return 1 }
   if gaps.is_empty() { 0 } else { 3 }
 }
 

@@ -2,18 +2,19 @@
 import printf
 import ./causes { Cause, WiringFault }
 import ./codes
+import ./stuck_bits { StuckBit }
 import ./survey { FrameCounts, ReadingCounts }
-import ./tally { Faulty, Finding, Tolerated, Untested }
+import ./tally { Faulty, Tolerated, Untested }
 
-pub fn finding_lines(findings: [Finding]) -> List<Text> {
-  claim result.size == findings.size + 1
-  claim every index, finding in findings { result[index + 1] == finding_line(finding) }
+pub fn stuck_lines(named: [StuckBit]) -> List<Text> {
+  claim result.size == named.size + 1
+  claim every index, entry in named { result[index + 1] == stuck_line(entry) }
 
-  ["stuck bits: {findings.size}"] + findings.map(finding_line)
+  ["stuck bits: {named.size}"] + named.map(stuck_line)
 }
 
-fn finding_line(finding: Finding) -> Text {
-  Finding { element, bit, stuck } = finding
+fn stuck_line(entry: StuckBit) -> Text {
+  StuckBit { element, bit, stuck } = entry
   evidence = "frames that show it: {stuck.showing} of {stuck.frames}"
   "element {element}: {codes.bit_name(bit)} is stuck at {Int(stuck.at_one)} ({evidence})"
 }

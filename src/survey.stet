@@ -5,6 +5,7 @@ import ./coverage
 import ./formats { Frame }
 import ./framing
 import ./readback { Readback }
+import ./stuck_bits
 import ./tally { Tally, Untested }
 import ./wire { RawFrame }
 
@@ -283,7 +284,7 @@ pub fn Survey.gaps(self) -> Gaps {
   claim every element: Size, bit: Bit {
     if @log.is_commanded(element) and @tally.readbacks.any(frame => frame.carries_later(element)) {
       Int(coverage.has_read_both(@tally.readbacks, element, bit))
-          + Int(tally.is_named(@tally.findings(), element, bit))
+          + Int(stuck_bits.is_named(stuck_bits.find(@tally), element, bit))
           + Int(tally.is_listed(result.untested, element, bit))
         == 1
     }
@@ -291,7 +292,7 @@ pub fn Survey.gaps(self) -> Gaps {
 
   // With no stuck bit, there's nothing to list just when every bit has read both ways, and no short
   // could be hidden.
-  claim if @tally.findings().is_empty() { result.is_empty() == @is_fully_tested() }
+  claim if stuck_bits.find(@tally).is_empty() { result.is_empty() == @is_fully_tested() }
 
   claim terminates
 
@@ -321,7 +322,7 @@ pub fn Survey.gaps(self) -> Gaps {
   }
 
   prove every element: Size, bit: Bit {
-    if @log.is_commanded(element) and gaps.is_empty() and @tally.findings().is_empty() {
+    if @log.is_commanded(element) and gaps.is_empty() and stuck_bits.find(@tally).is_empty() {
       coverage.has_read_both(@tally.readbacks, element, bit)
     }
   }

@@ -16,7 +16,7 @@ test "each frame is compared with the command for its own step" {
   expect counts == FrameCounts { decoded: 3 }
   expect survey.readings == ReadingCounts { matching: 1, differing: 1, not_commanded: 1 }
   stuck = stuck.Stuck { at_one: true, showing: 1, frames: 3 }
-  expect survey.tally.findings() == [tally.Finding { element: 9, bit: 0, stuck }]
+  expect stuck_bits.find(survey.tally) == [stuck_bits.StuckBit { element: 9, bit: 0, stuck }]
 }
 
 test "a dropped frame is counted, and neither shows a bit nor clears one" {
@@ -32,7 +32,7 @@ test "a dropped frame is counted, and neither shows a bit nor clears one" {
   ]))
   expect counts == FrameCounts { decoded: 1, bad_check: 1, malformed: 1, cut_short: 1 }
   expect survey.readings == ReadingCounts { differing: 1 }
-  expect survey.tally.findings().map(finding => finding.bit) == [0]
+  expect stuck_bits.find(survey.tally).map(entry => entry.bit) == [0]
 }
 
 test "readings with no command aren't a comparison" {

@@ -7,6 +7,9 @@ import ./evidence { Evidence }
 import ./faults
 import ./readback { Compared, Readback, compared_frames, compared_in, wrong_count }
 import ./stuck { Stuck }
+import ./stuck_bits
+
+part proofs/tally
 
 type BitCounts = [Int; code_bits]
 
@@ -52,8 +55,6 @@ pub type Tally {
   }
   claim every element: Size { @compared_of(element) == @evidence_of(element).size }
 
-pub data Finding { element: Size, bit: Bit, stuck: Stuck }
-
 // `wrong` counts those of the element's `compared` frames in which the bit differed from its
 // command.
 pub data Faulty { element: Size, bit: Bit, cause: Cause, wrong: Int, compared: Int }
@@ -65,34 +66,6 @@ pub data Diagnosis { faulty: List<Faulty>, tolerated: List<Tolerated> }
 
 // The elements in which this bit hasn't read both ways in compared frames, and isn't named stuck.
 pub data Untested { bit: Bit, elements: List<Size> }
-
-// An element past the end of the lists hasn't been in any frame.
-spec fn Tally.frames_of(self, element: Int) -> Int { @frames.get(element) else 0 }
-
-spec fn Tally.compared_of(self, element: Int) -> Int { @compared.get(element) else 0 }
-
-spec fn Tally.has_seen(self, element: Int, bit: Bit, value: Bool) -> Bool {
-  0 <= element < @frames.size
-    and codes.is_set(if value { @seen_one[element] } else { @seen_zero[element] }, bit)
-}
-
-spec fn count_in(counts: [BitCounts], element: Int, bit: Bit) -> Int {
-  if 0 <= element < counts.size { counts[element][bit] } else { 0 }
-}
-
-spec fn Tally.wrong_of(self, element: Int, bit: Bit) -> Int { count_in(@wrong, element, bit) }
-
-spec fn Tally.asked_one_of(self, element: Int, bit: Bit) -> Int {
-  count_in(@asked_one, element, bit)
-}
-
-spec fn Tally.wrong_at_one_of(self, element: Int, bit: Bit) -> Int {
-  count_in(@wrong_at_one, element, bit)
-}
-
-spec fn Tally.evidence_of(self, element: Int) -> [Compared] {
-  if 0 <= element < @evidence.size { @evidence[element].frames } else { [] }
-}
 
 pub fn Tally.new() -> Tally {
   claim result.readbacks.is_empty()
@@ -274,6 +247,34 @@ fn add_evidence(edit elements: [Evidence], readback: Readback) {
   }
 }
 
+// The elements from this one on haven't been in any frame, so their counts are 0.
+pub fn Tally.size(self) -> Size { @frames.size }
+
+pub fn Tally.frames_of(self, element: Int) -> Int { @frames.get(element) else 0 }
+
+pub fn Tally.compared_of(self, element: Int) -> Int { @compared.get(element) else 0 }
+
+pub fn Tally.has_seen(self, element: Int, bit: Bit, value: Bool) -> Bool {
+  0 <= element < @frames.size
+    and codes.is_set(if value { @seen_one[element] } else { @seen_zero[element] }, bit)
+}
+
+fn count_in(counts: [BitCounts], element: Int, bit: Bit) -> Int {
+  if 0 <= element < counts.size { counts[element][bit] } else { 0 }
+}
+
+pub fn Tally.wrong_of(self, element: Int, bit: Bit) -> Int { count_in(@wrong, element, bit) }
+
+fn Tally.asked_one_of(self, element: Int, bit: Bit) -> Int { count_in(@asked_one, element, bit) }
+
+fn Tally.wrong_at_one_of(self, element: Int, bit: Bit) -> Int {
+  count_in(@wrong_at_one, element, bit)
+}
+
+spec fn Tally.evidence_of(self, element: Int) -> [Compared] {
+  if 0 <= element < @evidence.size { @evidence[element].frames } else { [] }
+}
+
 pub fn Tally.has_read(self, element: Size) -> Bool {
   claim result == @readbacks.any(frame => frame.carries_later(element))
 
@@ -287,85 +288,6 @@ pub fn Tally.lacks(self, element: Size, command: Code) -> Bool {
       and not coverage.make_up_for(compared_frames(@readbacks, element), command))
 
   @has_read(element) and not @evidence[element].makes_up_for(command)
-}
-
-fn Tally.verdict(self, element: Size, bit: Bit) -> Stuck? {
-  claim if result is some(found) { found.is_true_of(@readbacks, element, bit) }
-
-  claim every value: Bool {
-    if stuck.is_stuck_at(@readbacks, element, bit, value) {
-      result is some(found) and found.at_one == value
-    }
-  }
-
-  if element >= @frames.size or @wrong[element][bit] == 0 { return none }
-
-  // A stuck bit reads the same in every frame, even in the warm-up.
-  (ones, zeros) = (@seen_one[element], @seen_zero[element])
-  prove codes.is_set(ones, bit) == @has_seen(element, bit, true)
-  prove codes.is_set(zeros, bit) == @has_seen(element, bit, false)
-  prove codes.is_set(ones, bit) == @readbacks.any(frame => frame.reads(element, bit, true))
-  prove codes.is_set(zeros, bit) == @readbacks.any(frame => frame.reads(element, bit, false))
-  if codes.is_set(ones & zeros, bit) { return none }
-  proof stuck.is_stuck_if_unmoved(@readbacks, element, bit, codes.is_set(ones, bit))
-  Stuck { at_one: codes.is_set(ones, bit), showing: @wrong[element][bit], frames: @frames[element] }
-}
-
-// Whether these are all the bits that the rule names, each with its true numbers, and no others.
-pub spec fn are_stuck_bits(findings: [Finding], readbacks: [Readback]) -> Bool {
-  (every finding in findings {
-    finding.stuck.is_true_of(readbacks, finding.element, finding.bit)
-  })
-    and every element: Size, bit: Bit, value: Bool {
-      if stuck.is_stuck_at(readbacks, element, bit, value) {
-        any finding in findings {
-          finding.element == element and finding.bit == bit and finding.stuck.at_one == value
-        }
-      }
-    }
-}
-
-pub spec fn is_named(findings: [Finding], element: Size, bit: Bit) -> Bool {
-  any finding in findings { finding.element == element and finding.bit == bit }
-}
-
-spec fn Tally.is_missing(self, findings: [Finding], element: Size, bit: Bit) -> Bool {
-  @verdict(element, bit) is some(stuck) and not findings.has(Finding { element, bit, stuck })
-}
-
-spec fn Finding.is_before(self, element: Int, bit: Int) -> Bool {
-  @element < element or (@element == element and @bit < bit)
-}
-
-pub fn Tally.findings(self) -> List<Finding> {
-  claim every finding in result { @verdict(finding.element, finding.bit) == finding.stuck }
-  claim every element: Size, bit: Bit { not @is_missing(result, element, bit) }
-  claim are_stuck_bits(result, @readbacks)
-  claim every element: Size, bit: Bit {
-    is_named(result, element, bit) == stuck.is_stuck(@readbacks, element, bit)
-  }
-
-  // They're in order of element, and then of bit, so no bit is listed twice.
-  claim every j in 0..result.size, i in 0..j {
-    result[i].is_before(result[j].element, result[j].bit)
-  }
-
-  claim terminates
-
-  var findings = List<Finding>()
-  for element in 0..@frames.size {
-    for bit in 0..code_bits {
-      invariant every earlier: Size, other: Bit {
-        if earlier < element or (earlier == element and other < bit) {
-          not @is_missing(findings, earlier, other)
-        }
-      }
-
-      if @verdict(element, bit) is some(stuck) { findings.push(Finding { element, bit, stuck }) }
-    }
-  }
-
-  findings
 }
 
 pub spec fn Diagnosis.lists(self, element: Size, bit: Bit) -> Bool {
@@ -434,7 +356,10 @@ fn Tally.fault(self, element: Size, bit: Bit, tolerance: u16) -> Faulty? {
   }
 
   if element >= @frames.size or @wrong[element][bit] == 0 { return none }
-  if @verdict(element, bit) is not none or @is_tolerated(element, bit, tolerance) { return none }
+  if stuck_bits.verdict(self, element, bit) is not none or @is_tolerated(element, bit, tolerance) {
+    return none
+  }
+
   Faulty {
     element,
     bit,
@@ -488,7 +413,7 @@ pub fn Tally.diagnose(self, tolerance: u16) -> Diagnosis {
 
   // Each bit that was ever wrong is put down just once, and no other bit is.
   claim every element: Size, bit: Bit {
-    Int(is_named(@findings(), element, bit))
+    Int(stuck_bits.is_named(stuck_bits.find(self), element, bit))
         + Int(result.lists(element, bit))
         + Int(result.tolerates(element, bit))
       == Int(@readbacks.any(frame => frame.is_wrong(element, bit)))
@@ -528,7 +453,7 @@ fn Tally.is_untested(self, element: Size, bit: Bit) -> Bool {
   proof coverage.compared_frames_read_both(@readbacks, element, bit)
   @has_read(element)
     and not @evidence[element].has_read_both(bit)
-    and @verdict(element, bit) is none
+    and stuck_bits.verdict(self, element, bit) is none
 }
 
 pub spec fn is_listed(untested: [Untested], element: Size, bit: Bit) -> Bool {
@@ -558,51 +483,4 @@ pub fn Tally.untested_among(self, candidates: [Size]) -> List<Untested> {
   }
 
   untested
-}
-
-// Ties the tally to the plain rule. The command makes the same calls, but adds each frame as it
-// arrives and doesn't keep it.
-pub fn tally_bit(readbacks: [Readback], element: Size, bit: Bit) -> Stuck? {
-  claim same as stuck.check_bit
-
-  var tally = Tally.new()
-  for at, readback in readbacks {
-    invariant tally.readbacks == readbacks[..at]
-    invariant tally.frames_of(element) == stuck.check_bit.after(at).later_frames
-    invariant tally.has_seen(element, bit, true) == (stuck.check_bit.after(at).ones > 0)
-    invariant tally.has_seen(element, bit, false)
-      == (stuck.check_bit.after(at).ones < stuck.check_bit.after(at).frames)
-    invariant tally.wrong_of(element, bit) == stuck.check_bit.after(at).wrong
-    invariant 0 <= stuck.check_bit.after(at).ones <= stuck.check_bit.after(at).frames
-
-    // No element's counts can overflow.
-    invariant every other: Size { tally.frames_of(other) <= at }
-    invariant every other: Size, other_bit: Bit { tally.wrong_of(other, other_bit) <= at }
-    invariant every other: Size { tally.compared_of(other) <= at }
-    invariant every other: Size, b: Bit { tally.asked_one_of(other, b) <= at }
-    invariant every other: Size, b: Bit { tally.wrong_at_one_of(other, b) <= at }
-
-    prove every other, count in tally.frames { count == tally.frames_of(other) and count <= at }
-    prove every other, count in tally.compared { count == tally.compared_of(other) and count <= at }
-    prove every other, counts in tally.wrong {
-      every b: Bit { counts[b] == tally.wrong_of(other, b) and counts[b] <= at }
-    }
-
-    prove every other, counts in tally.asked_one {
-      every b: Bit {
-        counts[b] == tally.asked_one_of(other, b) and counts[b] <= at
-      }
-    }
-
-    prove every other, counts in tally.wrong_at_one {
-      every b: Bit {
-        counts[b] == tally.wrong_at_one_of(other, b) and counts[b] <= at
-      }
-    }
-
-    tally.add(readback)
-  }
-
-  prove tally.readbacks == readbacks
-  tally.verdict(element, bit)
 }
