@@ -8,6 +8,7 @@ import ./codes
 import ./command_log { CommandLog }
 import ./coverage
 import ./defects { Defect }
+import ./diagnosis { Diagnosis, Faulty, diagnose }
 import ./faults
 import ./outcome
 import ./readback { Readback, compared_frames, wrong_total }
@@ -15,7 +16,6 @@ import ./report
 import ./stuck
 import ./stuck_bits
 import ./survey { FrameCounts, Survey, counts_add_up, readbacks_of }
-import ./tally { Diagnosis, Faulty }
 import ./wire { RawFrame }
 
 // Names the stuck phase and attenuator bits in the readback from a phased array, and the faulty
@@ -296,13 +296,13 @@ fn print_findings(survey: Survey, tolerance: u16) -> u8 {
     any print_lines(lines) returned _ { lines == report.stuck_lines(stuck_bits.find(survey.tally)) }
   }
 
-  claim if succeeds and not survey.tally.diagnose(tolerance).faulty.is_empty() {
-    any print_faulty(faulty) returned _ { faulty == survey.tally.diagnose(tolerance).faulty }
+  claim if succeeds and not diagnose(survey.tally, tolerance).faulty.is_empty() {
+    any print_faulty(faulty) returned _ { faulty == diagnose(survey.tally, tolerance).faulty }
   }
 
-  claim if succeeds and not survey.tally.diagnose(tolerance).tolerated.is_empty() {
+  claim if succeeds and not diagnose(survey.tally, tolerance).tolerated.is_empty() {
     any print_lines(lines) returned _ {
-      lines == [report.tolerated_line(survey.tally.diagnose(tolerance).tolerated)]
+      lines == [report.tolerated_line(diagnose(survey.tally, tolerance).tolerated)]
     }
   }
 
@@ -321,7 +321,7 @@ fn print_findings(survey: Survey, tolerance: u16) -> u8 {
   }
 
   print_lines(report.stuck_lines(named))
-  Diagnosis { faulty, tolerated } = survey.tally.diagnose(tolerance)
+  Diagnosis { faulty, tolerated } = diagnose(survey.tally, tolerance)
   prove if faulty.first() is some(first) {
     faults.is_faulty(survey.tally.readbacks, first.element, first.bit, tolerance)
   }

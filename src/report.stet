@@ -2,9 +2,10 @@
 import printf
 import ./causes { Cause, WiringFault }
 import ./codes
+import ./diagnosis { Faulty, Tolerated }
 import ./stuck_bits { StuckBit }
 import ./survey { FrameCounts, ReadingCounts }
-import ./tally { Faulty, Tolerated, Untested }
+import ./tally { Untested }
 
 pub fn stuck_lines(named: [StuckBit]) -> List<Text> {
   claim result.size == named.size + 1

@@ -1,11 +1,10 @@
 // Finds stuck and faulty bits as the frames go by, with one mask for all of an element's bits in a
 // frame.
-import ./causes { Cause }
 import ./codes { Bit, Code, code_bits }
 import ./coverage
 import ./evidence { Evidence }
 import ./faults
-import ./readback { Compared, Readback, compared_frames, compared_in, wrong_count }
+import ./readback { Compared, Readback, compared_frames, compared_in }
 import ./stuck { Stuck }
 import ./stuck_bits
 
@@ -24,7 +23,7 @@ pub type Tally {
   wrong: List<BitCounts> = [],  // How often each bit has differed from its command.
   asked_one: List<BitCounts> = [],  // How often each bit has been commanded 1.
   wrong_at_one: List<BitCounts> = [],  // How often it has read 0 when commanded 1.
-  evidence: List<Evidence> = [],  // What its compared frames have shown.
+  pub readonly evidence: List<Evidence> = [],  // What its compared frames have shown.
   pub readonly readbacks: ProofOnly<List<Readback>> = proof_only([]),  // All that were added.
 }
   where seen_one.size == frames.size,
@@ -54,15 +53,6 @@ pub type Tally {
     @evidence_of(element) == compared_frames(@readbacks, element)
   }
   claim every element: Size { @compared_of(element) == @evidence_of(element).size }
-
-// `wrong` counts those of the element's `compared` frames in which the bit differed from its
-// command.
-pub data Faulty { element: Size, bit: Bit, cause: Cause, wrong: Int, compared: Int }
-
-pub data Tolerated { element: Size, bit: Bit }
-
-// The bits that have been wrong but aren't stuck, in order of element and then of bit.
-pub data Diagnosis { faulty: List<Faulty>, tolerated: List<Tolerated> }
 
 // The elements in which this bit hasn't read both ways in compared frames, and isn't named stuck.
 pub data Untested { bit: Bit, elements: List<Size> }
@@ -290,22 +280,8 @@ pub fn Tally.lacks(self, element: Size, command: Code) -> Bool {
   @has_read(element) and not @evidence[element].makes_up_for(command)
 }
 
-pub spec fn Diagnosis.lists(self, element: Size, bit: Bit) -> Bool {
-  any entry in @faulty { entry.element == element and entry.bit == bit }
-}
-
-pub spec fn Diagnosis.tolerates(self, element: Size, bit: Bit) -> Bool {
-  any entry in @tolerated { entry.element == element and entry.bit == bit }
-}
-
-pub spec fn Faulty.is_true_of(self, readbacks: [Readback]) -> Bool {
-  @cause.is_true_of(compared_frames(readbacks, @element), @bit)
-    and @wrong == wrong_count(readbacks, @element, @bit)
-    and @compared == compared_frames(readbacks, @element).size
-}
-
-fn Tally.is_mostly_right(self, element: Size, bit: Bit) -> Bool {
-  require element < @frames.size
+pub fn Tally.is_mostly_right(self, element: Size, bit: Bit) -> Bool {
+  require element < @size()
   spec frames = compared_frames(@readbacks, element)
   claim result
     == (faults.is_mostly_right(frames, bit, false) and faults.is_mostly_right(frames, bit, true))
@@ -317,134 +293,6 @@ fn Tally.is_mostly_right(self, element: Size, bit: Bit) -> Bool {
   asked_zero = @compared[element] - asked_one
   wrong_at_zero = @wrong[element][bit] - wrong_at_one
   asked_zero - wrong_at_zero > wrong_at_zero and asked_one - wrong_at_one > wrong_at_one
-}
-
-fn Tally.could_be_noise(self, element: Size, bit: Bit, tolerance: u16) -> Bool {
-  claim result == faults.could_be_noise(@readbacks, element, bit, tolerance)
-
-  element < @frames.size
-    and 0 < @wrong[element][bit] <= tolerance
-    and @evidence[element].fits_none(bit)
-    and @is_mostly_right(element, bit)
-}
-
-fn Tally.noise_total(self, element: Size, tolerance: u16) -> Int {
-  claim result == faults.noise_total(@readbacks, element, tolerance)
-
-  var total = 0
-  for bit in 0..code_bits {
-    invariant total
-      == range_list(0, bit).sum(done => faults.noise_in(@readbacks, element, done, tolerance))
-    invariant 0 <= total <= bit * 65_535
-
-    if @could_be_noise(element, bit, tolerance) { total += @wrong[element][bit] }
-  }
-
-  total
-}
-
-fn Tally.is_tolerated(self, element: Size, bit: Bit, tolerance: u16) -> Bool {
-  claim result == faults.is_tolerated(@readbacks, element, bit, tolerance)
-
-  @could_be_noise(element, bit, tolerance) and @noise_total(element, tolerance) <= tolerance
-}
-
-fn Tally.fault(self, element: Size, bit: Bit, tolerance: u16) -> Faulty? {
-  claim (result is not none) == faults.is_faulty(@readbacks, element, bit, tolerance)
-  claim if result is some(found) {
-    found.element == element and found.bit == bit and found.is_true_of(@readbacks)
-  }
-
-  if element >= @frames.size or @wrong[element][bit] == 0 { return none }
-  if stuck_bits.verdict(self, element, bit) is not none or @is_tolerated(element, bit, tolerance) {
-    return none
-  }
-
-  Faulty {
-    element,
-    bit,
-    cause: @evidence[element].cause(bit),
-    wrong: @wrong[element][bit],
-    compared: @compared[element],
-  }
-}
-
-spec fn Faulty.is_before(self, element: Int, bit: Int) -> Bool {
-  @element < element or (@element == element and @bit < bit)
-}
-
-spec fn Tolerated.is_before(self, element: Int, bit: Int) -> Bool {
-  @element < element or (@element == element and @bit < bit)
-}
-
-// Whether `found` has just the faulty and tolerated bits that come before this one.
-spec fn Tally.has_diagnosed(
-  self,
-  found: Diagnosis,
-  tolerance: u16,
-  element: Int,
-  bit: Int,
-) -> Bool {
-  (every entry in found.faulty {
-    entry.is_before(element, bit) and @fault(entry.element, entry.bit, tolerance) == entry
-  })
-    and (every entry in found.tolerated {
-      entry.is_before(element, bit) and @is_tolerated(entry.element, entry.bit, tolerance)
-    })
-    and every earlier: Size, other: Bit {
-      if earlier < element or (earlier == element and other < bit) {
-        (if @fault(earlier, other, tolerance) is not none { found.lists(earlier, other) })
-          and if @is_tolerated(earlier, other, tolerance) { found.tolerates(earlier, other) }
-      }
-    }
-}
-
-// `tolerance` is the most times that an element's tolerated bits can be wrong, added together.
-pub fn Tally.diagnose(self, tolerance: u16) -> Diagnosis {
-  claim every element: Size, bit: Bit {
-    result.lists(element, bit) == faults.is_faulty(@readbacks, element, bit, tolerance)
-  }
-
-  claim every element: Size, bit: Bit {
-    result.tolerates(element, bit) == faults.is_tolerated(@readbacks, element, bit, tolerance)
-  }
-
-  claim every entry in result.faulty { entry.is_true_of(@readbacks) }
-
-  // Each bit that was ever wrong is put down just once, and no other bit is.
-  claim every element: Size, bit: Bit {
-    Int(stuck_bits.is_named(stuck_bits.find(self), element, bit))
-        + Int(result.lists(element, bit))
-        + Int(result.tolerates(element, bit))
-      == Int(@readbacks.any(frame => frame.is_wrong(element, bit)))
-  } by {
-    faults.is_stuck_faulty_or_tolerated(@readbacks, element, bit, tolerance)
-  }
-
-  // Both lists are in order, so no bit is listed or counted twice.
-  claim every j in 0..result.faulty.size, i in 0..j {
-    result.faulty[i].is_before(result.faulty[j].element, result.faulty[j].bit)
-  }
-
-  claim every j in 0..result.tolerated.size, i in 0..j {
-    result.tolerated[i].is_before(result.tolerated[j].element, result.tolerated[j].bit)
-  }
-
-  claim terminates
-
-  var found = Diagnosis { faulty: [], tolerated: [] }
-  for element in 0..@frames.size {
-    invariant @has_diagnosed(found, tolerance, element, 0)
-
-    for bit in 0..code_bits {
-      invariant @has_diagnosed(found, tolerance, element, bit)
-
-      if @fault(element, bit, tolerance) is some(faulty) { found.faulty.push(faulty) }
-      if @is_tolerated(element, bit, tolerance) { found.tolerated.push(Tolerated { element, bit }) }
-    }
-  }
-
-  found
 }
 
 fn Tally.is_untested(self, element: Size, bit: Bit) -> Bool {
