@@ -45,3 +45,12 @@ pub spec fn could_hide_short(
       and not make_up_for(compared_frames(readbacks, element), command)
   }
 }
+
+pub spec fn is_fully_tested(log: CommandLog, warm_up: u16, readbacks: [Readback]) -> Bool {
+  every element: Size, bit: Bit {
+    if log.is_commanded(element) {
+      has_read_both(readbacks, element, bit)
+        and not could_hide_short(log, warm_up, readbacks, element)
+    }
+  }
+}

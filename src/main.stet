@@ -10,6 +10,7 @@ import ./coverage
 import ./defects { Defect }
 import ./diagnosis { Diagnosis, Faulty, diagnose }
 import ./faults
+import ./gaps
 import ./outcome
 import ./readback { Readback, compared_frames, wrong_total }
 import ./report
@@ -268,7 +269,12 @@ fn print_findings(survey: Survey, tolerance: u16) -> u8 {
   // Otherwise it passes just when every bit of every commanded element has read both ways, and no
   // short could be hidden.
   claim if succeeds and result != 1 {
-    result == if survey.is_fully_tested() { 0 } else { 3 }
+    result
+      == if coverage.is_fully_tested(survey.log, survey.warm_up, survey.tally.readbacks) {
+        0
+      } else {
+        3
+      }
   }
 
   // The exit code follows from the later frames alone, whatever was read in the warm-up.
@@ -278,18 +284,28 @@ fn print_findings(survey: Survey, tolerance: u16) -> u8 {
 
   // No element that was never read back or could hide a short, and no untested, stuck, faulty or
   // tolerated bit, is kept from the report.
-  claim if succeeds and not survey.gaps().unread.is_empty() {
-    any print_lines(lines) returned _ { lines == [report.unread_line(survey.gaps().unread)] }
-  }
-
-  claim if succeeds and not survey.gaps().could_hide_short.is_empty() {
+  claim if succeeds and not gaps.find(survey.tally, survey.log, survey.warm_up).unread.is_empty() {
     any print_lines(lines) returned _ {
-      lines == [report.hidden_short_line(survey.gaps().could_hide_short)]
+      lines == [report.unread_line(gaps.find(survey.tally, survey.log, survey.warm_up).unread)]
     }
   }
 
-  claim if succeeds and not survey.gaps().untested.is_empty() {
-    any print_lines(lines) returned _ { lines == report.untested_lines(survey.gaps().untested) }
+  claim if succeeds
+      and not gaps.find(survey.tally, survey.log, survey.warm_up).could_hide_short.is_empty() {
+    any print_lines(lines) returned _ {
+      lines == [
+        report.hidden_short_line(
+          gaps.find(survey.tally, survey.log, survey.warm_up).could_hide_short
+        ),
+      ]
+    }
+  }
+
+  claim if succeeds
+      and not gaps.find(survey.tally, survey.log, survey.warm_up).untested.is_empty() {
+    any print_lines(lines) returned _ {
+      lines == report.untested_lines(gaps.find(survey.tally, survey.log, survey.warm_up).untested)
+    }
   }
 
   claim if succeeds {
@@ -308,13 +324,13 @@ fn print_findings(survey: Survey, tolerance: u16) -> u8 {
 
   proof outcome.ignores_warm_up(survey.log, survey.warm_up, survey.tally.readbacks, tolerance)
   if not survey.has_compared() { fail NothingCompared {} }
-  gaps = survey.gaps()
-  if not gaps.unread.is_empty() { print_lines([report.unread_line(gaps.unread)]) }
-  if not gaps.could_hide_short.is_empty() {
-    print_lines([report.hidden_short_line(gaps.could_hide_short)])
+  left = gaps.find(survey.tally, survey.log, survey.warm_up)
+  if not left.unread.is_empty() { print_lines([report.unread_line(left.unread)]) }
+  if not left.could_hide_short.is_empty() {
+    print_lines([report.hidden_short_line(left.could_hide_short)])
   }
 
-  if not gaps.untested.is_empty() { print_lines(report.untested_lines(gaps.untested)) }
+  if not left.untested.is_empty() { print_lines(report.untested_lines(left.untested)) }
   named = stuck_bits.find(survey.tally)
   prove if named.first() is some(first) {
     stuck.is_stuck_at(survey.tally.readbacks, first.element, first.bit, first.stuck.at_one)
@@ -331,7 +347,7 @@ fn print_findings(survey: Survey, tolerance: u16) -> u8 {
   spec expected = outcome.exit_code(survey.log, survey.warm_up, survey.tally.readbacks, tolerance)
   prove (expected == 1) == (not named.is_empty() or not faulty.is_empty())
   if not named.is_empty() or not faulty.is_empty() { return 1 }
-  if gaps.is_empty() { 0 } else { 3 }
+  if left.is_empty() { 0 } else { 3 }
 }
 
 // The wrong log makes nearly every bit faulty, so these lines are never all held at once.

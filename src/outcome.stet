@@ -28,14 +28,7 @@ pub spec fn exit_code(log: CommandLog, warm_up: u16, readbacks: [Readback], tole
     return 1
   }
 
-  is_fully_tested = every element: Size, bit: Bit {
-    if log.is_commanded(element) {
-      coverage.has_read_both(readbacks, element, bit)
-        and not coverage.could_hide_short(log, warm_up, readbacks, element)
-    }
-  }
-
-  if is_fully_tested { 0 } else { 3 }
+  if coverage.is_fully_tested(log, warm_up, readbacks) { 0 } else { 3 }
 }
 
 pub proof fn ignores_warm_up(log: CommandLog, warm_up: u16, readbacks: [Readback], tolerance: Int) {

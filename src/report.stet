@@ -3,9 +3,9 @@ import printf
 import ./causes { Cause, WiringFault }
 import ./codes
 import ./diagnosis { Faulty, Tolerated }
+import ./gaps { Untested }
 import ./stuck_bits { StuckBit }
 import ./survey { FrameCounts, ReadingCounts }
-import ./tally { Untested }
 
 pub fn stuck_lines(named: [StuckBit]) -> List<Text> {
   claim result.size == named.size + 1

@@ -1,12 +1,10 @@
 // Compares the frames of the captures with the command log, and keeps the counts for the report.
-import ./codes { Bit, Code }
+import ./codes { Code }
 import ./command_log { CommandLog }
-import ./coverage
 import ./formats { Frame }
 import ./framing
 import ./readback { Readback }
-import ./stuck_bits
-import ./tally { Tally, Untested }
+import ./tally { Tally }
 import ./wire { RawFrame }
 
 // What became of one capture's frames.
@@ -230,108 +228,4 @@ pub fn Survey.has_compared(self) -> Bool {
   }
 
   @readings.matching > 0 or @readings.differing > 0
-}
-
-pub spec fn Survey.is_fully_tested(self) -> Bool {
-  every element: Size, bit: Bit {
-    if @log.is_commanded(element) {
-      coverage.has_read_both(@tally.readbacks, element, bit)
-        and not coverage.could_hide_short(@log, @warm_up, @tally.readbacks, element)
-    }
-  }
-}
-
-// What the captures left unchecked in the elements that the log commands. None of it shows a stuck
-// bit, so it would otherwise pass for healthy.
-pub data Gaps { unread: List<Size>, could_hide_short: List<Size>, untested: List<Untested> }
-
-pub fn Gaps.is_empty(self) -> Bool {
-  @unread.is_empty() and @could_hide_short.is_empty() and @untested.is_empty()
-}
-
-pub fn Survey.gaps(self) -> Gaps {
-  claim every element: Size {
-    result.unread.has(element)
-      == (@log.is_commanded(element)
-        and not @tally.readbacks.any(frame => frame.carries_later(element)))
-  }
-
-  claim every j in 0..result.unread.size, i in 0..j { result.unread[i] < result.unread[j] }
-
-  claim every element: Size {
-    result.could_hide_short.has(element)
-      == (coverage.could_hide_short(@log, @warm_up, @tally.readbacks, element)
-        and not result.unread.has(element))
-  }
-
-  claim every j in 0..result.could_hide_short.size, i in 0..j {
-    result.could_hide_short[i] < result.could_hide_short[j]
-  }
-
-  claim every element: Size, bit: Bit {
-    tally.is_listed(result.untested, element, bit)
-      == (@log.is_commanded(element) and coverage.is_untested(@tally.readbacks, element, bit))
-  }
-
-  // Each bit is listed at most once, in order, and never with no elements.
-  claim every j in 0..result.untested.size, i in 0..j {
-    result.untested[i].bit < result.untested[j].bit
-  }
-
-  claim every entry in result.untested { not entry.elements.is_empty() }
-
-  // No bit of a commanded element that was read back goes unaccounted for, or is put down twice.
-  claim every element: Size, bit: Bit {
-    if @log.is_commanded(element) and @tally.readbacks.any(frame => frame.carries_later(element)) {
-      Int(coverage.has_read_both(@tally.readbacks, element, bit))
-          + Int(stuck_bits.is_named(stuck_bits.find(@tally), element, bit))
-          + Int(tally.is_listed(result.untested, element, bit))
-        == 1
-    }
-  }
-
-  // With no stuck bit, there's nothing to list just when every bit has read both ways, and no short
-  // could be hidden.
-  claim if stuck_bits.find(@tally).is_empty() { result.is_empty() == @is_fully_tested() }
-
-  claim terminates
-
-  commanded = @log.elements()
-  gaps = Gaps {
-    unread: commanded.filter(element => not @tally.has_read(element)),
-    could_hide_short: @log.elements_where((step, element, command) => {
-      step >= @warm_up and @tally.lacks(element, command)
-    }),
-    untested: @tally.untested_among(commanded),
-  }
-
-  prove if gaps.unread.first() is some(element) {
-    @log.is_commanded(element) and not coverage.has_read_both(@tally.readbacks, element, 0)
-  }
-
-  prove if gaps.could_hide_short.first() is some(element) {
-    @log.is_commanded(element)
-      and coverage.could_hide_short(@log, @warm_up, @tally.readbacks, element)
-  }
-
-  prove every element: Size {
-    if @log.is_commanded(element) and gaps.is_empty() {
-      @tally.has_read(element)
-        and not coverage.could_hide_short(@log, @warm_up, @tally.readbacks, element)
-    }
-  }
-
-  prove every element: Size, bit: Bit {
-    if @log.is_commanded(element) and gaps.is_empty() and stuck_bits.find(@tally).is_empty() {
-      coverage.has_read_both(@tally.readbacks, element, bit)
-    }
-  }
-
-  prove if gaps.untested.first() is some(entry) and entry.elements.first() is some(element) {
-    tally.is_listed(gaps.untested, element, entry.bit)
-      and @log.is_commanded(element)
-      and not coverage.has_read_both(@tally.readbacks, element, entry.bit)
-  }
-
-  gaps
 }

@@ -1,8 +1,9 @@
-import ./controller { code_of, frame_of, with_bad_check, zeros }
+import ./controller { frame_of, with_bad_check }
 import ./stuck
+import ./stuck_bits
 
 // Element 9 is commanded to phase 0 at step 0, and to phase 1 at step 1.
-fn survey_of(capture: [u8], warm_up: u16 = 0) -> (Survey, FrameCounts) {
+pub fn survey_of(capture: [u8], warm_up: u16 = 0) -> (Survey, FrameCounts) {
   var log = CommandLog.new()
   for line in ["0 9 0 0", "1 9 1 0"] { log.add_line(line) }
   var survey = Survey.new(log, warm_up), counts = FrameCounts {}
@@ -46,16 +47,4 @@ test "a warm-up reading has its own count, with a command or without, and isn't 
   expect counts == FrameCounts { decoded: 4 }
   expect survey.readings == ReadingCounts { not_commanded: 1, in_warm_up: 3 }
   expect not survey.has_compared()
-}
-
-test "only the elements that the log commands can have untested bits" {
-  // The log doesn't have element 8. Element 9's bit 0 only moves at step 2, which it lacks too.
-  capture =
-    frame_of(0, 8, [zeros, zeros]) + frame_of(0, 8, [zeros, code_of(62, 31)]) + frame_of(2, 9, [1])
-  expect survey_of(capture).0.gaps()
-    == Gaps { unread: [], could_hide_short: [9], untested: [Untested { bit: 0, elements: [9] }] }
-}
-
-test "an element that was never read back has no untested bits" {
-  expect survey_of([]).0.gaps() == Gaps { unread: [9], could_hide_short: [], untested: [] }
 }

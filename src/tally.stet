@@ -1,7 +1,5 @@
-// Finds stuck and faulty bits as the frames go by, with one mask for all of an element's bits in a
-// frame.
+// Adds up the frames as they go by, with one mask for all of an element's bits in a frame.
 import ./codes { Bit, Code, code_bits }
-import ./coverage
 import ./evidence { Evidence }
 import ./faults
 import ./readback { Compared, Readback, compared_frames, compared_in }
@@ -53,9 +51,6 @@ pub type Tally {
     @evidence_of(element) == compared_frames(@readbacks, element)
   }
   claim every element: Size { @compared_of(element) == @evidence_of(element).size }
-
-// The elements in which this bit hasn't read both ways in compared frames, and isn't named stuck.
-pub data Untested { bit: Bit, elements: List<Size> }
 
 pub fn Tally.new() -> Tally {
   claim result.readbacks.is_empty()
@@ -271,15 +266,6 @@ pub fn Tally.has_read(self, element: Size) -> Bool {
   element < @frames.size and @frames[element] > 0
 }
 
-// Whether the element was read back, but not in frames that make up for one with this command.
-pub fn Tally.lacks(self, element: Size, command: Code) -> Bool {
-  claim result
-    == (@has_read(element)
-      and not coverage.make_up_for(compared_frames(@readbacks, element), command))
-
-  @has_read(element) and not @evidence[element].makes_up_for(command)
-}
-
 pub fn Tally.is_mostly_right(self, element: Size, bit: Bit) -> Bool {
   require element < @size()
   spec frames = compared_frames(@readbacks, element)
@@ -293,42 +279,4 @@ pub fn Tally.is_mostly_right(self, element: Size, bit: Bit) -> Bool {
   asked_zero = @compared[element] - asked_one
   wrong_at_zero = @wrong[element][bit] - wrong_at_one
   asked_zero - wrong_at_zero > wrong_at_zero and asked_one - wrong_at_one > wrong_at_one
-}
-
-fn Tally.is_untested(self, element: Size, bit: Bit) -> Bool {
-  claim result == coverage.is_untested(@readbacks, element, bit)
-
-  proof coverage.compared_frames_read_both(@readbacks, element, bit)
-  @has_read(element)
-    and not @evidence[element].has_read_both(bit)
-    and stuck_bits.verdict(self, element, bit) is none
-}
-
-pub spec fn is_listed(untested: [Untested], element: Size, bit: Bit) -> Bool {
-  any entry in untested { entry.bit == bit and entry.elements.has(element) }
-}
-
-// Returns each bit that's untested in any of these elements.
-pub fn Tally.untested_among(self, candidates: [Size]) -> List<Untested> {
-  claim every element: Size, bit: Bit {
-    is_listed(result, element, bit)
-      == (candidates.has(element) and coverage.is_untested(@readbacks, element, bit))
-  }
-
-  claim every entry in result { not entry.elements.is_empty() }
-  claim every j in 0..result.size, i in 0..j { result[i].bit < result[j].bit }
-  claim terminates
-
-  var untested = List<Untested>()
-  for bit in 0..code_bits {
-    invariant every element: Size, other: Bit {
-      is_listed(untested, element, other)
-        == (other < bit and candidates.has(element) and @is_untested(element, other))
-    }
-
-    elements = candidates.filter(element => @is_untested(element, bit))
-    if not elements.is_empty() { untested.push(Untested { bit, elements }) }
-  }
-
-  untested
 }
