@@ -4,18 +4,13 @@ must only panic explicitly
 import cli
 import io
 import system
-import ./codes
 import ./command_log { CommandLog }
-import ./coverage
-import ./defects { Defect }
-import ./diagnosis { Diagnosis, Faulty, diagnose }
-import ./faults
-import ./gaps
+import ./diagnosis { Diagnosis, Faulty }
+import ./findings { Findings, judge }
+import ./gaps { Gaps }
 import ./outcome
-import ./readback { Readback, compared_frames, wrong_total }
+import ./readback { Readback }
 import ./report
-import ./stuck
-import ./stuck_bits
 import ./survey { FrameCounts, Survey, counts_add_up, readbacks_of }
 import ./wire { RawFrame }
 
@@ -183,11 +178,11 @@ fn read_captures(captures: [cli.FileOrDash], take log: CommandLog, warm_up: u16)
 // Returns the exit code.
 fn run(options: Options) -> u8 {
   claim if succeeds {
-    any print_findings(_, _) returned code { code == result }
+    any conclude(_, _) returned code { code == result }
   }
 
   claim before read_captures(_, log, _) { last read_log returned found and identical(found, log) }
-  claim before print_findings(judged, tolerance) {
+  claim before conclude(judged, tolerance) {
     last read_captures(captures, _, warm_up) returned surveyed
       and captures == options.captures
       and warm_up == options.warm_up
@@ -197,157 +192,75 @@ fn run(options: Options) -> u8 {
 
   survey = read_captures(options.captures, read_log(options.log.path()), options.warm_up)
   print_lines([report.readings_line(survey.readings, has_warm_up: options.warm_up > 0)])
-  print_findings(survey, options.tolerate)
+  conclude(survey, options.tolerate)
 }
 
-// Returns the exit code.
-fn print_findings(survey: Survey, tolerance: u16) -> u8 {
+// Prints what was found, and returns the exit code. outcome.stet has the rules that this code
+// keeps.
+fn conclude(survey: Survey, tolerance: u16) -> u8 {
+  spec expected = outcome.exit_code(survey.log, survey.warm_up, survey.tally.readbacks, tolerance)
+
   // Nobody is told that the array is fine when nothing was compared.
-  claim if survey.has_commanded_reading() {
-    succeeds or fails io.Error
+  claim if outcome.has_command(survey.tally.readbacks) {
+    fails io.Error or (succeeds and result == expected)
   } else {
     fails and print_lines never called
   }
 
   claim if succeeds {
-    (result == 1) == any element: Size, bit: codes.Bit, value: Bool {
-      stuck.is_stuck_at(survey.tally.readbacks, element, bit, value)
-        or faults.is_faulty(survey.tally.readbacks, element, bit, tolerance)
-    }
+    any print_findings(printed) returned _ { printed == judge(survey, tolerance) }
   }
 
-  // No array passes unless each commanded element's bits have read both ways in compared frames.
-  claim every element: Size, bit: codes.Bit, value: Bool {
-    if succeeds and result == 0 and survey.log.is_commanded(element) {
-      compared_frames(survey.tally.readbacks, element).any(frame => frame.got(bit) == value)
-    }
-  } by {
-    coverage.compared_frames_read_both(survey.tally.readbacks, element, bit)
-  }
+  if not survey.has_compared() { fail NothingCompared {} }
+  found = judge(survey, tolerance)
+  print_findings(found)
+  found.exit_code()
+}
 
-  // Whichever frames are lost, no array passes with a defect that the log's steps would show.
-  claim every element: u16, bit: codes.Bit, defect: Defect {
-    if succeeds
-        and defect.gives(compared_frames(survey.tally.readbacks, element), bit)
-        and defect.would_show(survey.log, survey.warm_up, element, bit) {
-      result != 0
-    }
-  } by {
-    defects.is_never_missed(
-      defect, survey.log, survey.warm_up, survey.tally.readbacks, element, bit, tolerance,
-    )
-  }
-
-  // No tolerance passes a stuck bit on the strength of a few damaged readings.
-  claim every element: Size, bit: codes.Bit, value: Bool {
-    if succeeds
-        and defects.is_stuck_behind_noise(
-          compared_frames(survey.tally.readbacks, element),
-          bit,
-          value,
-        ) {
-      result == 1
-    }
-  } by {
-    defects.noise_hides_no_stuck_bit(survey.tally.readbacks, element, bit, value, tolerance)
-  }
-
-  // No array passes with a bit that was wrong more often than the engineer allowed.
-  claim if succeeds and result == 0 {
-    every element: Size, bit: codes.Bit {
-      survey.tally.readbacks.count(frame => frame.is_wrong(element, bit)) <= tolerance
-    }
-  }
-
-  // Nor with an element whose bits, added together, were.
-  claim every element: Size {
-    if succeeds and result == 0 { wrong_total(survey.tally.readbacks, element) <= tolerance }
-  } by {
-    faults.is_all_noise(survey.tally.readbacks, element, tolerance)
-  }
-
-  // Otherwise it passes just when every bit of every commanded element has read both ways, and no
-  // short could be hidden.
-  claim if succeeds and result != 1 {
-    result
-      == if coverage.is_fully_tested(survey.log, survey.warm_up, survey.tally.readbacks) {
-        0
-      } else {
-        3
-      }
-  }
-
-  // The exit code follows from the later frames alone, whatever was read in the warm-up.
-  spec later = outcome.later_frames(survey.tally.readbacks)
-  spec from_later = outcome.exit_code(survey.log, survey.warm_up, later, tolerance)
-  claim if from_later == 2 { fails } else { fails io.Error or (succeeds and result == from_later) }
-
-  // No element that was never read back or could hide a short, and no untested, stuck, faulty or
-  // tolerated bit, is kept from the report.
-  claim if succeeds and not gaps.find(survey.tally, survey.log, survey.warm_up).unread.is_empty() {
-    any print_lines(lines) returned _ {
-      lines == [report.unread_line(gaps.find(survey.tally, survey.log, survey.warm_up).unread)]
-    }
-  }
-
-  claim if succeeds
-      and not gaps.find(survey.tally, survey.log, survey.warm_up).could_hide_short.is_empty() {
-    any print_lines(lines) returned _ {
-      lines == [
-        report.hidden_short_line(
-          gaps.find(survey.tally, survey.log, survey.warm_up).could_hide_short
-        ),
-      ]
-    }
-  }
-
-  claim if succeeds
-      and not gaps.find(survey.tally, survey.log, survey.warm_up).untested.is_empty() {
-    any print_lines(lines) returned _ {
-      lines == report.untested_lines(gaps.find(survey.tally, survey.log, survey.warm_up).untested)
-    }
+fn print_findings(found: Findings) {
+  // Nothing that was found is kept from the report.
+  claim if succeeds {
+    any print_gaps(gaps) returned _ { gaps == found.gaps }
   }
 
   claim if succeeds {
-    any print_lines(lines) returned _ { lines == report.stuck_lines(stuck_bits.find(survey.tally)) }
+    any print_lines(lines) returned _ { lines == report.stuck_lines(found.stuck_bits) }
   }
 
-  claim if succeeds and not diagnose(survey.tally, tolerance).faulty.is_empty() {
-    any print_faulty(faulty) returned _ { faulty == diagnose(survey.tally, tolerance).faulty }
+  claim if succeeds and not found.diagnosis.faulty.is_empty() {
+    any print_faulty(faulty) returned _ { faulty == found.diagnosis.faulty }
   }
 
-  claim if succeeds and not diagnose(survey.tally, tolerance).tolerated.is_empty() {
+  claim if succeeds and not found.diagnosis.tolerated.is_empty() {
     any print_lines(lines) returned _ {
-      lines == [report.tolerated_line(diagnose(survey.tally, tolerance).tolerated)]
+      lines == [report.tolerated_line(found.diagnosis.tolerated)]
     }
   }
 
-  proof outcome.ignores_warm_up(survey.log, survey.warm_up, survey.tally.readbacks, tolerance)
-  if not survey.has_compared() { fail NothingCompared {} }
-  left = gaps.find(survey.tally, survey.log, survey.warm_up)
-  if not left.unread.is_empty() { print_lines([report.unread_line(left.unread)]) }
-  if not left.could_hide_short.is_empty() {
-    print_lines([report.hidden_short_line(left.could_hide_short)])
-  }
-
-  if not left.untested.is_empty() { print_lines(report.untested_lines(left.untested)) }
-  named = stuck_bits.find(survey.tally)
-  prove if named.first() is some(first) {
-    stuck.is_stuck_at(survey.tally.readbacks, first.element, first.bit, first.stuck.at_one)
-  }
-
-  print_lines(report.stuck_lines(named))
-  Diagnosis { faulty, tolerated } = diagnose(survey.tally, tolerance)
-  prove if faulty.first() is some(first) {
-    faults.is_faulty(survey.tally.readbacks, first.element, first.bit, tolerance)
-  }
-
+  print_gaps(found.gaps)
+  print_lines(report.stuck_lines(found.stuck_bits))
+  Diagnosis { faulty, tolerated } = found.diagnosis
   if not faulty.is_empty() { print_faulty(faulty) }
   if not tolerated.is_empty() { print_lines([report.tolerated_line(tolerated)]) }
-  spec expected = outcome.exit_code(survey.log, survey.warm_up, survey.tally.readbacks, tolerance)
-  prove (expected == 1) == (not named.is_empty() or not faulty.is_empty())
-  if not named.is_empty() or not faulty.is_empty() { return 1 }
-  if left.is_empty() { 0 } else { 3 }
+}
+
+fn print_gaps(gaps: Gaps) {
+  claim if succeeds and not gaps.unread.is_empty() {
+    any print_lines(lines) returned _ { lines == [report.unread_line(gaps.unread)] }
+  }
+
+  claim if succeeds and not gaps.could_hide_short.is_empty() {
+    any print_lines(lines) returned _ { lines == [report.hidden_short_line(gaps.could_hide_short)] }
+  }
+
+  claim if succeeds and not gaps.untested.is_empty() {
+    any print_lines(lines) returned _ { lines == report.untested_lines(gaps.untested) }
+  }
+
+  Gaps { unread, could_hide_short, untested } = gaps
+  if not unread.is_empty() { print_lines([report.unread_line(unread)]) }
+  if not could_hide_short.is_empty() { print_lines([report.hidden_short_line(could_hide_short)]) }
+  if not untested.is_empty() { print_lines(report.untested_lines(untested)) }
 }
 
 // The wrong log makes nearly every bit faulty, so these lines are never all held at once.
@@ -372,7 +285,7 @@ fn main() -> u8 {
   // Apart from --help, it only exits with 0, 1 or 3 once it has reported what it found.
   claim result == 2
     or (any cli.read<Options>(_) failed e { e.reason is :help and result == 0 })
-    or any print_findings(_, _) returned code { result == code }
+    or any conclude(_, _) returned code { result == code }
 
   // Nor does it give up on a run that it could finish.
   claim cli.read<Options> failed _ or run called

@@ -1,17 +1,16 @@
-// The exit code in its plain form, and why the codes that are read in the warm-up never change it.
-// They can turn a stuck bit into a faulty one, but either of those exits with 1.
+// The exit code in its plain form, and then the rules about it that a user relies on. The command
+// is proved to exit with this code, so those rules hold of the command too.
 import ./codes { Bit }
 import ./command_log { CommandLog }
 import ./coverage
+import ./defects { Defect }
 import ./faults
-import ./readback { Readback, compared_frames, compared_in, wrong_count }
+import ./readback { Readback, compared_frames, compared_in, wrong_count, wrong_total }
 import ./stuck
 
-pub spec fn later_frames(readbacks: [Readback]) -> [Readback] {
-  readbacks.filter(frame => not frame.is_warm_up)
-}
+part proofs/outcome
 
-spec fn has_command(readbacks: [Readback]) -> Bool {
+pub spec fn has_command(readbacks: [Readback]) -> Bool {
   any frame in readbacks {
     any command in frame.commanded { command is not none }
   }
@@ -31,55 +30,80 @@ pub spec fn exit_code(log: CommandLog, warm_up: u16, readbacks: [Readback], tole
   if coverage.is_fully_tested(log, warm_up, readbacks) { 0 } else { 3 }
 }
 
+// No array passes unless each commanded element's bits have read both ways in compared frames.
+pub proof fn no_untested_bit_passes(
+  log: CommandLog,
+  warm_up: u16,
+  readbacks: [Readback],
+  tolerance: u16,
+) {
+  claim every element: Size, bit: Bit, value: Bool {
+    if exit_code(log, warm_up, readbacks, tolerance) == 0 and log.is_commanded(element) {
+      compared_frames(readbacks, element).any(frame => frame.got(bit) == value)
+    }
+  } by {
+    coverage.compared_frames_read_both(readbacks, element, bit)
+  }
+}
+
+// Whichever frames are lost, no array passes with a defect that the log's steps would show.
+pub proof fn no_loss_passes_a_defect(
+  log: CommandLog,
+  warm_up: u16,
+  readbacks: [Readback],
+  tolerance: u16,
+) {
+  claim every element: u16, bit: Bit, defect: Defect {
+    if defect.gives(compared_frames(readbacks, element), bit)
+        and defect.would_show(log, warm_up, element, bit) {
+      exit_code(log, warm_up, readbacks, tolerance) != 0
+    }
+  } by {
+    defects.is_never_missed(defect, log, warm_up, readbacks, element, bit, tolerance)
+  }
+}
+
+// No tolerance passes a stuck bit on the strength of a few damaged readings.
+pub proof fn no_tolerance_passes_a_stuck_bit(
+  log: CommandLog,
+  warm_up: u16,
+  readbacks: [Readback],
+  tolerance: u16,
+) {
+  claim every element: Size, bit: Bit, value: Bool {
+    if defects.is_stuck_behind_noise(compared_frames(readbacks, element), bit, value) {
+      exit_code(log, warm_up, readbacks, tolerance) == 1
+    }
+  } by {
+    defects.noise_hides_no_stuck_bit(readbacks, element, bit, value, tolerance)
+  }
+}
+
+// No array passes with an element whose bits, added together, were wrong more often than the
+// engineer allowed.
+pub proof fn no_excess_noise_passes(
+  log: CommandLog,
+  warm_up: u16,
+  readbacks: [Readback],
+  tolerance: u16,
+) {
+  claim every element: Size {
+    if exit_code(log, warm_up, readbacks, tolerance) == 0 {
+      wrong_total(readbacks, element) <= tolerance
+    }
+  } by {
+    faults.is_all_noise(readbacks, element, tolerance)
+  }
+}
+
+// The exit code follows from the later frames alone, whatever was read in the warm-up.
 pub proof fn ignores_warm_up(log: CommandLog, warm_up: u16, readbacks: [Readback], tolerance: Int) {
   claim exit_code(log, warm_up, later_frames(readbacks), tolerance)
     == exit_code(log, warm_up, readbacks, tolerance)
 
-  later = later_frames(readbacks)
-  prove has_command(later) == has_command(readbacks)
-  prove every element: Size {
-    coverage.could_hide_short(log, warm_up, later, element)
-      == coverage.could_hide_short(log, warm_up, readbacks, element)
-  } by {
-    compared_frames_are_later(readbacks, element)
-  }
-
-  prove every element: Size, bit: Bit {
-    is_stuck_or_faulty(later, element, bit, tolerance)
-        == is_stuck_or_faulty(readbacks, element, bit, tolerance)
-      and coverage.has_read_both(later, element, bit)
-        == coverage.has_read_both(readbacks, element, bit)
-  } by {
-    bit_ignores_warm_up(readbacks, element, bit, tolerance)
-  }
+  parts_ignore_warm_up(log, warm_up, readbacks, tolerance)
 }
 
-proof fn bit_ignores_warm_up(readbacks: [Readback], element: Int, bit: Bit, tolerance: Int) {
-  claim is_stuck_or_faulty(later_frames(readbacks), element, bit, tolerance)
-    == is_stuck_or_faulty(readbacks, element, bit, tolerance)
-  claim coverage.has_read_both(later_frames(readbacks), element, bit)
-    == coverage.has_read_both(readbacks, element, bit)
-
-  compared_frames_are_later(readbacks, element)
-  later = later_frames(readbacks)
-  prove every other: Bit {
-    wrong_count(later, element, other) == wrong_count(readbacks, element, other)
-  }
-
-  prove every other: Bit {
-    faults.noise_in(later, element, other, tolerance)
-      == faults.noise_in(readbacks, element, other, tolerance)
-  }
-
-  prove faults.noise_total(later, element, tolerance)
-    == faults.noise_total(readbacks, element, tolerance)
-  faults.is_stuck_faulty_or_tolerated(readbacks, element, bit, tolerance)
-  faults.is_stuck_faulty_or_tolerated(later, element, bit, tolerance)
-}
-
-proof fn compared_frames_are_later(readbacks: [Readback], element: Int) {
-  claim compared_frames(later_frames(readbacks), element) == compared_frames(readbacks, element)
-
-  // A warm-up frame has no commands, so leaving it out loses no compared frame.
-  filter_flat_map(readbacks, frame => not frame.is_warm_up, frame => compared_in(frame, element))
+spec fn later_frames(readbacks: [Readback]) -> [Readback] {
+  readbacks.filter(frame => not frame.is_warm_up)
 }

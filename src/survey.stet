@@ -3,6 +3,7 @@ import ./codes { Code }
 import ./command_log { CommandLog }
 import ./formats { Frame }
 import ./framing
+import ./outcome
 import ./readback { Readback }
 import ./tally { Tally }
 import ./wire { RawFrame }
@@ -213,14 +214,8 @@ fn Survey.compare(edit self, take frame: Frame) {
   @tally.add(readback)
 }
 
-pub spec fn Survey.has_commanded_reading(self) -> Bool {
-  any frame in @tally.readbacks {
-    any command in frame.commanded { command is not none }
-  }
-}
-
 pub fn Survey.has_compared(self) -> Bool {
-  claim result == @has_commanded_reading()
+  claim result == outcome.has_command(@tally.readbacks)
 
   prove every frame in @tally.readbacks {
     (matching_in(frame, frame.read.size) > 0 or differing_in(frame, frame.read.size) > 0)
