@@ -205,7 +205,7 @@ short*), or if its payload isn't a step, an element and whole records up to elem
 ## What's proved
 
 These rules are about what the tool works out. The reading of the log's file and the report's text
-are only tested. The rules for frames are proved against src/wire.stet, a separate statement of "The
+are only tested. The rules for frames are proved against src/rules/wire.stet, a separate statement of "The
 frames" above.
 
 **Finding frames**

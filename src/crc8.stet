@@ -1,7 +1,7 @@
 // CRC-8 with the polynomial 0x07. It stands in for std's HighCrc, which isn't proved.
 must not panic
 
-import ./wire { divided }
+import ./rules/wire { divided }
 
 part proofs/crc8
 

@@ -1,8 +1,8 @@
 // Sorts the bits that have been wrong but aren't stuck into the faulty and the tolerated.
-import ./causes { Cause }
 import ./codes { Bit, code_bits }
-import ./faults
 import ./readback { Readback, compared_frames, wrong_count }
+import ./rules/causes { Cause }
+import ./rules/faults
 import ./stuck_bits
 import ./tally { Tally }
 

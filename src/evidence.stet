@@ -1,9 +1,9 @@
 // Works out why a bit reads wrong, and what was left untried, from masks that sum up its element's
 // compared frames.
-import ./causes { Cause, WiringFault }
 import ./codes { Bit, Code, code_bits }
-import ./coverage
 import ./readback { Compared }
+import ./rules/causes { Cause, WiringFault }
+import ./rules/coverage
 
 // A row has a mask for each bit. It's padded to the size of a vector, so that it's updated at once.
 const lanes = 16

@@ -1,9 +1,9 @@
 // All that a check has found, and the exit code that follows from it.
 import ./diagnosis { Diagnosis, diagnose }
-import ./faults
 import ./gaps { Gaps }
-import ./outcome
-import ./stuck
+import ./rules/faults
+import ./rules/outcome
+import ./rules/stuck
 import ./stuck_bits { StuckBit }
 import ./survey { Survey }
 

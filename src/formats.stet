@@ -9,7 +9,7 @@ must not panic
 
 import ./codes { Code, element_count }
 import ./crc8
-import ./wire
+import ./rules/wire
 
 pub type Check = xor | sum | crc8
 

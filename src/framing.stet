@@ -1,7 +1,7 @@
 // Finds the frames in a capture, with one search for the sync words of all the formats.
 import extra/multi_search
 import ./formats { Format }
-import ./wire { RawFrame }
+import ./rules/wire { RawFrame }
 
 part proofs/framing
 

@@ -1,8 +1,8 @@
 // Lists what the captures left unchecked in the elements that the log commands.
 import ./codes { Bit, Code, code_bits }
 import ./command_log { CommandLog }
-import ./coverage
 import ./readback { compared_frames }
+import ./rules/coverage
 import ./stuck_bits
 import ./tally { Tally }
 

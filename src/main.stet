@@ -8,11 +8,11 @@ import ./command_log { CommandLog }
 import ./diagnosis { Diagnosis, Faulty }
 import ./findings { Findings, judge }
 import ./gaps { Gaps }
-import ./outcome
 import ./readback { Readback }
 import ./report
+import ./rules/outcome
+import ./rules/wire { RawFrame }
 import ./survey { FrameCounts, Survey, counts_add_up, readbacks_of }
-import ./wire { RawFrame }
 
 // Names the stuck phase and attenuator bits in the readback from a phased array, and the faulty
 // ones, which read wrong in some other way. Exits with 1 if a bit is stuck or faulty, and with 2 if

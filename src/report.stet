@@ -1,9 +1,9 @@
 // The lines that the command prints.
 import printf
-import ./causes { Cause, WiringFault }
 import ./codes
 import ./diagnosis { Faulty, Tolerated }
 import ./gaps { Untested }
+import ./rules/causes { Cause, WiringFault }
 import ./stuck_bits { StuckBit }
 import ./survey { FrameCounts, ReadingCounts }
 

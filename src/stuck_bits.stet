@@ -1,7 +1,7 @@
 // Names the stuck bits from the tally's masks and counts.
 import ./codes { Bit, code_bits }
 import ./readback { Readback }
-import ./stuck { Stuck }
+import ./rules/stuck { Stuck }
 import ./tally { Tally }
 
 pub data StuckBit { element: Size, bit: Bit, stuck: Stuck }

@@ -3,10 +3,10 @@ import ./codes { Code }
 import ./command_log { CommandLog }
 import ./formats { Frame }
 import ./framing
-import ./outcome
 import ./readback { Readback }
+import ./rules/outcome
+import ./rules/wire { RawFrame }
 import ./tally { Tally }
-import ./wire { RawFrame }
 
 // What became of one capture's frames.
 pub data FrameCounts {

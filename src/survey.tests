@@ -1,5 +1,5 @@
 import ./controller { frame_of, with_bad_check }
-import ./stuck
+import ./rules/stuck
 import ./stuck_bits
 
 // Element 9 is commanded to phase 0 at step 0, and to phase 1 at step 1.

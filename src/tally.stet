@@ -1,9 +1,9 @@
 // Adds up the frames as they go by, with one mask for all of an element's bits in a frame.
 import ./codes { Bit, Code, code_bits }
 import ./evidence { Evidence }
-import ./faults
 import ./readback { Compared, Readback, compared_frames, compared_in }
-import ./stuck { Stuck }
+import ./rules/faults
+import ./rules/stuck { Stuck }
 import ./stuck_bits
 
 part proofs/tally

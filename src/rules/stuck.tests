@@ -1,4 +1,4 @@
-import ./codes { Code }
+import ../codes { Code }
 
 // Checks bit 0 of element 7, given what each frame read and what it was commanded.
 fn verdict(frames: [(Code, Code?)]) -> Stuck? {

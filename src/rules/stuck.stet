@@ -1,6 +1,6 @@
 // The rule for naming a stuck bit, in its plain form, which checks one bit of each frame.
-import ./codes { Bit }
-import ./readback { Readback }
+import ../codes { Bit }
+import ../readback { Readback }
 
 part proofs/stuck
 

@@ -1,6 +1,6 @@
 // The causes that can be given for a faulty bit, and the plain rules for which one fits.
-import ./codes { Bit, code_bits }
-import ./readback { Compared }
+import ../codes { Bit, code_bits }
+import ../readback { Compared }
 
 pub type WiringFault = inverted | follows(Bit) | shorted_to(Bit)
 

@@ -1,11 +1,11 @@
 // The exit code in its plain form, and then the rules about it that a user relies on. The command
 // is proved to exit with this code, so those rules hold of the command too.
-import ./codes { Bit }
-import ./command_log { CommandLog }
+import ../codes { Bit }
+import ../command_log { CommandLog }
+import ../readback { Readback, compared_frames, compared_in, wrong_count, wrong_total }
 import ./coverage
 import ./defects { Defect }
 import ./faults
-import ./readback { Readback, compared_frames, compared_in, wrong_count, wrong_total }
 import ./stuck
 
 part proofs/outcome

@@ -1,8 +1,8 @@
 // The plain rules for what the captures left unchecked: bits that are untested, and shorts that
 // lost frames could hide.
-import ./codes { Bit, Code }
-import ./command_log { CommandLog }
-import ./readback { Compared, Readback, compared_frames }
+import ../codes { Bit, Code }
+import ../command_log { CommandLog }
+import ../readback { Compared, Readback, compared_frames }
 import ./stuck
 
 part proofs/coverage

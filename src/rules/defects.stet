@@ -1,11 +1,11 @@
 // What can really be wrong with a bit, and what it then reads. The claims that no such bit passes
 // are worded in these terms, and not in those of the rules that find it.
+import ../codes { Bit, Code }
+import ../command_log { CommandLog }
+import ../readback { Compared, Readback, compared_frames, compared_frames_were_wrong, wrong_count }
 import ./causes
-import ./codes { Bit, Code }
-import ./command_log { CommandLog }
 import ./coverage
 import ./faults
-import ./readback { Compared, Readback, compared_frames, compared_frames_were_wrong, wrong_count }
 
 part proofs/defects
 

@@ -1,7 +1,7 @@
 // What the bytes of a capture mean, as README.md describes them. The claims of the scan and the
 // decoder are in these terms, so this shares no table or arithmetic with them. None of it is run.
-import ./codes { Code }
-import ./formats { Format, Frame }
+import ../codes { Code }
+import ../formats { Format, Frame }
 
 pub spec fn sync_word(format: Format) -> [u8] {
   match format {

@@ -1,7 +1,7 @@
 // The plain rules for a bit that reads wrong but isn't stuck, which is either tolerated or faulty.
+import ../codes { Bit, code_bits }
+import ../readback { Compared, Readback, compared_frames, wrong_count, wrong_total }
 import ./causes
-import ./codes { Bit, code_bits }
-import ./readback { Compared, Readback, compared_frames, wrong_count, wrong_total }
 import ./stuck
 
 part proofs/faults
