@@ -16,6 +16,12 @@ pub fn verdict(tally: Tally, element: Size, bit: Bit) -> Stuck? {
     }
   }
 
+  // These steps keep the proof quick.
+  spec frames = tally.readbacks
+  prove tally.has_seen(element, bit, true) == frames.any(frame => frame.reads(element, bit, true))
+  prove tally.has_seen(element, bit, false) == frames.any(frame => frame.reads(element, bit, false))
+  prove (tally.wrong_of(element, bit) > 0) == frames.any(frame => frame.is_wrong(element, bit))
+
   showing = tally.wrong_of(element, bit)
   if showing == 0 { return none }
 

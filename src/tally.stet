@@ -3,8 +3,6 @@ import ./codes { Bit, Code, code_bits }
 import ./evidence { Evidence }
 import ./readback { Compared, Readback, compared_frames, compared_in }
 import ./rules/faults
-import ./rules/stuck { Stuck }
-import ./stuck_bits
 
 part proofs/tally
 

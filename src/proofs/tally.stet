@@ -1,5 +1,8 @@
 part of tally
 
+import ../rules/stuck { Stuck }
+import ../stuck_bits
+
 // Ties the tally to the plain rule. The command makes the same calls, but adds each frame as it
 // arrives and doesn't keep it.
 pub fn tally_bit(readbacks: [Readback], element: Size, bit: Bit) -> Stuck? {
