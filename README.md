@@ -1,36 +1,28 @@
 # Stuck Phase Bit Finder
 
-`stuckbits` compares what a phased array's elements read back with what they were commanded, and
-names each phase or attenuator bit that seems stuck or reads wrong in some other way.
-
-A bit is stuck at 1 if it reads 1 in every frame that carries its element, and at least one of those
-frames was commanded 0. The frames that were commanded 0 are the ones that *show* it. Stuck at 0 is
-the same, with the values swapped. So command each bit both ways, or it can't be caught.
-
-An element's *compared frames* are the decoded frames, in all the captures together, that carry it
-and have a command for it. A bit is *faulty* if it differs from its command in any of them, and is
-neither named stuck nor tolerated (see "A noisy link").
-
-A bit is *untested* if it doesn't read both 0 and 1 in its element's compared frames, and isn't named
-stuck. Perhaps it was never commanded the other way, or the frames or the log's lines for that were
-lost. A reading with no command tests nothing, so an element that was read back but has no compared
-frame has eleven untested bits. Elements that the log never commands aren't listed.
-
-With `--warm-up`, a sweep's first steps are left out of most of this (see "Warm-up steps").
+`stuckbits` is a command for engineers who commission a phased-array antenna. You command each element
+to a phase code and an attenuator code, step by step, and capture what the elements' controllers read
+back. The tool compares those captures with your log of the commands. It names each bit that's stuck
+or reads wrong in some other way, and it tells you what was left unchecked.
 
 ## Running it
 
-    stet build -o tmp/stuckbits
-    tmp/stuckbits [--tolerate N] [--warm-up N] LOG CAPTURE...
+Build the tool in the project's folder:
 
-A capture is a file, or `-` for standard input. For example, in bash:
+    stet build -o tmp/stuckbits
+
+It's run as `tmp/stuckbits [--tolerate N] [--warm-up N] LOG CAPTURE...`. Each line of the log is
+`STEP ELEMENT PHASE ATTENUATOR`, and a capture is a file, or `-` for standard input.
+
+This example, for bash, commands elements 4 and 5 to all zeros and then to all ones. It writes the two
+frames that they send back, and checks them.
 
     printf '%s\n' '0 4 0 0' '0 5 0 0' '1 4 63 31' '1 5 63 31' > tmp/commands
     printf '\xeb\x90\x08\x00\x00\x00\x04\x00\x00\x04\x00\x08' > tmp/capture
     printf '\xeb\x90\x08\x00\x01\x00\x04\x3f\x1f\x3f\x0f\x1d' >> tmp/capture
     tmp/stuckbits tmp/commands tmp/capture
 
-prints
+It prints this report and exits with 1, because two of element 5's bits never moved.
 
     frames in tmp/capture: 2 decoded, 0 with a bad check byte, 0 malformed, 0 cut short
     readings: 2 as commanded, 2 different, 0 with no command
@@ -38,10 +30,64 @@ prints
     element 5: phase bit 2 is stuck at 1 (frames that show it: 1 of 2)
     element 5: attenuator bit 4 is stuck at 0 (frames that show it: 1 of 2)
 
-A reading is one element's codes in one frame, and bit 0 is a code's least significant. Whatever was
-left unchecked comes just before `stuck bits`: first the elements that the log commands but no
-decoded frame carries, then those of the others in which lost frames could hide a short, and then a
-line for each bit that's untested in any of the others.
+## Testing an array
+
+**A swap or a short can't show between bits that are always commanded alike.** A log of just all
+zeros and all ones, like the example's, passes an array that has one, and exits with 0. So test a real
+array with these 22 steps, which walk a single one across the eleven bits, and then a single zero.
+
+| Steps | Phase | Attenuator |
+|-|-|-|
+| 0 to 5 | 1, 2, 4, 8, 16, 32 | 0 |
+| 6 to 10 | 0 | 1, 2, 4, 8, 16 |
+| 11 to 16 | 62, 61, 59, 55, 47, 31 | 31 |
+| 17 to 21 | 63 | 30, 29, 27, 23, 15 |
+
+**Stagger the steps:** at step S, give element E the codes of step (S + E) modulo 22. Each element
+still gets all 22. This command writes that log for an array whose elements are 0 to 63.
+
+    awk -v elements=64 'BEGIN {
+      for (step = 0; step < 22; step++) {
+        for (element = 0; element < elements; element++) {
+          row = (step + element) % 22
+          code = 2 ^ (row % 11)
+          if (row >= 11) code = 2047 - code
+          print step, element, code % 64, int(code / 64)
+        }
+      }
+    }' > tmp/walk
+
+Command the array as the log says, and capture what it reads back. Then run the tool with `tmp/walk`
+as the log, followed by your captures. The array has passed if the tool exits with 0.
+
+Staggering matters because neighbors that are commanded alike send equal records. Those cancel in the
+`bytes` format's XOR, so a burst that wipes out two of them gets past the check byte. With eight
+elements commanded alike, four zeroed bytes failed a healthy array, with exit 1, at 296 of 525
+positions. Staggered, that fell to 1. At 45 others the burst cost two frames that could hide a short,
+which exits with 3, and another capture makes up for that.
+
+## Reading the report
+
+A *reading* is one element's codes in one frame, and bit 0 is a code's least significant. An element's
+*compared frames* are the decoded frames, in all the captures together, that carry it and have a
+command for it. With `--warm-up`, a sweep's first steps are left out of most of what follows (see
+"Warm-up steps").
+
+A bit is *stuck* at 1 if it reads 1 in every frame that carries its element, and at least one of those
+frames was commanded 0. The frames that were commanded 0 are the ones that *show* it. Stuck at 0 is
+the same, with the values swapped. So command each bit both ways, or it can't be caught.
+
+A bit is *faulty* if it differs from its command in any compared frame, and is neither named stuck nor
+tolerated (see "Faulty bits" and "A noisy link").
+
+A bit is *untested* if it doesn't read both 0 and 1 in its element's compared frames, and isn't named
+stuck. Perhaps it was never commanded the other way, or the frames or the log's lines for that were
+lost. A reading with no command tests nothing, so an element that was read back but has no compared
+frame has eleven untested bits. Elements that the log never commands aren't listed.
+
+Whatever was left unchecked comes just before `stuck bits`. First come the elements that the log
+commands but no decoded frame carries. Of the other elements, those in which lost frames could hide a
+short come next, and then there's a line for each bit that's untested in any of them.
 
     elements commanded but never read back: 70-71
     lost frames could hide a short in elements: 5, 8-9
@@ -60,8 +106,8 @@ So a lost frame that others make up for still passes.
 
 A tolerated bit doesn't affect the exit code.
 
-Captures are read a piece at a time, so their size doesn't affect its memory. It takes about a
-second for 78 MB of frames from 65,536 elements.
+Captures are read a piece at a time, so their size doesn't affect the tool's memory. A check takes
+about a second for 78 MB of frames from 65,536 elements.
 
 ## Faulty bits
 
@@ -85,25 +131,8 @@ a stuck one.
 | `is erratic` | No wiring fault fits, and it has read wrong both ways |
 
 Up to three wiring faults are joined by `or`, in the table's order and then in order of X, phase bits
-first. To tell them apart, walk a single one across the eleven bits, and then a single zero. After
-these 22 steps, a bit that has one of the wiring faults fits no other.
-
-| Steps | Phase | Attenuator |
-|-|-|-|
-| 0 to 5 | 1, 2, 4, 8, 16, 32 | 0 |
-| 6 to 10 | 0 | 1, 2, 4, 8, 16 |
-| 11 to 16 | 62, 61, 59, 55, 47, 31 | 31 |
-| 17 to 21 | 63 | 30, 29, 27, 23, 15 |
-
-**Stagger the steps:** at step S, give element E the codes of step (S + E) modulo 22. Each element
-still gets all 22. Neighbors that are commanded alike send equal records, which cancel in the `bytes`
-format's XOR, so a burst that wipes out two of them gets past the check byte. With eight elements
-commanded alike, four zeroed bytes failed a healthy array, with exit 1, at 296 of 525 positions.
-Staggered, that fell to 1. At 45 others the burst cost two frames that could hide a short, which
-exits with 3, and another capture makes up for that.
-
-**A swap or a short can't show between bits that are always commanded alike.** A log of just all
-zeros and all ones, like the example's, passes an array that has one, and exits with 0.
+first. After the 22 steps in "Testing an array", a bit that has one of the wiring faults fits no
+other.
 
 ## A noisy link
 
@@ -174,8 +203,8 @@ give an element different codes at the same step are an error. A line ends with 
 | packed | `1A CF FC 1D` | `ppppppaa aaa`, with no gap between records | CRC-8, with polynomial 0x07, starting from 0 |
 
 Everything is most significant bit first. `p` is the phase code, `a` is the attenuator code, and `.`
-is ignored, as are the padding and any bytes between frames. The formats are a table in
-src/formats.stet.
+is ignored, as is the padding. So are any bytes between frames, unless they hold a sync word (see
+"Limits"). The formats are a table in src/formats.stet.
 
 A frame is counted and dropped if its check byte disagrees, if the capture ends inside it (*cut
 short*), or if its payload isn't a step, an element and whole records up to element 65535
@@ -198,14 +227,25 @@ short*), or if its payload isn't a step, an element and whole records up to elem
   one. The bit is then given another cause, or tolerated if it's wrong seldom enough. A short is
   wrong in just 2 of the 22 steps above, so on a noisy link, repeat them until that's more than N.
 - The bytes between frames aren't counted, so a frame whose sync word is damaged shows in no count.
+- Bytes between frames aren't ignored if they hold a sync word. They're taken for the start of a
+  frame, whose length can hide the good frames that follow.
+- A log that has lost whole elements leaves them unchecked, and the run can exit with 0. The only sign
+  is the count of readings with no command.
 - The log's last line needs no ending, so a log that's cut short in its last number, as from `31` to
   `3`, is believed. That can hide a stuck bit or name a healthy one.
 - A capture that's named twice counts twice. A second `-` is an empty capture.
+- A live capture gets a report only if its input ends cleanly. Ctrl-C stops the tool with no verdict,
+  and a terminal that hangs up or a connection that's reset makes it exit with 2. To be safe, save the
+  capture to a file first.
 
 ## What's proved
 
-These rules are about what the tool works out. The reading of the log's file and the report's text
-are only tested. The rules for frames are proved against src/rules/wire.stet, a separate statement of "The
+The compiler proves the rules below, within the bounds that "Where the proofs stop" gives. In short,
+the tool finds and decodes the frames as this page describes, it finds just the bits that are stuck,
+faulty, tolerated or untested, and it exits with the code that the table gives if it finishes.
+
+These rules are about what the tool works out. The reading of the log's file and the report's text are
+only tested. The rules for frames are proved against src/rules/wire.stet, a separate statement of "The
 frames" above.
 
 **Finding frames**
@@ -228,8 +268,8 @@ frames" above.
 - The four counts of readings are true of those frames, and each reading is in just one of them.
 
 **The verdict**
-- The bits named stuck are just those that meet the rule at the top, with their true numbers of frames
-  after the warm-up. That's the same answer as checking each bit of each frame.
+- The bits named stuck are just those that meet the rule in "Reading the report", with their true
+  numbers of frames after the warm-up. That's the same answer as checking each bit of each frame.
 - An element that always read what it was commanded is never named stuck.
 - The elements listed as never read back are just those that the log commands and no decoded frame
   carries after the warm-up.
