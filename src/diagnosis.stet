@@ -141,8 +141,6 @@ pub fn diagnose(tally: Tally, tolerance: u16) -> Diagnosis {
 
   var found = Diagnosis { faulty: [], tolerated: [] }
   for element in 0..tally.size() {
-    invariant has_diagnosed(tally, found, tolerance, element, 0)
-
     for bit in 0..code_bits {
       invariant has_diagnosed(tally, found, tolerance, element, bit)
 
