@@ -1,5 +1,7 @@
 part of faults
 
+import ../../readback { compared_in }
+
 // A bit that was ever wrong is stuck, faulty or tolerated, and never two of those.
 pub proof fn is_stuck_faulty_or_tolerated(
   readbacks: [Readback],
@@ -52,7 +54,34 @@ pub proof fn compared_frames_add_up(readbacks: [Readback], element: Int, bit: Bi
   claim 0 <= wrong <= asked
   claim is_mostly_right(frames, bit, value) == (asked - wrong > wrong)
 
-  prove frames.count(frame => frame.asked(bit) == value and not frame.is_wrong(bit))
+  counts_agree(readbacks, element, bit, value)
+  right_and_wrong_add_up(frames, bit, value)
+}
+
+// The prover finds this induction by itself, but only after a long search.
+proof fn counts_agree(readbacks: [Readback], element: Int, bit: Bit, value: Bool) {
+  decreases readbacks.size
+
+  frames = compared_frames(readbacks, element)
+  claim frames.count(frame => frame.asked(bit) == value)
+    == asked_count(readbacks, element, bit, value)
+  claim frames.count(frame => frame.asked(bit) == value and frame.is_wrong(bit))
+    == wrong_count_at(readbacks, element, bit, value)
+
+  if readbacks.last() is some(last) {
+    (earlier, added) = (readbacks[..readbacks.size - 1], compared_in(last, element))
+    counts_agree(earlier, element, bit, value)
+    prove readbacks == earlier + [last]
+    prove frames == compared_frames(earlier, element) + added
+    prove added.count(frame => frame.asked(bit) == value)
+      == Int(last.asked_for(element, bit, value))
+    prove added.count(frame => frame.asked(bit) == value and frame.is_wrong(bit))
+      == Int(last.is_wrong_at(element, bit, value))
+  }
+}
+
+proof fn right_and_wrong_add_up(frames: [Compared], bit: Bit, value: Bool) {
+  claim frames.count(frame => frame.asked(bit) == value and not frame.is_wrong(bit))
       + frames.count(frame => frame.asked(bit) == value and frame.is_wrong(bit))
     == frames.count(frame => frame.asked(bit) == value)
 }
