@@ -71,10 +71,7 @@ proof fn counts_agree(readbacks: [Readback], element: Int, bit: Bit, value: Bool
   if readbacks.last() is some(last) {
     (earlier, added) = (readbacks[..readbacks.size - 1], compared_in(last, element))
     counts_agree(earlier, element, bit, value)
-    prove readbacks == earlier + [last]
     prove frames == compared_frames(earlier, element) + added
-    prove added.count(frame => frame.asked(bit) == value)
-      == Int(last.asked_for(element, bit, value))
     prove added.count(frame => frame.asked(bit) == value and frame.is_wrong(bit))
       == Int(last.is_wrong_at(element, bit, value))
   }
